@@ -1,0 +1,134 @@
+// A friend's own life, and how they answer an invitation.
+import json { Json }
+import ./people { Person }
+import ./plan { Occasion }
+import ./towns { Town }
+
+pub type Fondness = Int where 0 <= it <= 100
+
+// How two friends get on. `pull` is added to their wish to come when the other is asked too.
+pub table Feeling | pull: Int {
+  adores          | 15
+  likes           | 0
+  avoids          | -45
+}
+
+pub Feeling is Json
+
+// The years that are left of whatever eats someone's evenings.
+pub data Burdens is Json { children: Int = 0, work: Int = 0 }
+
+pub fn Burdens.has_children(self) -> Bool { @children > 0 }
+pub fn Burdens.has_work(self) -> Bool { @work > 0 }
+
+pub fn Burdens.a_year_later(self) -> Burdens {
+  Burdens { children: max(@children - 1, 0), work: max(@work - 1, 0) }
+}
+
+pub type Reply = yes | gone | no_time | not_close_enough | put_off(by: Person)
+
+// The evenings that someone has for you in a year with no children or deadlines.
+pub type Leisure = Int where 6 <= it <= 12
+
+pub const retirement_age = 66
+
+pub type Friend {
+  pub readonly person: Person,
+  pub readonly age: Int,
+  pub readonly town: Town,
+  pub readonly leisure: Leisure,
+  pub readonly fondness: Fondness,
+  // Everyone whom they have met.
+  pub readonly feelings: Map<Person, Feeling> = Map(),
+  pub readonly burdens: Burdens = Burdens {},
+  pub readonly evenings_given: Int = 0,
+  pub readonly years_unseen: Int = 0,
+  pub readonly is_gone: Bool = false,
+}
+  // Nobody gives you more evenings than they have.
+  claim 0 <= @evenings_given <= free_evenings(@leisure, @burdens, @age)
+
+pub Friend is Json
+
+pub fn Friend.new(
+  person: Person,
+  age: Int,
+  town: Town,
+  leisure: Leisure,
+  fondness: Fondness,
+) -> Friend {
+  Friend { person, age, town, leisure, fondness }
+}
+
+// Even the busiest friend has time for one visit.
+fn free_evenings(leisure: Leisure, burdens: Burdens, age: Int) -> Int {
+  claim result >= Occasion.visit.guest_evenings
+
+  var evenings: Int = leisure
+  if burdens.has_children() { evenings -= 4 }
+  if burdens.has_work() { evenings -= 3 }
+  if age >= retirement_age { evenings += 4 }
+  max(evenings, Occasion.visit.guest_evenings)
+}
+
+pub fn Friend.evenings_left(self) -> Int {
+  free_evenings(@leisure, @burdens, @age) - @evenings_given
+}
+
+pub fn Friend.has_time_for(self, occasion: Occasion) -> Bool {
+  not @is_gone and @evenings_left() >= occasion.guest_evenings
+}
+
+pub fn Friend.has_met(self, other: Person) -> Bool { @feelings.has(other) }
+
+// How much they want to come, which depends on you and on who else is asked.
+pub fn Friend.keenness(self, company: [Person]) -> Int {
+  @fondness + company.sum(other => @feelings.get(other)?.pull else 0)
+}
+
+// Anyone will see you alone, so a friendship that has lapsed can always be picked up again.
+pub table keenness_needed(occasion: Occasion, is_alone: Bool) -> Int {
+  :visit        | true  => 0
+  :visit        | false => 25
+  :introduction | _     => 25
+  :trip         | _     => 55
+}
+
+// `company` is everyone who is asked and has the time, which may include this friend.
+pub fn Friend.reply(self, occasion: Occasion, company: [Person]) -> Reply {
+  spec is_keen = @keenness(company) >= keenness_needed(occasion, company.size <= 1)
+  claim (result == :yes) == (@has_time_for(occasion) and is_keen)
+
+  if @is_gone { return :gone }
+  if not @has_time_for(occasion) { return :no_time }
+
+  needed = keenness_needed(occasion, company.size <= 1)
+  if @keenness(company) >= needed { return :yes }
+
+  rival = company.first_where(other => @feelings.get(other) == :avoids)
+  if @fondness >= needed and rival is some(other) { :put_off(other) } else { :not_close_enough }
+}
+
+pub fn Friend.attend(edit self, occasion: Occasion) {
+  proved require @has_time_for(occasion)
+  claim @evenings_left() == old @evenings_left() - occasion.guest_evenings
+  claim @fondness >= old @fondness
+
+  @evenings_given += occasion.guest_evenings
+  @fondness += (100 - @fondness) * occasion.warmth / 100
+  @years_unseen = 0
+}
+
+// Fondness fades a little every year, whether or not you met.
+pub fn Friend.a_year_later(self) -> Friend {
+  if @is_gone { return self }
+
+  Friend {
+    ..self,
+    age: @age + 1,
+    fondness: @fondness - @fondness / 12,
+    burdens: @burdens.a_year_later(),
+    evenings_given: 0,
+    years_unseen: @years_unseen + 1,
+  }
+}
