@@ -1,0 +1,122 @@
+// Running jokes: whose they are, when they are retold, and what they pay.
+import json { Json }
+import ./people { Person }
+import ./plan { Occasion }
+
+// The friends who are with you at some age, and those who have died by then. You are at every
+// reunion and know every joke, so you aren't listed here or in a joke's circle.
+pub data Reunion { age: Int, guests: List<Person>, departed: List<Person> = [] }
+
+pub data Joke is Json {
+  // The friends who were there when it began.
+  circle: List<Person>,
+  occasion: Occasion,
+  born: Int,
+  last_told: Int,
+  retellings: Int = 0,
+  laughs: Int = 0,
+}
+
+// How many of its circle have to be with you for a joke to come up. Counting you, that makes more
+// than half of the living people who know it, and never fewer than two.
+pub fn Joke.friends_needed(self, departed: [Person]) -> Int {
+  living = @circle.count(person => not departed.has(person))
+  max((living + 1) / 2, 1)
+}
+
+fn Joke.listeners(self, reunion: Reunion) -> Int {
+  @circle.count(person => reunion.guests.has(person))
+}
+
+// What each listener is worth. It goes up every ten years, and twice as fast for a trip's joke.
+pub fn Joke.ripeness(self, age: Int) -> Int {
+  claim result >= 1
+
+  decades = max(age - @born, 0) / 10
+  (decades + 1) * if @occasion == :trip { 2 } else { 1 }
+}
+
+// The laughs that this joke gets at a reunion, which are none if it doesn't come up. A joke that
+// has already been told this year only gets one.
+pub fn Joke.laughs_at(self, reunion: Reunion) -> Int {
+  spec present = 1 + @circle.count(person => reunion.guests.has(person))
+  spec living = 1 + @circle.count(person => not reunion.departed.has(person))
+  claim result >= 0
+  claim (result > 0) == (present >= 2 and 2 * present > living)
+
+  listeners = @listeners(reunion)
+  if listeners < @friends_needed(reunion.departed) { return 0 }
+  if @last_told == reunion.age { 1 } else { listeners * @ripeness(reunion.age) }
+}
+
+fn Joke.after(self, reunion: Reunion) -> Joke {
+  laughs = @laughs_at(reunion)
+  if laughs == 0 { return self }
+  Joke { ..self, last_told: reunion.age, retellings: @retellings + 1, laughs: @laughs + laughs }
+}
+
+// `joke` is a position in the book.
+pub data Telling is Json { joke: Int, laughs: Int }
+
+pub type JokeBook { pub readonly jokes: List<Joke> = [] }
+  claim every joke in @jokes { joke.laughs > 0 and not joke.circle.is_empty() }
+  // A joke is never lost, and always belongs to the same people.
+  claim every method {
+    @jokes.size >= old @jokes.size and every i, joke in old @jokes {
+      @jokes[i].circle == joke.circle and @jokes[i].laughs >= joke.laughs
+    }
+  }
+
+pub JokeBook is Json
+
+pub fn JokeBook.new() -> JokeBook { JokeBook {} }
+
+pub fn JokeBook.laughs(self) -> Int { @jokes.sum(joke => joke.laughs) }
+
+// The jokes that a reunion would bring up, with the best first.
+pub fn JokeBook.tellings(self, reunion: Reunion) -> List<Telling> {
+  var tellings = List<Telling>()
+  for i, joke in @jokes {
+    laughs = joke.laughs_at(reunion)
+    if laughs > 0 { tellings.push(Telling { joke: i, laughs }) }
+  }
+
+  tellings.sorted_by(telling => -telling.laughs)
+}
+
+pub fn JokeBook.retell(edit self, reunion: Reunion) {
+  claim @jokes.size == old @jokes.size
+  claim every i, joke in old @jokes { @jokes[i].laughs == joke.laughs + joke.laughs_at(reunion) }
+
+  // Nothing happens to a joke unless a friend who knows it is with you.
+  claim every i, joke in old @jokes {
+    @jokes[i] == joke or any person in joke.circle { reunion.guests.has(person) }
+  }
+
+  @jokes = @jokes.map(joke => joke.after(reunion))
+}
+
+// Starts a joke among the guests, and returns its first telling.
+pub fn JokeBook.coin(edit self, occasion: Occasion, reunion: Reunion) -> Telling {
+  proved require not reunion.guests.is_empty()
+  claim @jokes.size == old @jokes.size + 1 and result.joke == old @jokes.size
+  claim every i, joke in old @jokes { @jokes[i] == joke }
+  claim @jokes[result.joke].circle == reunion.guests
+
+  var joke = Joke { circle: reunion.guests, occasion, born: reunion.age, last_told: reunion.age }
+  joke.laughs = reunion.guests.size * joke.ripeness(reunion.age)
+  telling = Telling { joke: @jokes.size, laughs: joke.laughs }
+  @jokes.push(joke)
+  telling
+}
+
+// The percentage chance of a new joke. People with many old ones mostly fall back on those.
+pub fn new_joke_chance(occasion: Occasion, jokes_retold: Size) -> Int {
+  if jokes_retold == 0 { return 100 }
+
+  match occasion {
+    :visit => 50 / (jokes_retold + 1)
+    :introduction => 100
+    :trip => min(250 / (jokes_retold + 1), 100)
+  }
+}
