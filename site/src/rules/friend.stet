@@ -132,3 +132,10 @@ pub fn Friend.a_year_later(self) -> Friend {
     years_unseen: @years_unseen + 1,
   }
 }
+
+// New children or work can only be taken on at the start of a year, before any evening is given.
+pub fn Friend.take_on(edit self, burdens: Burdens) {
+  require @evenings_given == 0
+
+  @burdens = burdens
+}

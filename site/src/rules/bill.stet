@@ -1,0 +1,54 @@
+// What a gathering costs you in evenings.
+import json { Json }
+import ./friend { Burdens, Friend }
+import ./plan { Occasion }
+import ./towns { Town, hometown, journey }
+
+pub data You is Json {
+  town: Town = hometown,
+  burdens: Burdens = Burdens {},
+  // A promotion pays for faster trains.
+  is_well_off: Bool = false,
+}
+
+pub fn You.journey_to(self, town: Town) -> Int {
+  claim result >= 0 and (result == 0) == (town == @town)
+
+  evenings = journey(@town, town)
+  if @is_well_off and evenings > 0 { evenings - 1 } else { evenings }
+}
+
+pub data Bill { company: Int, travel: Int, children: Int, work: Int }
+
+pub fn Bill.total(self) -> Int { @company + @travel + @children + @work }
+
+// At home you pay for the journey to each guest's town. On a trip everyone sets out at once, so
+// only the longest journey counts.
+fn travel(you: You, occasion: Occasion, guests: [Friend]) -> Int {
+  claim result >= 0
+
+  var total = 0, longest = 0
+  for town in Town.all {
+    invariant total >= 0 and longest >= 0
+
+    if not guests.any(guest => guest.town == town) { continue }
+    total += you.journey_to(town)
+    longest = max(longest, you.journey_to(town))
+  }
+
+  if occasion == :trip { longest } else { total }
+}
+
+// Everyone who has small children or a heavy job, including you, adds an evening of arranging.
+pub fn bill_for(you: You, occasion: Occasion, guests: [Friend]) -> Bill {
+  // No gathering is free.
+  claim result.total() > 0
+
+  burdens = guests.map(guest => guest.burdens) + [you.burdens]
+  Bill {
+    company: occasion.evenings + guests.size,
+    travel: travel(you, occasion, guests),
+    children: burdens.count(burden => burden.has_children()),
+    work: burdens.count(burden => burden.has_work()),
+  }
+}
