@@ -139,3 +139,8 @@ pub fn Friend.take_on(edit self, burdens: Burdens) {
 
   @burdens = burdens
 }
+
+// First impressions last, so meeting someone again changes nothing.
+pub fn Friend.meet(edit self, other: Person, feeling: Feeling) {
+  if other != @person and not @has_met(other) { @feelings[other] = feeling }
+}

@@ -1,0 +1,127 @@
+// One whole life. Everything that the player can do is a method here.
+import json { Json }
+import ./bill { You }
+import ./calendar { Calendar, Gathering }
+import ./fate
+import ./friend { Friend, Reply }
+import ./jokes { JokeBook, Reunion, Telling, new_joke_chance }
+import ./luck { Seed }
+import ./outlook { Obstacle, Outlook, company, is_coming, outlook_for }
+import ./people { Person }
+import ./plan { Plan }
+
+pub type Life {
+  pub readonly seed: Seed,
+  pub readonly friends: List<Friend>,
+  pub readonly you: You = You {},
+  pub readonly calendar: Calendar = Calendar(),
+  pub readonly book: JokeBook = JokeBook(),
+}
+
+pub Life is Json
+
+pub fn Life.new(seed: Seed) -> Life { Life { seed, friends: fate.first_acquaintances(seed) } }
+
+pub fn Life.age(self) -> Int { @calendar.age() }
+
+pub fn Life.friend(self, person: Person) -> read Friend? {
+  @friends.first_where(friend => friend.person == person)
+}
+
+pub fn Life.departed(self) -> List<Person> {
+  @friends.filter(friend => friend.is_gone).map(friend => friend.person)
+}
+
+pub fn Life.reply(self, friend: Friend, plan: Plan) -> Reply {
+  friend.reply(plan.occasion, company(@friends, plan))
+}
+
+pub fn Life.outlook(self, plan: Plan) -> Outlook {
+  var outlook = outlook_for(@you, @friends, @calendar.evenings_left(), plan)
+  if @calendar.is_over() { outlook.obstacle = :life_is_over }
+  outlook
+}
+
+fn Life.reunion(self, guests: [Person]) -> Reunion {
+  Reunion { age: @age(), guests, departed: @departed() }
+}
+
+// The jokes that would come up with these guests, with the best first.
+pub fn Life.tellings(self, guests: [Person]) -> List<Telling> { @book.tellings(@reunion(guests)) }
+
+// Sends the invitations, and spends the evenings with whoever accepts.
+pub fn Life.gather(edit self, plan: Plan) -> Gathering fails Obstacle {
+  spec outlook = old @outlook(plan)
+  claim succeeds == (outlook.obstacle is none)
+  claim if fails { identical(self, old self) }
+  claim if succeeds {
+    result.guests == outlook.guests and result.evenings == outlook.bill.total()
+  }
+
+  claim if succeeds {
+    @calendar.evenings_left() == old @calendar.evenings_left() - result.evenings
+  }
+
+  // Nobody is made to come who wasn't asked, has died or has no time.
+  claim if succeeds {
+    every guest in result.guests {
+      plan.invited.has(guest) and any friend in old @friends {
+        friend.person == guest and friend.has_time_for(plan.occasion)
+      }
+    }
+  }
+
+  // An old joke changes only if a friend who knows it came, and a new one belongs to those who
+  // came.
+  claim if succeeds {
+    every i, joke in @book.jokes {
+      if i < old @book.jokes.size {
+        joke == old @book.jokes[i] or any person in joke.circle { result.guests.has(person) }
+      } else {
+        joke.circle == result.guests
+      }
+    }
+  }
+
+  Outlook { guests, bill, obstacle } = @outlook(plan)
+  if obstacle is some(reason) { fail reason }
+
+  reunion = @reunion(guests)
+  var gathering = Gathering { plan, guests, evenings: bill.total(), retold: @tellings(guests) }
+  is_inspired = @is_inspired(gathering)
+
+  @book.retell(reunion)
+  if is_inspired { gathering.new_joke = @book.coin(plan.occasion, reunion) }
+  host(edit @friends, plan, guests, @seed)
+  @calendar.spend(gathering)
+  gathering
+}
+
+// Whether a gathering that's about to be held will start a new joke.
+fn Life.is_inspired(self, gathering: Gathering) -> Bool {
+  var rng = luck.dice(@seed, :gathering(@age(), @calendar.this_year.size))
+  rng.below(100) < new_joke_chance(gathering.plan.occasion, gathering.retold.size)
+}
+
+// Each guest gives up their evenings, grows fonder of you, and meets the others.
+fn host(edit friends: [Friend], plan: Plan, guests: [Person], seed: Seed) {
+  others = company(friends, plan)
+  for edit friend in friends {
+    if not is_coming(friend, plan, others) { continue }
+    friend.attend(plan.occasion)
+    for guest in guests {
+      friend.meet(guest, luck.chemistry(seed, friend.person, guest))
+    }
+  }
+}
+
+pub fn Life.turn_year(edit self) fails Obstacle {
+  claim fails == old @calendar.is_over()
+  claim if fails { identical(self, old self) }
+  claim if succeeds { @age() == old @age() + 1 and @calendar.evenings_left() == 40 }
+
+  if @calendar.is_over() { fail Obstacle.life_is_over }
+  @calendar.turn()
+  @you.burdens = @you.burdens.a_year_later()
+  @friends = @friends.map(friend => friend.a_year_later())
+}

@@ -1,0 +1,64 @@
+// What would happen if a plan's invitations were sent. The planner shows this, and a life acts on
+// it.
+import ./bill { Bill, You, bill_for }
+import ./friend { Friend }
+import ./people { Person }
+import ./plan { Plan, max_guests }
+
+pub type Obstacle =
+  | nobody_can_come
+  | too_many
+  | strangers(Person, Person)
+  | nobody_to_introduce
+  | too_dear
+  | life_is_over
+
+// Those who are asked and have the time. A friend only weighs these in deciding whether to come.
+pub fn company(friends: [Friend], plan: Plan) -> List<Person> {
+  friends
+    .filter(friend => plan.invited.has(friend.person) and friend.has_time_for(plan.occasion))
+    .map(friend => friend.person)
+}
+
+pub fn is_coming(friend: Friend, plan: Plan, others: [Person]) -> Bool {
+  plan.invited.has(friend.person) and friend.reply(plan.occasion, others) == :yes
+}
+
+// Returns two of these friends who have never met.
+pub fn strangers_among(friends: [Friend]) -> (Person, Person)? {
+  for i, friend in friends {
+    other = friends[i + 1..].first_where(later => not friend.has_met(later.person)) else continue
+    return (friend.person, other.person)
+  }
+
+  none
+}
+
+// Strangers can only be brought together by an introduction, and an introduction needs strangers.
+fn obstacle_among(guests: [Friend], plan: Plan) -> Obstacle? {
+  if plan.invited.size > max_guests { return :too_many }
+  if guests.is_empty() { return :nobody_can_come }
+
+  is_introduction = plan.occasion == :introduction
+  match strangers_among(guests) {
+    some((a, b)) => if is_introduction { none } else { :strangers(a, b) }
+    none => if is_introduction { :nobody_to_introduce } else { none }
+  }
+}
+
+pub data Outlook { guests: List<Person>, bill: Bill, obstacle: Obstacle? }
+
+pub fn outlook_for(you: You, friends: [Friend], evenings_left: Int, plan: Plan) -> Outlook {
+  spec coming = friends.filter(friend => is_coming(friend, plan, company(friends, plan)))
+  claim result.guests == coming.map(friend => friend.person)
+  claim if result.obstacle is none {
+    not result.guests.is_empty() and 0 < result.bill.total() <= evenings_left
+  }
+
+  others = company(friends, plan)
+  guests = friends.filter(friend => is_coming(friend, plan, others))
+  bill = bill_for(you, plan.occasion, guests)
+  var obstacle = obstacle_among(guests, plan)
+  if obstacle is none and bill.total() > evenings_left { obstacle = :too_dear }
+  Outlook { guests: guests.map(guest => guest.person), bill, obstacle }
+}
