@@ -120,17 +120,12 @@ pub fn Friend.attend(edit self, occasion: Occasion) {
 }
 
 // Fondness fades a little every year, whether or not you met.
-pub fn Friend.a_year_later(self) -> Friend {
-  if @is_gone { return self }
-
-  Friend {
-    ..self,
-    age: @age + 1,
-    fondness: @fondness - @fondness / 12,
-    burdens: @burdens.a_year_later(),
-    evenings_given: 0,
-    years_unseen: @years_unseen + 1,
-  }
+pub fn Friend.grow_older(edit self) {
+  @evenings_given = 0
+  @age += 1
+  @years_unseen += 1
+  @fondness -= @fondness / 12
+  @burdens = @burdens.a_year_later()
 }
 
 // New children or work can only be taken on at the start of a year, before any evening is given.
@@ -144,3 +139,7 @@ pub fn Friend.take_on(edit self, burdens: Burdens) {
 pub fn Friend.meet(edit self, other: Person, feeling: Feeling) {
   if other != @person and not @has_met(other) { @feelings[other] = feeling }
 }
+
+pub fn Friend.move_to(edit self, town: Town) { @town = town }
+
+pub fn Friend.pass_away(edit self) { @is_gone = true }

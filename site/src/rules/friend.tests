@@ -29,7 +29,8 @@ test "the fondest friend says no once their evenings are gone, until next year" 
   friend.attend(:visit)
   expect friend.evenings_left() == 1
   expect friend.reply(:visit, [:ada]) == :no_time
-  expect friend.a_year_later().evenings_left() == 8
+  friend.grow_older()
+  expect friend.evenings_left() == 8
 }
 
 test "children and work take evenings away, and retirement gives some back" {
@@ -43,5 +44,6 @@ test "fondness grows with a visit, and fades with a year" {
   var friend = ada(50)
   friend.attend(:visit)
   expect friend.fondness == 58
-  expect friend.a_year_later().fondness == 54
+  friend.grow_older()
+  expect friend.fondness == 54
 }

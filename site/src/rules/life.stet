@@ -1,8 +1,10 @@
 // One whole life. Everything that the player can do is a method here.
 import json { Json }
+import random { Rng }
 import ./bill { You }
 import ./calendar { Calendar, Gathering }
-import ./fate
+import ./crossroads { Crossroads, child_grown_at, say_yes }
+import ./fate { Meeting, News }
 import ./friend { Friend, Reply }
 import ./jokes { JokeBook, Reunion, Telling, new_joke_chance }
 import ./luck { Seed }
@@ -10,12 +12,17 @@ import ./outlook { Obstacle, Outlook, company, is_coming, outlook_for }
 import ./people { Person }
 import ./plan { Plan }
 
+pub data Entry is Json { age: Int, news: News }
+
 pub type Life {
   pub readonly seed: Seed,
   pub readonly friends: List<Friend>,
   pub readonly you: You = You {},
   pub readonly calendar: Calendar = Calendar(),
   pub readonly book: JokeBook = JokeBook(),
+  pub readonly chronicle: List<Entry> = [],
+  // Whether you said yes, at each crossroads that you have passed.
+  pub readonly choices: Map<Crossroads, Bool> = Map(),
 }
 
 pub Life is Json
@@ -32,13 +39,26 @@ pub fn Life.departed(self) -> List<Person> {
   @friends.filter(friend => friend.is_gone).map(friend => friend.person)
 }
 
+// The choice that's waiting for an answer, if there is one.
+pub fn Life.crossroads(self) -> Crossroads? {
+  Crossroads.all.first_where(
+    crossroads => crossroads.age == @age() and not @choices.has(crossroads)
+  )
+}
+
+// Why no evening can be spent and no year can end just now.
+fn Life.pause(self) -> Obstacle? {
+  if @calendar.is_over() { return :life_is_over }
+  if @crossroads() is not none { :undecided } else { none }
+}
+
 pub fn Life.reply(self, friend: Friend, plan: Plan) -> Reply {
   friend.reply(plan.occasion, company(@friends, plan))
 }
 
 pub fn Life.outlook(self, plan: Plan) -> Outlook {
   var outlook = outlook_for(@you, @friends, @calendar.evenings_left(), plan)
-  if @calendar.is_over() { outlook.obstacle = :life_is_over }
+  if @pause() is some(reason) { outlook.obstacle = reason }
   outlook
 }
 
@@ -116,12 +136,39 @@ fn host(edit friends: [Friend], plan: Plan, guests: [Person], seed: Seed) {
 }
 
 pub fn Life.turn_year(edit self) fails Obstacle {
-  claim fails == old @calendar.is_over()
+  claim fails == (old @age() == 90 or old @crossroads() is not none)
   claim if fails { identical(self, old self) }
   claim if succeeds { @age() == old @age() + 1 and @calendar.evenings_left() == 40 }
 
-  if @calendar.is_over() { fail Obstacle.life_is_over }
+  if @pause() is some(reason) { fail reason }
   @calendar.turn()
   @you.burdens = @you.burdens.a_year_later()
-  @friends = @friends.map(friend => friend.a_year_later())
+  if not @calendar.is_over() { @hear_news() }
+}
+
+fn Life.hear_news(edit self) {
+  var rng = luck.dice(@seed, :year(@age()))
+  for news in fate.age_friends(edit @friends, edit rng) { @record(news) }
+  if fate.meeting_at(@age(), @friends, edit rng) is some(meeting) { @welcome(meeting, edit rng) }
+  if @age() == child_grown_at and @choices.get(:child) == true { @welcome(:grown_up, edit rng) }
+}
+
+fn Life.welcome(edit self, meeting: Meeting, edit rng: Rng) {
+  news = fate.welcome(edit @friends, meeting, @age(), @you.town, edit rng) else return
+  @record(news)
+}
+
+fn Life.record(edit self, news: News) { @chronicle.push(Entry { age: @age(), news }) }
+
+// Answers a crossroads. This does nothing unless it's the one that's waiting.
+pub fn Life.choose(edit self, crossroads: Crossroads, is_yes: Bool) {
+  if @crossroads() != crossroads { return }
+  @choices[crossroads] = is_yes
+  if not is_yes { return }
+
+  say_yes(edit @you, crossroads, @friends)
+  if crossroads == :city_job {
+    var rng = luck.dice(@seed, :colleagues)
+    for _ in 0..2 { @welcome(:at_work, edit rng) }
+  }
 }

@@ -6,6 +6,17 @@ fn plan_for(life: Life, occasion: Occasion, positions: [Int]) -> Plan {
   Plan { occasion, invited: positions.map(i => life.friends[i].person) }
 }
 
+// A life in which nobody is ever invited, stopped before any choice that comes at this age.
+fn idle_until(age: Int, seed: Seed, says_yes: Bool) -> Life {
+  var life = Life(seed)
+  while life.age() < age {
+    if life.crossroads() is some(crossroads) { life.choose(crossroads, says_yes) }
+    life.turn_year()
+  }
+
+  life
+}
+
 test "a life begins at twenty, with four acquaintances and forty evenings" (seed: Seed) {
   life = Life(seed)
   expect life.age() == 20 and life.calendar.evenings_left() == 40
@@ -53,9 +64,48 @@ test "a gathering that nobody accepts, or that you can't afford, doesn't happen"
 }
 
 test "nothing more happens at ninety" {
-  var life = Life(1)
-  for _ in 0..70 { life.turn_year() }
+  var life = idle_until(90, 1, says_yes: false)
   expect life.age() == 90
   expect life.turn_year() fails Obstacle.life_is_over
   expect life.gather(plan_for(life, :visit, [0])) fails Obstacle.life_is_over
+}
+
+test "a crossroads holds up the year until it's answered, and is answered once" {
+  var life = idle_until(27, 1, says_yes: false)
+  expect life.turn_year() fails Obstacle.undecided
+  expect life.gather(plan_for(life, :visit, [0])) fails Obstacle.undecided
+
+  life.choose(:child, true)
+  expect life.crossroads() == :city_job and life.you == You {}
+
+  friends_before = life.friends.size
+  life.choose(:city_job, true)
+  life.choose(:city_job, true)
+  expect life.you.town == :kingsbridge and life.you.burdens.work == 4
+  expect life.friends[friends_before..].map(friend => friend.town) == [:kingsbridge, :kingsbridge]
+}
+
+test "a child costs an evening a time for twelve years, and is a friend from eighteen" {
+  expect idle_until(43, 1, says_yes: true).you.burdens.has_children()
+  expect not idle_until(44, 1, says_yes: true).you.burdens.has_children()
+  expect idle_until(49, 1, says_yes: true).friend(:robin) is none
+  expect idle_until(50, 1, says_yes: true).friend(:robin)?.age == 18
+  expect idle_until(50, 1, says_yes: false).friend(:robin) is none
+}
+
+test "the news is true of the friends that it's about" (seed: Seed, says_yes: Bool) {
+  life = idle_until(90, seed, says_yes)
+  expect Set.of(life.friends.map(friend => friend.person)).size == life.friends.size
+
+  for friend in life.friends {
+    expect friend.is_gone == life.chronicle.any(entry => entry.news == :dies(friend.person))
+    var town = friend.town
+    for entry in life.chronicle {
+      if entry.news is :moves(person, destination) and person == friend.person {
+        town = destination
+      }
+    }
+
+    expect friend.town == town
+  }
 }

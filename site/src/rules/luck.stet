@@ -6,11 +6,18 @@ import ./people { Person }
 pub type Seed = u32
 
 // Each question has its own stream of numbers, so asking one doesn't change the answer to another.
-pub type Question = opening | gathering(age: Int, number: Int) | chemistry(Person, Person)
+pub type Question =
+  | opening
+  | year(age: Int)
+  | colleagues
+  | gathering(age: Int, number: Int)
+  | chemistry(Person, Person)
 
 pub fn dice(seed: Seed, question: Question) -> Rng {
   index = match question {
     :opening => 0
+    :colleagues => 1
+    :year(age) => age
     :gathering(age, number) => 10_000 + age * 100 + number
     :chemistry(a, b) => 20_000 + min(Int(a), Int(b)) * 100 + max(Int(a), Int(b))
   }

@@ -11,6 +11,7 @@ pub type Obstacle =
   | strangers(Person, Person)
   | nobody_to_introduce
   | too_dear
+  | undecided
   | life_is_over
 
 // Those who are asked and have the time. A friend only weighs these in deciding whether to come.
