@@ -3,6 +3,7 @@ import json { Json }
 import random { Rng }
 import ./bill { You }
 import ./calendar { Calendar, Gathering }
+import ./creases { Circle, Crease, circles, etch, max_creases }
 import ./crossroads { Crossroads, child_grown_at, say_yes }
 import ./fate { Meeting, News }
 import ./friend { Friend, Reply }
@@ -20,10 +21,17 @@ pub type Life {
   pub readonly you: You = You {},
   pub readonly calendar: Calendar = Calendar(),
   pub readonly book: JokeBook = JokeBook(),
+  pub readonly creases: List<Crease> = [],
   pub readonly chronicle: List<Entry> = [],
   // Whether you said yes, at each crossroads that you have passed.
   pub readonly choices: Map<Crossroads, Bool> = Map(),
 }
+  // Every crease can be traced to a circle of friends with whom you share a joke.
+  // allow(slow-guard): There are at most forty creases.
+  claim every crease in @creases {
+    any joke in @book.jokes { joke.circle == crease.circle }
+  }
+  claim @creases.size <= max_creases
 
 pub Life is Json
 
@@ -34,6 +42,8 @@ pub fn Life.age(self) -> Int { @calendar.age() }
 pub fn Life.friend(self, person: Person) -> read Friend? {
   @friends.first_where(friend => friend.person == person)
 }
+
+pub fn Life.circles(self) -> List<Circle> { circles(@book.jokes, @creases) }
 
 pub fn Life.departed(self) -> List<Person> {
   @friends.filter(friend => friend.is_gone).map(friend => friend.person)
@@ -112,6 +122,7 @@ pub fn Life.gather(edit self, plan: Plan) -> Gathering fails Obstacle {
 
   @book.retell(reunion)
   if is_inspired { gathering.new_joke = @book.coin(plan.occasion, reunion) }
+  etch(edit @creases, @book.jokes, @age())
   host(edit @friends, plan, guests, @seed)
   @calendar.spend(gathering)
   gathering

@@ -1,0 +1,69 @@
+// How laughter becomes the lines on a face.
+import json { Json }
+import ./jokes { Joke }
+import ./people { Person }
+
+pub const max_creases = 40
+
+// `age` is when it first showed.
+pub data Crease is Json { circle: List<Person>, age: Int }
+
+// The laughs that a life needs before its face has this many creases. Old jokes pay far more than
+// new ones, so the steps grow to keep the lines coming slowly.
+pub fn laughs_for(creases: Int) -> Int { 12 * creases * creases }
+
+pub fn laughs_of(jokes: [Joke], circle: [Person]) -> Int {
+  jokes.sum(joke => if joke.circle == circle { joke.laughs } else { 0 })
+}
+
+// The next crease goes to the circle that has the most laughter not yet shown. This is how seats
+// are shared out by the Sainte-Laguë method, which is fair to small circles.
+fn next_circle(jokes: [Joke], creases: [Crease]) -> List<Person> {
+  proved require not jokes.is_empty()
+  claim any joke in jokes { joke.circle == result }
+
+  best = jokes.find_max_by(joke => {
+    laughs_of(jokes, joke.circle) / (2 * creases.count(crease => crease.circle == joke.circle) + 1)
+  })
+
+  jokes[best else panic("there's at least one joke")].circle
+}
+
+// Adds the creases that the jokes' laughs have earned.
+pub fn etch(edit creases: List<Crease>, jokes: [Joke], age: Int) {
+  spec total = jokes.sum(joke => joke.laughs)
+  claim creases.size >= old creases.size and every i, crease in old creases { creases[i] == crease }
+  claim every i in old creases.size..creases.size {
+    any joke in jokes { joke.circle == creases[i].circle }
+  }
+
+  // No crease comes early, and none that's due is left out.
+  claim creases.size == old creases.size or total >= laughs_for(creases.size)
+  claim creases.size >= max_creases or total < laughs_for(creases.size + 1)
+  claim creases.size <= max(old creases.size, max_creases)
+
+  laughs = jokes.sum(joke => joke.laughs)
+  while creases.size < max_creases and laughs >= laughs_for(creases.size + 1) {
+    creases.push(Crease { circle: next_circle(jokes, creases), age })
+  }
+}
+
+// Everything that one group of friends has left you. Jokes and creases are given by position.
+pub data Circle { people: List<Person>, laughs: Int, jokes: List<Int>, creases: List<Int> }
+
+// The circles, in the order that they first had a joke.
+pub fn circles(jokes: [Joke], creases: [Crease]) -> List<Circle> {
+  var found = Map<List<Person>, Circle>()
+  for i, joke in jokes {
+    empty = Circle { people: joke.circle, laughs: 0, jokes: [], creases: [] }
+    edit circle = found.get_or_insert(joke.circle, empty)
+    circle.laughs += joke.laughs
+    circle.jokes.push(i)
+  }
+
+  for i, crease in creases {
+    if edit found.get(crease.circle) is some(circle) { circle.creases.push(i) }
+  }
+
+  found.values()
+}
