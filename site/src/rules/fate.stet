@@ -23,6 +23,8 @@ pub type News =
 
 pub News is Json
 
+pub fn News.is_momentous(self) -> Bool { self is :arrives(_, _) | :dies(_) }
+
 pub const childhood_years = 12
 
 // A friend who is this fond of you may bring a friend of theirs into your life.

@@ -12,6 +12,7 @@ import ./luck { Seed }
 import ./outlook { Obstacle, Outlook, company, is_coming, outlook_for }
 import ./people { Person }
 import ./plan { Plan }
+import ./traditions { Tradition, due, mark_kept, repeat_of, without }
 
 pub data Entry is Json { age: Int, news: News }
 
@@ -22,6 +23,7 @@ pub type Life {
   pub readonly calendar: Calendar = Calendar(),
   pub readonly book: JokeBook = JokeBook(),
   pub readonly creases: List<Crease> = [],
+  pub readonly traditions: List<Tradition> = [],
   pub readonly chronicle: List<Entry> = [],
   // Whether you said yes, at each crossroads that you have passed.
   pub readonly choices: Map<Crossroads, Bool> = Map(),
@@ -124,6 +126,7 @@ pub fn Life.gather(edit self, plan: Plan) -> Gathering fails Obstacle {
   if is_inspired { gathering.new_joke = @book.coin(plan.occasion, reunion) }
   etch(edit @creases, @book.jokes, @age())
   host(edit @friends, plan, guests, @seed)
+  mark_kept(edit @traditions, gathering, @age())
   @calendar.spend(gathering)
   gathering
 }
@@ -146,15 +149,62 @@ fn host(edit friends: [Friend], plan: Plan, guests: [Person], seed: Seed) {
   }
 }
 
+pub fn Life.has_tradition(self, plan: Plan) -> Bool {
+  @traditions.any(tradition => tradition.plan == plan)
+}
+
+// Makes a tradition of one of this year's gatherings.
+pub fn Life.start_tradition(edit self, gathering: Gathering) {
+  plan = repeat_of(gathering)
+  if @has_tradition(plan) or not @calendar.this_year.has(gathering) { return }
+  @traditions.push(Tradition { plan, last_kept: @age() })
+}
+
+pub fn Life.end_tradition(edit self, plan: Plan) {
+  @traditions.retain(tradition => tradition.plan != plan)
+}
+
+// Holds each tradition that's due. One that can't be held is simply missed this year.
+fn Life.keep_traditions(edit self) -> List<Gathering> {
+  claim @age() == old @age()
+
+  var held = List<Gathering>()
+  for plan in due(@traditions, @age()) {
+    invariant @age() == old @age()
+
+    // An earlier one may have brought just these people together.
+    if not due(@traditions, @age()).has(plan) { continue }
+    held.push(@gather(plan) catch _ { continue })
+  }
+
+  held
+}
+
+// The gatherings that your traditions would hold, if the year ended now.
+pub fn Life.pencilled_in(self) -> List<Gathering> {
+  var rehearsal = copy self
+  rehearsal.keep_traditions()
+}
+
+// Keeps your traditions with the evenings that are left, and begins the next year.
 pub fn Life.turn_year(edit self) fails Obstacle {
   claim fails == (old @age() == 90 or old @crossroads() is not none)
   claim if fails { identical(self, old self) }
   claim if succeeds { @age() == old @age() + 1 and @calendar.evenings_left() == 40 }
 
   if @pause() is some(reason) { fail reason }
+  _ = @keep_traditions()
   @calendar.turn()
   @you.burdens = @you.burdens.a_year_later()
   if not @calendar.is_over() { @hear_news() }
+}
+
+// Turns up to this many years, but stops at one that deserves your attention.
+pub fn Life.drift(edit self, years: Int) {
+  for _ in 0..years {
+    @turn_year() catch _ { return }
+    if @chronicle.any(entry => entry.age == @age() and entry.news.is_momentous()) { return }
+  }
 }
 
 fn Life.hear_news(edit self) {
@@ -162,6 +212,7 @@ fn Life.hear_news(edit self) {
   for news in fate.age_friends(edit @friends, edit rng) { @record(news) }
   if fate.meeting_at(@age(), @friends, edit rng) is some(meeting) { @welcome(meeting, edit rng) }
   if @age() == child_grown_at and @choices.get(:child) == true { @welcome(:grown_up, edit rng) }
+  @traditions = without(@traditions, @departed())
 }
 
 fn Life.welcome(edit self, meeting: Meeting, edit rng: Rng) {

@@ -109,3 +109,34 @@ test "the news is true of the friends that it's about" (seed: Seed, says_yes: Bo
     expect friend.town == town
   }
 }
+
+test "a tradition is kept once a year, whether by hand or at the year's end" {
+  var life = Life(1)
+  gathering = life.gather(plan_for(life, :introduction, [0, 2]))
+  life.start_tradition(gathering)
+  life.start_tradition(gathering)
+  expect life.traditions.map(tradition => tradition.plan) == [plan_for(life, :visit, [0, 2])]
+  expect life.pencilled_in() == []
+
+  life.turn_year()
+  expect life.pencilled_in().map(held => held.guests) == [gathering.guests]
+  life.turn_year()
+  _ = life.gather(plan_for(life, :visit, [0, 2]))
+  life.turn_year()
+  life.end_tradition(plan_for(life, :visit, [0, 2]))
+  life.turn_year()
+  expect life.calendar.past.map(year => year.gatherings) == [1, 1, 1, 0]
+}
+
+test "drifting stops when someone arrives, at a crossroads, and at ninety" {
+  var life = idle_until(22, 1, says_yes: false)
+  life.drift(5)
+  expect life.age() == 25
+  life.drift(5)
+  life.drift(5)
+  expect life.age() == 27
+
+  life = idle_until(89, 1, says_yes: false)
+  life.drift(5)
+  expect life.age() == 90
+}
