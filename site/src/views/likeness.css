@@ -1,0 +1,24 @@
+.frame {
+  border-radius: 50%;
+  padding: 3%;
+  background: linear-gradient(140deg, #ecd08c, #b98a3c 35%, #e6c57c 60%, #9d6f2b);
+  box-shadow: 0 0 0 1px #8a6226, 0 14px 30px -14px #3b241288;
+}
+
+svg {
+  display: block;
+  width: 100%;
+  border-radius: 50%;
+  background: radial-gradient(circle at 40% 30%, #f4f1e2, #b9cfc6);
+  box-shadow: 0 0 0 2px #8a6226;
+}
+
+.crease { stroke-linejoin: round; animation: appear 1.5s }
+.reach { fill: transparent; stroke: transparent; stroke-width: 8 }
+.halo { fill: none; stroke: #fffaf0; stroke-width: 3.2; opacity: 0; transition: opacity 0.25s }
+.ink { fill: currentColor; stroke: currentColor; stroke-width: 0; transition: all 0.25s }
+.halo, .ink { pointer-events: none }
+.lit .halo { opacity: 0.7 }
+.lit .ink { stroke-width: 1.2 }
+
+@keyframes appear { from { opacity: 0 } }
