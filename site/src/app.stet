@@ -1,12 +1,14 @@
-import ./game
+import widgets/tooltips
+import ./session
 import ./views/play { Play }
 import ./views/welcome { Welcome }
 
 view Page() {
   <div class="light">
-    match game.current {
+    match session.current {
       none => <Welcome/>
       some(current) => <Play game={current}/>
     }
+    <tooltips.Tooltips/>
   </div>
 }

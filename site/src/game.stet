@@ -1,18 +1,6 @@
-// The game that's being played, which is saved in the browser after every move.
 import json { Json }
-import storage
 import ./art/looks { Look }
 import ./rules/life { Life }
 
+// A life, and whose it is.
 pub data Game is Json { name: Text, look: Look, life: Life }
-
-data Save is Json { game: Game? = none }
-
-live save = storage.slot("laugh-lines", Save {})
-
-pub live current: Game? = @save.value.game
-
-pub fn begin(name: Str, look: Look) {
-  game = Game { name: name.trim(), look, life: Life(u32(Random.below(1_000_000_000))) }
-  @save.set(Save { game })
-}

@@ -26,6 +26,7 @@ pub view Likeness(
         shows_color = is_lit or (is_colored and spotlight is none)
         <g
           class="crease"
+          role="presentation"
           class.lit={is_lit}
           on.pointerenter={on.point(line.circle)}
           on.pointerleave={on.point(none)}

@@ -2,7 +2,7 @@
 import ../art/lines { lines_of }
 import ../art/looks { Hair, Haircut, Look, Skin }
 import ../art/shapes { rgb }
-import ../game
+import ../session
 import ../rules/creases { Circle }
 import ./likeness { Likeness }
 
@@ -42,7 +42,7 @@ pub view Welcome() {
         "You are twenty, with a few acquaintances and forty free evenings a year. Spend them well. "
         "The jokes you make now can still be paying at ninety, and by then it will show."
       </p>
-      <form on.submit={game.begin(@name, @look)}>
+      <form on.submit={session.begin(@name, @look)}>
         <LookPicker look={edit @look}/>
         <label>"Your name, for the portrait" <input maxlength="24" value={edit @name}/></label>
         <button class="primary">"Begin at twenty"</button>

@@ -1,0 +1,23 @@
+import test_tabs { css }
+import ../helpers { open_life }
+import ../rules/life { Life }
+
+with test_tabs
+
+test "the map shows each friend's free evenings and fondness, and how far each town is" {
+  tab = open_life(Life(1))
+  expect tab.texts(css(".token")) == ["Otto 8", "Kofi 9", "Mateo 10", "Jun 12"]
+  expect tab.attribute(css(`[aria-label="Invite Kofi"] circle`), "stroke-dasharray") == "32 100"
+  expect tab.texts(css(".town")) == [
+    "Larkfield You live here", "Highcombe +2 evenings", "Saltby +2 evenings",
+    "Kingsbridge +2 evenings", "Port Lumen +5 evenings",
+  ]
+}
+
+test "picking a friend shows whom they know, and picking them again undoes it" {
+  tab = open_life(Life(1))
+  tab.click("Invite Otto")
+  expect tab.count(css(".thread-likes")) == 1 and tab.count(css(".thread")) == 1
+  tab.click("Invite Otto")
+  expect tab.count(css(".thread")) == 0
+}

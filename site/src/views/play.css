@@ -1,0 +1,15 @@
+.play {
+  display: grid;
+  grid-template:
+    "year year year" auto
+    "you world desk" auto
+    "you books books" 1fr / 15.5rem minmax(0, 1fr) 23rem;
+  gap: 1rem 1.25rem;
+  align-items: start;
+  max-width: 94rem;
+  margin: auto;
+  padding: 0 1.25rem 3rem;
+}
+
+.you { grid-area: you }
+.world { grid-area: world }

@@ -1,0 +1,27 @@
+// How the page puts people and numbers into words.
+import ./rules/friend { Fondness }
+import ./rules/people { Person }
+
+// Joins words as in "Ada, Dev and Wen".
+pub fn listed(words: [Text]) -> Text {
+  last = words.last() else return ""
+  if words.size == 1 { last } else { "{words[..words.size - 1].join(", ")} and {last}" }
+}
+
+pub fn names(people: [Person]) -> Text { listed(people.map(person => Text(person.first_name))) }
+
+expect names([]) == ""
+  and names([:ada]) == "Ada"
+  and names([:ada, :dev, :wen]) == "Ada, Dev and Wen"
+
+pub fn evenings(count: Int) -> Text { count.with_noun("evening", "evenings") }
+pub fn laughs(count: Int) -> Text { count.with_noun("laugh", "laughs") }
+pub fn years(count: Int) -> Text { count.with_noun("year", "years") }
+
+// The steps are where a friend starts to accept company, and then trips.
+pub table closeness(fondness: Fondness) -> Str {
+  0..=24  => "Distant"
+  25..=54 => "Friendly"
+  55..=79 => "Close"
+  else    => "Dear"
+}
