@@ -21,6 +21,25 @@
 
 h1, h2, h3 { font-family: var(--font-heading); font-weight: 600; letter-spacing: -0.01em }
 
+/* A sheet of paper on the desk. */
+.note {
+  display: grid;
+  gap: 0.65rem;
+  padding: 1rem 1.15rem;
+  border-radius: 14px;
+  background: var(--card);
+  box-shadow: 0 0 0 1px var(--border), 0 8px 18px -14px #3b241288;
+  animation: settle 0.3s;
+}
+
+.note :where(h2, h3, p) { margin: 0 }
+.note h2 { font-size: 1.45rem; line-height: 1.15 }
+.note h3 { font: 600 0.93rem var(--font-sans); letter-spacing: 0 }
+.note footer { display: flex; flex-wrap: wrap; gap: 0.5rem }
+.hint { font-size: 0.87rem; line-height: 1.35; color: var(--muted-foreground) }
+
+@keyframes settle { from { opacity: 0; translate: 0 6px } }
+
 @media (prefers-reduced-motion: reduce) {
   *, ::before, ::after { animation: none !important; transition: none !important }
 }

@@ -5,21 +5,57 @@ import ./art/looks { Look }
 import ./game { Game }
 import ./rules/life { Life }
 import ./rules/people { Person }
+import ./rules/plan { Occasion, Plan }
 
 data Save is Json { game: Game? = none }
 
-live save = storage.slot("laugh-lines", Save {})
+live save = storage.slot("laugh-lines", Save {}, on.outside_change: clear_desk())
 
 pub live current: Game? = @save.value.game
+
+// What's on the desk beside the map. None of it is saved.
+var picked: List<Person> = []
+var preferred = Occasion.visit
+
+// The invitation that's being written, if anyone has been picked.
+pub live draft: Plan? = if @current is some(game) and not @picked.is_empty() {
+  game.life.plan_with(@picked, @preferred)
+} else {
+  none
+}
+
+pub fn clear_desk() {
+  @picked = []
+  @preferred = :visit
+}
 
 pub fn begin(name: Str, look: Look) {
   game = Game { name: name.trim(), look, life: Life(u32(Random.below(1_000_000_000))) }
   @save.set(Save { game })
+  clear_desk()
 }
 
-// The friends whom you're thinking of inviting.
-pub var picked: List<Person> = []
+fn change_life(change: pure fn(edit Life)) {
+  @save.change(saved => if edit saved.game is some(game) { change(edit game.life) })
+}
 
 pub fn toggle(person: Person) {
   if @picked.has(person) { @picked.retain(other => other != person) } else { @picked.push(person) }
+}
+
+pub fn prefer(occasion: Occasion) { @preferred = occasion }
+
+// The button is disabled for a plan that can't be held, so this only fails if another tab has just
+// spent the evenings. Then the planner stays open, and says why.
+pub fn send(plan: Plan) {
+  @save.change(saved => if edit saved.game is some(game) { _ = game.life.gather(plan) }) catch _ {
+    return
+  }
+
+  clear_desk()
+}
+
+pub fn pass_years(years: Int) {
+  change_life(life => life.drift(years))
+  clear_desk()
 }

@@ -1,6 +1,7 @@
 // How the page puts people and numbers into words.
 import ./rules/friend { Fondness }
 import ./rules/people { Person }
+import ./rules/plan { Occasion }
 
 // Joins words as in "Ada, Dev and Wen".
 pub fn listed(words: [Text]) -> Text {
@@ -24,4 +25,12 @@ pub table closeness(fondness: Fondness) -> Str {
   25..=54 => "Friendly"
   55..=79 => "Close"
   else    => "Dear"
+}
+
+pub fn gathering_title(occasion: Occasion, people: [Person]) -> Text {
+  match occasion {
+    :visit => "A visit with {names(people)}"
+    :introduction => "Introducing {names(people)}"
+    :trip => "A trip with {names(people)}"
+  }
 }

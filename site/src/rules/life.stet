@@ -9,9 +9,9 @@ import ./fate { Meeting, News }
 import ./friend { Friend, Reply }
 import ./jokes { JokeBook, Reunion, Telling, new_joke_chance }
 import ./luck { Seed }
-import ./outlook { Obstacle, Outlook, company, is_coming, outlook_for }
+import ./outlook { Obstacle, Outlook, company, is_coming, outlook_for, strangers_among }
 import ./people { Person }
-import ./plan { Plan }
+import ./plan { Occasion, Plan }
 import ./traditions { Tradition, due, mark_kept, repeat_of, without }
 
 pub data Entry is Json { age: Int, news: News }
@@ -62,6 +62,21 @@ pub fn Life.crossroads(self) -> Crossroads? {
 fn Life.pause(self) -> Obstacle? {
   if @calendar.is_over() { return :life_is_over }
   if @crossroads() is not none { :undecided } else { none }
+}
+
+// The plan for these people. It's an introduction if any of them are strangers, and otherwise the
+// visit or trip that you prefer. They're always listed in one order, so that plans can be compared.
+pub fn Life.plan_with(self, people: [Person], preferred: Occasion) -> Plan {
+  asked = @friends.filter(friend => people.has(friend.person) and not friend.is_gone)
+  occasion: Occasion = if strangers_among(asked) is not none {
+    :introduction
+  } else if preferred == :trip {
+    :trip
+  } else {
+    :visit
+  }
+
+  Plan { occasion, invited: asked.map(friend => friend.person) }
 }
 
 pub fn Life.reply(self, friend: Friend, plan: Plan) -> Reply {

@@ -13,3 +13,4 @@
 
 .you { grid-area: you }
 .world { grid-area: world }
+.desk { grid-area: desk; display: grid; gap: 1rem; outline: none }

@@ -1,0 +1,128 @@
+// The invitation that's being written: who would come, what it would cost, and what you'd laugh at.
+import ../game { Game }
+import ../rules/bill { Bill }
+import ../rules/friend { Friend, Reply }
+import ../rules/jokes { new_joke_chance }
+import ../rules/life { Life }
+import ../rules/outlook { Obstacle, Outlook }
+import ../rules/plan { Occasion, Plan, max_guests }
+import ../session
+import ../wording { evenings, gathering_title }
+import ./cameo { Cameo }
+import ./tellings { Tellings }
+
+pub view Planner(game: Game, plan: Plan) {
+  live outlook = game.life.outlook(plan)
+
+  <article class="note planner">
+    <h2>{gathering_title(plan.occasion, plan.invited)}</h2>
+    <Occasions chosen={plan.occasion}/>
+    <ul class="guests">
+      for friend in game.life.friends key friend.person {
+        if not plan.invited.has(friend.person) { continue }
+        reply = game.life.reply(friend, plan)
+        <li class.declines={reply != :yes}>
+          <Cameo game={game} person={friend.person}/>
+          <p><b>{friend.person.first_name}</b>" {answer(friend, reply, plan)}"</p>
+        </li>
+      }
+    </ul>
+    if @outlook.obstacle is none | some(:too_dear) {
+      <Prospects life={game.life} plan={plan} outlook={@outlook}/>
+    }
+    if @outlook.obstacle is some(obstacle) {
+      <p class="obstacle" role="status">{explain(obstacle, game.life, @outlook.bill)}</p>
+    }
+    <footer>
+      <button
+        class="primary"
+        disabled={@outlook.obstacle is not none}
+        on.click={session.send(plan)}
+      >
+        if @outlook.obstacle is none {
+          "Spend {evenings(@outlook.bill.total())}"
+        } else {
+          "Not this time"
+        }
+      </button>
+      <button class="ghost" on.click={session.clear_desk()}>"Never mind"</button>
+    </footer>
+  </article>
+}
+
+table label(occasion: Occasion) -> Str {
+  :visit        => "Visit"
+  :introduction => "Introduction"
+  :trip         => "Trip"
+}
+
+table advice(occasion: Occasion) -> Str {
+  :visit        => "The cheapest way to keep a friend, and a joke, going."
+  :introduction => "Some of them have never met. That always starts a joke."
+  :trip         => "For close friends. A joke born on a trip pays double for life."
+}
+
+// Whether it's an introduction follows from who is asked, so only the other two can be chosen.
+view Occasions(chosen: Occasion) {
+  <div class="segmented" role="group" aria-label="Occasion">
+    for occasion in Occasion.all {
+      <button
+        aria-pressed={occasion == chosen}
+        disabled={(occasion == :introduction) != (chosen == :introduction)}
+        on.click={session.prefer(occasion)}
+      >
+        {label(occasion)}
+      </button>
+    }
+  </div>
+  <p class="hint">{advice(chosen)}</p>
+}
+
+fn answer(friend: Friend, reply: Reply, plan: Plan) -> Text {
+  match reply {
+    :yes => if friend.fondness >= 55 { "would love to." } else { "will come." }
+    :gone => "is gone."
+    :no_time => "has {evenings(friend.evenings_left())} free this year, and would need {plan.occasion.guest_evenings}."
+    :put_off(other) => "would rather not, if {other.first_name} is asked."
+    :not_close_enough => "doesn't feel close enough yet. Try a visit, just the two of you."
+  }
+}
+
+fn explain(obstacle: Obstacle, life: Life, bill: Bill) -> Text {
+  match obstacle {
+    :nobody_can_come => "Nobody would come."
+    :too_many => "There's only room for {max_guests} guests."
+    :strangers(a, b) => "{a.first_name} and {b.first_name} have to be introduced first."
+    :nobody_to_introduce => "Among those who'd come, there's nobody to introduce."
+    :too_dear =>
+      "That takes {evenings(bill.total())}, and you have {life.calendar.evenings_left()} left."
+    :undecided => "You have something to decide first."
+    :life_is_over => "Your evenings have all been spent."
+  }
+}
+
+// The parts of a bill, as in "4 together + 2 for travel".
+fn itemized(bill: Bill) -> Text {
+  parts = [
+    (bill.company, "together"),
+    (bill.travel, "for travel"),
+    (bill.children, "for children"),
+    (bill.work, "for work"),
+  ]
+  parts.filter(part => part.0 > 0).map(part => "{part.0} {part.1}").join(" + ")
+}
+
+view Prospects(life: Life, plan: Plan, outlook: Outlook) {
+  live tellings = life.tellings(outlook.guests)
+  live chance = new_joke_chance(plan.occasion, @tellings.size)
+
+  <Tellings life={life} tellings={@tellings} heading="Sure to come up"/>
+  <dl class="terms">
+    <dt>"New joke"</dt>
+    <dd class="chance">
+      if @chance == 100 { "Certain" } else { "{@chance}% chance" }
+    </dd>
+    <dt>"Evenings"</dt>
+    <dd class="bill">{itemized(outlook.bill)}</dd>
+  </dl>
+}
