@@ -4,6 +4,7 @@ import test_tabs { BrowserTab, open_blank_tab }
 import ./art/looks { Look }
 import ./game { Game }
 import ./rules/life { Life }
+import ./rules/player { lived_until }
 
 pub fn open_life(life: Life) -> BrowserTab {
   tab = open_blank_tab()
@@ -12,3 +13,5 @@ pub fn open_life(life: Life) -> BrowserTab {
   tab.visit("/")
   tab
 }
+
+pub fn open_at(age: Int, seed: u32) -> BrowserTab { open_life(lived_until(age, seed)) }

@@ -3,9 +3,11 @@ import json { Json }
 import storage
 import ./art/looks { Look }
 import ./game { Game }
+import ./rules/calendar { Gathering }
 import ./rules/life { Life }
 import ./rules/people { Person }
 import ./rules/plan { Occasion, Plan }
+import ./rules/traditions { repeat_of }
 
 data Save is Json { game: Game? = none }
 
@@ -16,6 +18,7 @@ pub live current: Game? = @save.value.game
 // What's on the desk beside the map. None of it is saved.
 var picked: List<Person> = []
 var preferred = Occasion.visit
+pub var scene: Gathering? = none
 
 // The invitation that's being written, if anyone has been picked.
 pub live draft: Plan? = if @current is some(game) and not @picked.is_empty() {
@@ -27,6 +30,7 @@ pub live draft: Plan? = if @current is some(game) and not @picked.is_empty() {
 pub fn clear_desk() {
   @picked = []
   @preferred = :visit
+  @scene = none
 }
 
 pub fn begin(name: Str, look: Look) {
@@ -40,7 +44,16 @@ fn change_life(change: pure fn(edit Life)) {
 }
 
 pub fn toggle(person: Person) {
+  @scene = none
   if @picked.has(person) { @picked.retain(other => other != person) } else { @picked.push(person) }
+}
+
+// Opens the planner with a plan filled in.
+pub fn propose(plan: Plan) {
+  clear_desk()
+  @picked = plan.invited
+  @preferred = plan.occasion
+  Window.focus("desk")
 }
 
 pub fn prefer(occasion: Occasion) { @preferred = occasion }
@@ -48,12 +61,26 @@ pub fn prefer(occasion: Occasion) { @preferred = occasion }
 // The button is disabled for a plan that can't be held, so this only fails if another tab has just
 // spent the evenings. Then the planner stays open, and says why.
 pub fn send(plan: Plan) {
-  @save.change(saved => if edit saved.game is some(game) { _ = game.life.gather(plan) }) catch _ {
+  held = @save.change(saved => {
+    if edit saved.game is some(game) { some(game.life.gather(plan)) } else { none }
+  }) catch _ {
     return
   }
 
   clear_desk()
+  @scene = held
+  Window.focus("desk")
 }
+
+pub fn set_tradition(gathering: Gathering, is_wanted: Bool) {
+  if is_wanted {
+    change_life(life => life.start_tradition(gathering))
+  } else {
+    end_tradition(repeat_of(gathering))
+  }
+}
+
+pub fn end_tradition(plan: Plan) { change_life(life => life.end_tradition(plan)) }
 
 pub fn pass_years(years: Int) {
   change_life(life => life.drift(years))

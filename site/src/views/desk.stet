@@ -2,7 +2,14 @@
 import ../game { Game }
 import ../session
 import ./planner { Planner }
+import ./scene { Scene }
+import ./traditions { Traditions }
 
 pub view Desk(game: Game) {
-  if session.draft is some(plan) { <Planner game={game} plan={plan}/> }
+  if session.draft is some(plan) {
+    <Planner game={game} plan={plan}/>
+  } else if session.scene is some(gathering) {
+    <Scene game={game} gathering={gathering}/>
+  }
+  <Traditions game={game}/>
 }

@@ -1,0 +1,27 @@
+.picture { display: block; width: calc(100% + 2.3rem); max-width: none; margin: -1rem -1.15rem 0; border-radius: 14px 14px 0 0 }
+.picture-visit { background: #c9785a }
+.picture-introduction { background: linear-gradient(#35325e, #7a5a7e) }
+.picture-trip { background: linear-gradient(#f0a27c, #fbe0a6 70%) }
+
+.window { fill: #2d3156; stroke: #f6e3c4; stroke-width: 3 }
+.moon, .bulb { fill: #ffe29a }
+.bulb { stroke: #ffe29a44; stroke-width: 7 }
+.lamplight { fill: #ffdf9a55 }
+.lamp { fill: #2f5d62 }
+.string { fill: none; stroke: #1f1d3a; stroke-width: 1.5 }
+.sun { fill: #fff4cf }
+.far-hills { fill: #a1809b }
+.lake { fill: #7fb0b8 }
+.ledge { fill: #7a4e34 }
+.picture-trip .ledge { fill: #6f8f55 }
+.cup { fill: #fff6e2 }
+
+.laugher { transform-origin: 0 480px; animation: laugh 0.34s 8 alternate ease-in-out }
+@keyframes laugh { to { transform: translateY(22px) rotate(3deg) } }
+
+.new-joke { display: grid; gap: 0.2rem; padding: 0.7rem 0.85rem; border-radius: 10px; background: #fdefc8 }
+.new-joke h3 { display: flex; justify-content: space-between }
+.new-joke h3 span { color: var(--primary) }
+.title { font: italic 600 1.5rem/1.2 var(--font-heading) }
+.story { font: 1.1rem/1.3 var(--font-heading) }
+footer { align-items: center; justify-content: space-between }

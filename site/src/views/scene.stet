@@ -1,0 +1,114 @@
+// How a gathering went.
+import ../art/face { face }
+import ../art/looks { Look, look_of }
+import ../game { Game }
+import ../rules/calendar { Gathering }
+import ../rules/people { Person }
+import ../rules/plan { Occasion }
+import ../rules/traditions { repeat_of }
+import ../session
+import ../stories { story_of }
+import ../wording { gathering_title, laughs, names }
+import ./drawing { Shapes }
+import ./tellings { Tellings }
+
+pub view Scene(game: Game, gathering: Gathering) {
+  live is_tradition = game.life.has_tradition(repeat_of(gathering))
+
+  <article class="note scene">
+    <Picture game={game} occasion={gathering.plan.occasion} guests={gathering.guests}/>
+    <h2>{gathering_title(gathering.plan.occasion, gathering.guests)}</h2>
+    if gathering.new_joke is some(telling) {
+      story = story_of(game.life, telling.joke)
+      <div class="new-joke">
+        <h3>"A new running joke " <span>{laughs(telling.laughs)}</span></h3>
+        <p class="title">{story.title}</p>
+        <p class="story">{story.text}</p>
+        <p class="hint">"It's yours, with {names(gathering.guests)}."</p>
+      </div>
+    }
+    <Tellings life={game.life} tellings={gathering.retold} heading="Told again"/>
+    if gathering.plan.occasion == :introduction {
+      <Impressions game={game} guests={gathering.guests}/>
+    }
+    <footer>
+      <label>
+        <input
+          type="checkbox"
+          checked={@is_tradition}
+          on.change={session.set_tradition(gathering, checked)}
+        />
+        if gathering.plan.occasion == :trip { "Go every year" } else { "Meet every year" }
+      </label>
+      <button on.click={session.clear_desk()}>"Good night"</button>
+    </footer>
+  </article>
+}
+
+// Says which of the guests get on especially well or badly.
+view Impressions(game: Game, guests: [Person]) {
+  for i, person in guests key person {
+    friend = game.life.friend(person) else continue
+    for other in guests[i + 1..] {
+      match friend.feelings.get(other) {
+        some(:adores) => <p class="impression">"{names([person, other])} adore each other."</p>
+        some(:avoids) => <p class="impression">"{names([person, other])} don't get on."</p>
+        some(:likes) | none => {}
+      }
+    }
+  }
+}
+
+fn seat_x(seat: Int, guests: Size) -> Int {
+  spacing = min(76, 336 / (guests + 1))
+  seat * spacing - guests * spacing / 2
+}
+
+view Picture(game: Game, occasion: Occasion, guests: [Person]) {
+  <svg class="picture picture-{occasion.name}" viewBox="-180 0 360 150" aria-hidden="true">
+    <Backdrop occasion={occasion}/>
+    <Laugher look={game.look} age={game.life.age()} seat={0} guests={guests.size}/>
+    for i, guest in guests key guest {
+      friend = game.life.friend(guest) else continue
+      <Laugher look={look_of(guest, game.look)} age={friend.age} seat={i + 1} guests={guests.size}/>
+    }
+    <rect class="ledge" x="-180" y="130" width="360" height="20"/>
+    for seat in 0..=guests.size {
+      <path class="cup" d="M{seat_x(seat, guests.size) + 14} 122h11l-2 16h-7z"/>
+    }
+  </svg>
+}
+
+view Laugher(look: Look, age: Int, seat: Int, guests: Size) {
+  <g transform="translate({seat_x(seat, guests)} 38) scale(0.205)">
+    <g class="laugher" style.animation-delay="{seat * 130}ms">
+      <Shapes shapes={face(look, age, :laughing)}/>
+    </g>
+  </g>
+}
+
+view Backdrop(occasion: Occasion) {
+  match occasion {
+    :visit => {
+      <path
+        class="window"
+        d="M-165 14h62v70h-62zM103 14h62v70h-62zM-134 14v70M134 14v70M-165 48h62M103 48h62"
+      />
+      <path class="moon" d="M152 22a9 9 0 1 0 7 14a8 8 0 0 1-7-14z"/>
+      <path class="lamplight" d="M-16 24h32l90 110h-212z"/>
+      <path class="lamp" d="M-1 0h2v9q17 2 19 16h-40q2-14 19-16z"/>
+    }
+    :introduction => {
+      <path class="string" d="M-180 10q90 34 180 0q90 34 180 0"/>
+      for i in 0..12 {
+        along = i % 6 * 30 + 15
+        <circle class="bulb" cx={i * 30 - 165} cy={15 + along * (180 - along) / 476} r="4.5"/>
+      }
+    }
+    :trip => {
+      <circle class="sun" cx="120" cy="62" r="30"/>
+      <path class="far-hills" d="M-180 90l55-58 42 40 40-26 70 48 60-20 93 18v58h-360z"/>
+      <path class="lake" d="M-180 100h360v50h-360z"/>
+    }
+  }
+}
