@@ -31,6 +31,12 @@ fn cells_without_towns() -> List<Point> {
 
 fn distance_squared(a: Point, b: Point) -> Int { (a.x - b.x).pow(2) + (a.y - b.y).pow(2) }
 
+// Lower is better. Of equally near cells, the one farthest from the other towns is the clearest.
+fn seat_rank(point: Point, town: Town) -> (Int, Int) {
+  from_all = Town.all.sum(other => distance_squared(point, site_of(other)))
+  (distance_squared(point, site_of(town)) / 8000, -from_all)
+}
+
 // Seats each friend near their town. The towns take turns, so a crowded one can't push out
 // another's only resident.
 pub fn seats_for(friends: [Friend]) -> Map<Person, Point> {
@@ -38,7 +44,7 @@ pub fn seats_for(friends: [Friend]) -> Map<Person, Point> {
   for turn in 0..friends.size {
     for town, residents in friends.group_by(friend => friend.town) {
       resident = residents.get(turn) else continue
-      nearest = free.find_min_by(point => distance_squared(point, site_of(town))) else continue
+      nearest = free.find_min_by(point => seat_rank(point, town)) else continue
       seats[resident.person] = free.remove(nearest)
     }
   }
@@ -51,5 +57,5 @@ test "a crowded town gives everyone a seat of their own, and leaves its neighbor
   friends.push(Friend(:wen, 30, :highcombe, 8, 50))
   seats = seats_for(friends)
   expect Set.of(seats.values()).size == 15
-  expect seats.get(:wen) == cell(1, 1)
+  expect seats.get(:wen) == cell(0, 0)
 }

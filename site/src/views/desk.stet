@@ -3,7 +3,6 @@ import ../game { Game }
 import ../session
 import ./planner { Planner }
 import ./scene { Scene }
-import ./traditions { Traditions }
 
 pub view Desk(game: Game) {
   if session.draft is some(plan) {
@@ -11,5 +10,4 @@ pub view Desk(game: Game) {
   } else if session.scene is some(gathering) {
     <Scene game={game} gathering={gathering}/>
   }
-  <Traditions game={game}/>
 }

@@ -1,5 +1,6 @@
 .sea { fill: #b9d6d8 }
 .land { fill: #dfe3bd; stroke: #f3ecd0; stroke-width: 7 }
+.fields { fill: #e9dfa4; stroke: #d2cd98; stroke-width: 2; stroke-linejoin: round }
 .waves, .hills, .road, .ferry, .trunk { fill: none; stroke-linecap: round; stroke-linejoin: round }
 .waves { stroke: #eef7f4; stroke-width: 2.5 }
 .hills { fill: #cbd3a6; stroke: #aab785; stroke-width: 2.5 }

@@ -2,14 +2,19 @@
 import ../art/seating { site_of }
 import ../rules/towns { Town }
 
-const mainland = "M0 0H455C440 50 462 90 455 140C450 190 490 215 488 262C490 310 560 305 620 325C680 345 720 330 760 350"
-  + "V620H405C395 570 372 520 335 512C290 505 268 560 250 620H0z"
+const mainland = "M-9-9H455C440 50 462 90 455 140C450 190 490 215 488 262C490 310 560 305 620 325"
+  + "C680 345 720 330 769 350V629H420C400 590 385 540 335 528C285 516 275 585 215 596"
+  + "C150 608 90 600 60 560C40 530 20 520-9 524z"
 
-const island = "M760 0H565C545 40 560 70 535 105C505 150 530 195 558 225C570 290 640 300 700 298Q735 298 760 285z"
+const island = "M769 20C700-20 600-5 570 25C545 50 560 75 535 105C505 150 530 195 558 225"
+  + "C570 290 640 300 700 298Q735 298 769 270z"
+
+const fields = "M640 455l70-14 12 44-72 16zM655 508l70-16 8 36-70 16zM222 96l52-8 6 32-52 9z"
+  + "M372 470l-62 6-4-30 60-8zM20 292l50-6 4 30-50 7z"
 
 const trees: List<(Int, Int)> = [
-  (250, 50), (276, 66), (300, 42), (385, 60), (408, 44), (30, 345), (48, 368), (335, 430),
-  (358, 446), (690, 400), (715, 420), (672, 548), (700, 570), (724, 540), (728, 160), (36, 570),
+  (250, 50), (276, 66), (300, 42), (385, 60), (408, 44), (30, 345), (48, 368), (325, 402),
+  (350, 412), (690, 400), (715, 420), (662, 575), (692, 590), (724, 568), (728, 160), (100, 540),
   (225, 215),
 ]
 
@@ -19,14 +24,16 @@ pub view Landscape() {
   <path class="land" d={island}/>
   <path
     class="waves"
-    d="M485 40q6-6 12 0t12 0M478 120q6-6 12 0t12 0M512 275q6-6 12 0t12 0M312 560q6-6 12 0t12 0M330 595q6-6 12 0t12 0"
+    d="M485 40q6-6 12 0t12 0M478 120q6-6 12 0t12 0M512 275q6-6 12 0t12 0M312 566q6-6 12 0t12 0M330 598q6-6 12 0t12 0M16 590q6-6 12 0t12 0"
   />
+  <path class="fields" d={fields}/>
   <path class="hills" d="M14 112l32-50 22 32 20-26 30 44M150 96l26-40 18 26 14-16 22 30"/>
   <path
     class="road"
     d="M334 254Q210 240 104 154M334 254Q270 400 150 454M334 254Q390 420 518 454M334 254Q400 215 468 205"
   />
   <path class="ferry" d="M468 205Q560 200 656 154"/>
+  <path class="walls" d="M490 176h30l-6 8h-18zM504 173v-24l-13 24zM507 173v-18l11 18z"/>
   for (x, y) in trees key (x, y) {
     <g transform="translate({x} {y})">
       <path class="trunk" d="M0 4v12"/>

@@ -2,10 +2,6 @@
 .ground { display: block; width: 100%; border-radius: 14px; box-shadow: 0 0 0 1px var(--border) }
 .neighborhoods { stroke: #fbf6e4; stroke-width: 84; stroke-linecap: round; opacity: 0.75 }
 
-.thread { fill: none; stroke: #8d7c66; stroke-width: 2; stroke-linecap: round }
-.thread-adores { stroke: #d6408f; stroke-width: 4 }
-.thread-avoids { stroke: #4d5b78; stroke-dasharray: 2 8; stroke-width: 3.5 }
-
 .town { position: absolute; margin: 0; translate: -50% 0.3cqw; text-align: center; line-height: 1.1; white-space: nowrap }
 .town b { display: block; font: 600 2.25cqw/1.1 var(--font-heading) }
 .town small { display: block; font-size: 1.75cqw; color: #5d5046 }
@@ -54,6 +50,13 @@
 .burden :global(svg) { width: 68%; height: 68% }
 .children { left: -8% }
 .work { right: -8% }
+
+.tie { display: grid; place-items: center; width: 1.15rem; height: 1.15rem; border-radius: 50%; color: #fff }
+.tie :global(svg) { width: 70%; height: 70% }
+.face .tie { position: absolute; top: 42%; right: -17%; width: 36%; height: 36%; box-shadow: 0 0 0 1.5px #fff }
+.tie-adores { background: #d6408f }
+.tie-avoids { background: #c26a00 }
+.tie-unmet { background: #2f7f9a }
 
 .legend { display: flex; flex-wrap: wrap; justify-content: center; gap: 0.1rem 1.1rem; margin: 0.5rem 0 0; padding: 0; font-size: 0.8rem; color: var(--muted-foreground) }
 .legend li { display: flex; align-items: center; gap: 0.3rem; margin: 0 }

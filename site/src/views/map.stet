@@ -22,7 +22,6 @@ pub view FriendMap(game: Game, invited: [Person]) {
       <Landscape/>
       <Neighborhoods friends={@living} seats={@seats}/>
       <Skylines/>
-      <Threads friends={@living.filter(friend => invited.has(friend.person))} seats={@seats}/>
     </svg>
     for town in Town.all {
       <TownLabel
@@ -33,14 +32,23 @@ pub view FriendMap(game: Game, invited: [Person]) {
     }
     for friend in @living key friend.person {
       seat = @seats.get(friend.person) else continue
-      <Token game={game} friend={friend} seat={seat} is_invited={invited.has(friend.person)}/>
+      <Token game={game} friend={friend} seat={seat} invited={invited}/>
     }
   </section>
+  <Legend shows_ties={not invited.is_empty()}/>
+}
+
+view Legend(shows_ties: Bool) {
   <ul class="legend">
-    <li><span class="ring"></span>"Fondness for you"</li>
-    <li><Icon name={icons.moon}/>"Their free evenings"</li>
-    <li><Icon name={icons.baby}/>"Small children"</li>
-    <li><Icon name={icons.briefcase}/>"Heavy work"</li>
+    if shows_ties {
+      <li>"With those you've asked:"</li>
+      for tie in Tie.all { <li><TieBadge tie={tie}/>{tie.label}</li> }
+    } else {
+      <li><span class="ring"></span>"Fondness for you"</li>
+      <li><Icon name={icons.moon}/>"Their free evenings"</li>
+      <li><Icon name={icons.baby}/>"Small children"</li>
+      <li><Icon name={icons.briefcase}/>"Heavy work"</li>
+    }
   </ul>
 }
 
@@ -53,20 +61,6 @@ view Neighborhoods(friends: [Friend], seats: Map<Person, Point>) {
       <line x1={site.x} y1={site.y} x2={seat.x} y2={seat.y}/>
     }
   </g>
-}
-
-// A thread from each of these friends to everyone whom they've met.
-view Threads(friends: [Friend], seats: Map<Person, Point>) {
-  for friend in friends key friend.person {
-    from = seats.get(friend.person) else continue
-    for other, feeling in friend.feelings key other {
-      to = seats.get(other) else continue
-      <path
-        class="thread thread-{feeling.name}"
-        d="M{from.x} {from.y}Q{(from.x + to.x) / 2} {(from.y + to.y) / 2 + 36} {to.x} {to.y}"
-      />
-    }
-  }
 }
 
 view TownLabel(town: Town, journey: Int, is_empty: Bool) {
@@ -88,11 +82,35 @@ view TownLabel(town: Town, journey: Int, is_empty: Bool) {
   </p>
 }
 
-view Token(game: Game, friend: Friend, seat: Point, is_invited: Bool) {
+// The thing most worth knowing about how a friend gets on with those who are invited.
+table Tie | label: Str {
+  avoids  | "Doesn't get on"
+  unmet   | "Never met"
+  adores  | "Adores"
+}
+
+fn tie_to(friend: Friend, invited: [Person]) -> Tie? {
+  others = invited.filter(other => other != friend.person)
+  if others.any(other => friend.feelings.get(other) == :avoids) { return :avoids }
+  if others.any(other => not friend.has_met(other)) { return :unmet }
+  if others.any(other => friend.feelings.get(other) == :adores) { :adores } else { none }
+}
+
+view TieBadge(tie: Tie) {
+  <span class="tie tie-{tie.name}">
+    match tie {
+      :avoids => <Icon name={icons.zap}/>
+      :unmet => <Icon name={icons.handshake}/>
+      :adores => <Icon name={icons.heart}/>
+    }
+  </span>
+}
+
+view Token(game: Game, friend: Friend, seat: Point, invited: [Person]) {
   <button
     class="plain token"
     aria-label="Invite {friend.person.first_name}"
-    aria-pressed={is_invited}
+    aria-pressed={invited.has(friend.person)}
     data-tip="{closeness(friend.fondness)}, with {evenings(friend.evenings_left())} free. {friend.person.quirk}"
     style.left="{across(seat)}%"
     style.top="{down(seat)}%"
@@ -104,6 +122,7 @@ view Token(game: Game, friend: Friend, seat: Point, is_invited: Bool) {
       <svg class="fondness" viewBox="0 0 40 40" aria-hidden="true">
         <circle cx="20" cy="20" r="18.5" pathLength="100" stroke-dasharray="{friend.fondness} 100"/>
       </svg>
+      if tie_to(friend, invited) is some(tie) { <TieBadge tie={tie}/> }
       if friend.burdens.has_children() {
         <span class="burden children"><Icon name={icons.baby}/></span>
       }

@@ -14,10 +14,10 @@ test "the map shows each friend's free evenings and fondness, and how far each t
   ]
 }
 
-test "picking a friend shows whom they know, and picking them again undoes it" {
+test "picking a friend marks those they have never met, and picking them again undoes it" {
   tab = open_life(Life(1))
   tab.click("Invite Otto")
-  expect tab.count(css(".thread-likes")) == 1 and tab.count(css(".thread")) == 1
+  expect tab.texts(css(".token:has(.tie-unmet)")) == ["Mateo 10", "Jun 12"]
   tab.click("Invite Otto")
-  expect tab.count(css(".thread")) == 0
+  expect tab.count(css(".tie")) == 0
 }

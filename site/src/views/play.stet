@@ -5,6 +5,7 @@ import ../session
 import ./desk { Desk }
 import ./likeness { Likeness }
 import ./map { FriendMap }
+import ./traditions { Traditions }
 import ./year { YearBar }
 
 pub view Play(game: Game) {
@@ -13,7 +14,9 @@ pub view Play(game: Game) {
     <div class="you">
       <Likeness look={game.look} age={game.life.age()} lines={lines_of(game.life.circles())}/>
     </div>
-    <div class="world"><FriendMap game={game} invited={session.draft?.invited else []}/></div>
+    <div class="world">
+      <FriendMap game={game} invited={session.draft?.invited else []}/><Traditions game={game}/>
+    </div>
     <div class="desk" id="desk" tabindex="-1"><Desk game={game}/></div>
   </main>
 }
