@@ -1,6 +1,7 @@
 // The column beside the map, which shows whatever needs you now.
 import ../game { Game }
 import ../session
+import ./ideas { Ideas }
 import ./planner { Planner }
 import ./scene { Scene }
 
@@ -9,5 +10,7 @@ pub view Desk(game: Game) {
     <Planner game={game} plan={plan}/>
   } else if session.scene is some(gathering) {
     <Scene game={game} gathering={gathering}/>
+  } else {
+    <Ideas game={game}/>
   }
 }
