@@ -4,6 +4,7 @@ import storage
 import ./art/looks { Look }
 import ./game { Game }
 import ./rules/calendar { Gathering }
+import ./rules/crossroads { Crossroads }
 import ./rules/life { Life }
 import ./rules/people { Person }
 import ./rules/plan { Occasion, Plan }
@@ -11,7 +12,7 @@ import ./rules/traditions { repeat_of }
 
 data Save is Json { game: Game? = none }
 
-live save = storage.slot("laugh-lines", Save {}, on.outside_change: clear_desk())
+live save = storage.slot("laugh-lines", Save {}, on.outside_change: forget())
 
 pub live current: Game? = @save.value.game
 
@@ -19,6 +20,9 @@ pub live current: Game? = @save.value.game
 var picked: List<Person> = []
 var preferred = Occasion.visit
 pub var scene: Gathering? = none
+
+// The age from which the years were last passed, which is where the recap starts.
+pub var passed_from: Int? = none
 
 // The invitation that's being written, if anyone has been picked.
 pub live draft: Plan? = if @current is some(game) and not @picked.is_empty() {
@@ -33,10 +37,16 @@ pub fn clear_desk() {
   @scene = none
 }
 
+// Drops all that was about the life as it stood before.
+fn forget() {
+  clear_desk()
+  @passed_from = none
+}
+
 pub fn begin(name: Str, look: Look) {
   game = Game { name: name.trim(), look, life: Life(u32(Random.below(1_000_000_000))) }
   @save.set(Save { game })
-  clear_desk()
+  forget()
 }
 
 fn change_life(change: pure fn(edit Life)) {
@@ -82,7 +92,13 @@ pub fn set_tradition(gathering: Gathering, is_wanted: Bool) {
 
 pub fn end_tradition(plan: Plan) { change_life(life => life.end_tradition(plan)) }
 
+pub fn choose(crossroads: Crossroads, is_yes: Bool) {
+  change_life(life => life.choose(crossroads, is_yes))
+  Window.focus("desk")
+}
+
 pub fn pass_years(years: Int) {
+  @passed_from = @current.map(game => game.life.age())
   change_life(life => life.drift(years))
   clear_desk()
 }

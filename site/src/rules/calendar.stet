@@ -22,6 +22,8 @@ pub fn Gathering.laughs(self) -> Int {
 
 pub data PastYear is Json { gatherings: Int, evenings: Int, laughs: Int }
 
+pub fn PastYear.unspent(self) -> Int { evenings_a_year - @evenings }
+
 pub type Calendar {
   pub readonly this_year: List<Gathering> = [],
   pub readonly past: List<PastYear> = [],

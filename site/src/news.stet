@@ -1,0 +1,60 @@
+// The news, in words.
+import ./rules/fate { Meeting, News }
+import ./rules/life { Life }
+import ./rules/people { Person }
+
+pub fn subject(news: News) -> Person {
+  match news {
+    :arrives(person, _) | :moves(person, _) => person
+    :has_child(person) | :gets_busy(person) | :children_grow(person) | :work_eases(person) => person
+    :retires(person) | :dies(person) => person
+  }
+}
+
+pub fn headline(news: News) -> Text {
+  name = subject(news).first_name
+  match news {
+    :arrives(_, meeting) => arrival(name, meeting)
+    :moves(_, town) => "{name} moves to {town.title}."
+    :has_child(_) => "{name} has a baby, and far fewer evenings."
+    :gets_busy(_) => "{name} is swallowed by work."
+    :children_grow(_) => "{name} no longer needs a babysitter."
+    :work_eases(_) => "{name} comes up for air at work."
+    :retires(_) => "{name} retires, with evenings to spare."
+    :dies(_) => "{name} has died."
+  }
+}
+
+fn arrival(name: Str, meeting: Meeting) -> Text {
+  match meeting {
+    :through(friend) => "{friend.first_name} thinks you'd like {name}."
+    :at_work => "You meet {name} at work."
+    :next_door => "{name} moves in next door."
+    :at_class => "You sit next to {name} at an evening class."
+    :on_a_bench => "You keep sharing a park bench with {name}."
+    :grown_up => "Your child {name} is grown, and might like to be asked round."
+  }
+}
+
+// A second line for the news that matters most.
+pub fn aside(news: News, life: Life) -> Text {
+  match news {
+    :arrives(person, _) => person.quirk
+    :dies(person) => legacy(person, life)
+    else => ""
+  }
+}
+
+fn legacy(person: Person, life: Life) -> Text {
+  shared = life.book.jokes.filter(joke => joke.circle.has(person))
+  if shared.is_empty() { return "You never did get to know each other." }
+
+  departed = life.departed()
+  orphaned = shared.count(joke => joke.circle.all(other => departed.has(other)))
+  together = "You shared {shared.size.with_noun("joke", "jokes")}"
+  if orphaned == 0 {
+    "{together}, which others still know."
+  } else {
+    "{together}. Only you know {orphaned} of them now."
+  }
+}
