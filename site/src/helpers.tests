@@ -3,6 +3,9 @@ import json
 import test_tabs { BrowserTab, open_blank_tab }
 import ./art/looks { Look }
 import ./game { Game }
+import ./rules/calendar { PastYear }
+import ./rules/creases { Crease }
+import ./rules/jokes { Joke }
 import ./rules/life { Life }
 import ./rules/player { lived_until }
 
@@ -15,3 +18,38 @@ pub fn open_life(life: Life) -> BrowserTab {
 }
 
 pub fn open_at(age: Int, seed: u32) -> BrowserTab { open_life(lived_until(age, seed)) }
+
+// A life of two jokes, with no luck in it, so that a test can work out every figure. Otto and
+// Kofi's joke has paid 150 laughs and drawn three creases. Jun's has paid 60, and drawn one.
+pub fn two_circles_at(age: Int) -> Life {
+  saved = json.fill(
+    `{"seed": 1, "friends": ?, "calendar": {"past": ?}, "book": {"jokes": ?}, "creases": ?}`,
+    Life(1).friends,
+    List.filled(age - 20, PastYear { gatherings: 1, evenings: 3, laughs: 3 }),
+    [
+      Joke {
+        circle: [:jun],
+        occasion: :visit,
+        born: 20,
+        last_told: 29,
+        retellings: 30,
+        laughs: 60,
+      },
+      Joke {
+        circle: [:otto, :kofi],
+        occasion: :trip,
+        born: 21,
+        last_told: 28,
+        retellings: 9,
+        laughs: 150,
+      },
+    ],
+    [
+      Crease { circle: [:otto, :kofi], age: 22 },
+      Crease { circle: [:jun], age: 24 },
+      Crease { circle: [:otto, :kofi], age: 26 },
+      Crease { circle: [:otto, :kofi], age: 29 },
+    ],
+  )
+  json.decode<Life>(saved) catch e { panic("{e}") }
+}

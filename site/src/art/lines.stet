@@ -10,12 +10,12 @@ pub table Feature | title: Str {
   under_eye       | "Crinkles under the eyes"
   eyelid          | "Folds over the eyes"
   forehead        | "A line across the forehead"
-  brow            | "Lines from raised eyebrows"
+  brow            | "Lines about the eyebrows"
   nose            | "Crinkles on the nose"
   cheek           | "Creases down the cheeks"
-  lip             | "Lines from keeping a straight face"
+  lip             | "Pleats above the lip"
   chin            | "A crease in the chin"
-  neck            | "A line from throwing your head back"
+  neck            | "A fold in the neck"
 }
 
 // A curve from a start, by a control point, to an end. One that starts right of the middle is

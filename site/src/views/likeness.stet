@@ -4,6 +4,7 @@ import ../art/looks { Look }
 import ./drawing { Shapes }
 
 // Your face in an oval frame. The lines of the circle in the `spotlight` stand out from the rest.
+// The handlers are told which crease the pointer is on.
 pub view Likeness(
   look: Look,
   age: Int,
@@ -28,9 +29,9 @@ pub view Likeness(
           class="crease"
           role="presentation"
           class.lit={is_lit}
-          on.pointerenter={on.point(line.circle)}
+          on.pointerenter={on.point(line.crease)}
           on.pointerleave={on.point(none)}
-          on.click={on.pick(line.circle)}
+          on.click={on.pick(line.crease)}
         >
           <path class="reach" d={line.path}/>
           <path class="halo" d={line.path}/>

@@ -1,10 +1,9 @@
 // The screen on which a life is lived.
-import ../art/lines { lines_of }
 import ../game { Game }
 import ../session
 import ./desk { Desk }
-import ./likeness { Likeness }
 import ./map { FriendMap }
+import ./mirror { Mirror }
 import ./traditions { Traditions }
 import ./year { YearBar }
 
@@ -12,7 +11,7 @@ pub view Play(game: Game) {
   <main class="play">
     <YearBar life={game.life}/>
     <div class="you">
-      <Likeness look={game.look} age={game.life.age()} lines={lines_of(game.life.circles())}/>
+      <Mirror game={game}/>
     </div>
     <div class="world">
       <FriendMap game={game} invited={session.draft?.invited else []}/><Traditions game={game}/>

@@ -1,0 +1,2 @@
+.thread { flex: none; width: 1.6rem; height: 1.6rem }
+.words { flex: 1 }

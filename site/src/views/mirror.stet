@@ -1,0 +1,64 @@
+// Your face as it is now, and whom it's owed to.
+import ../art/lines { lines_of }
+import ../game { Game }
+import ../rules/creases { laughs_for, max_creases }
+import ../rules/life { Life }
+import ../session
+import ../wording { laughs }
+import ./circles { CircleLabel, marking, provenance }
+import ./likeness { Likeness }
+
+fn outlook(life: Life) -> Text {
+  count = life.creases.size
+  if count == max_creases {
+    return "There's no room for another crease. They can only deepen."
+  }
+
+  "{(laughs_for(count + 1) - life.book.laughs()).with_commas()} more to your {if count == 0 { "first" } else { "next" }} crease."
+}
+
+pub view Mirror(game: Game) {
+  live circles = game.life.circles()
+  live lines = lines_of(@circles)
+  var crease: Int? = none
+  var listed_circle: Int? = none
+  live pointed = @lines.first_where(line => line.crease == @crease)
+
+  <section class="mirror" aria-label="The mirror">
+    <Likeness
+      look={game.look}
+      age={game.life.age()}
+      lines={@lines}
+      mood={if session.scene is none { :smiling } else { :laughing }}
+      spotlight={if @pointed is some(line) { line.circle } else { @listed_circle }}
+      on.point={@crease = value}
+      on.pick={@crease = value}
+    />
+    <div class="tally">
+      <h2>{laughs(game.life.book.laughs())}</h2>
+      <p class="hint">
+        if @pointed is some(line) {
+          {provenance(game.life, line.crease)}
+        } else {
+          {outlook(game.life)}
+        }
+      </p>
+    </div>
+    <ul class="rows" aria-label="The circles on your face">
+      for i in marking(@circles) {
+        plan = game.life.plan_with(@circles[i].people, :visit)
+        <li on.pointerenter={@listed_circle = i} on.pointerleave={@listed_circle = none}>
+          <button
+            class="plain entry"
+            disabled={plan.invited.is_empty()}
+            on.focus={@listed_circle = i}
+            on.blur={@listed_circle = none}
+            on.click={session.propose(plan)}
+          >
+            <CircleLabel circle={@circles[i]} circles={@circles}/>
+          </button>
+        </li>
+      }
+    </ul>
+  </section>
+}

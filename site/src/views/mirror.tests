@@ -1,0 +1,30 @@
+import test_tabs { css }
+import ../helpers { open_life, two_circles_at }
+
+with test_tabs
+
+test "a new face has no creases and no circles" {
+  tab = open_life(Life(1))
+  expect tab.is_visible("0 laughs") and tab.is_visible("12 more to your first crease.")
+  expect tab.count(css(".crease")) == 0 and tab.count(css(".mirror li")) == 0
+}
+
+test "the mirror lists each circle, and lights up just that circle's creases" {
+  tab = open_life(two_circles_at(30))
+  expect tab.is_visible("210 laughs") and tab.is_visible("90 more to your next crease.")
+  expect tab.texts(css(".mirror li"))
+    == ["Otto and Kofi 150 laughs · 3 creases", "Jun 60 laughs · 1 crease"]
+  expect tab.count(css(".crease")) == 4
+
+  tab.hover(css(".mirror li:last-child button"))
+  expect tab.count(css(".lit")) == 1 and tab.count(css(".crease:nth-of-type(3).lit")) == 1
+}
+
+test "pressing a circle invites it, and its old jokes have ripened" {
+  tab = open_life(two_circles_at(31))
+  tab.click(css(".mirror li:first-child button"))
+  expect tab.texts(css(".tellings h3")) == ["Sure to come up 8 laughs"]
+  tab.click("Spend 4 evenings")
+  expect tab.texts(css(".new-joke h3")) == ["A new running joke 2 laughs"]
+  expect tab.texts(css(".mirror li"))[0] == "Otto and Kofi 160 laughs · 3 creases"
+}

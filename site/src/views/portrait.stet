@@ -1,0 +1,114 @@
+// The end of a life: your face at ninety, with every crease traced to its circle.
+import ../art/lines { feature_of, lines_of }
+import ../game { Game }
+import ../rules/creases { Circle }
+import ../rules/life { Life }
+import ../stories { story_of }
+import ../wording { laughs, names }
+import ./cameo { Cameos }
+import ./circles { CircleLabel, marking, provenance }
+import ./likeness { Likeness }
+
+pub view Portrait(game: Game) {
+  live circles = game.life.circles()
+  live lines = lines_of(@circles)
+  var is_colored = false
+  var crease: Int? = none
+  var listed_circle: Int? = none
+  var opened: Int? = none
+  live pointed = @lines.first_where(line => line.crease == @crease)
+  live spotlight = if @pointed is some(line) {
+    some(line.circle)
+  } else if @listed_circle is none {
+    @opened
+  } else {
+    @listed_circle
+  }
+
+  <main class="portrait">
+    <div class="wall">
+      <Likeness
+        look={game.look}
+        age={game.life.age()}
+        lines={@lines}
+        is_colored={@is_colored}
+        spotlight={@spotlight}
+        on.point={@crease = value}
+        on.pick={@opened = @lines[value].circle}
+      />
+      <h1 class="plaque" id="plaque" tabindex="-1">{game.portrait_title()}</h1>
+      if not @lines.is_empty() {
+        <p class="caption">
+          if @pointed is some(line) {
+            {provenance(game.life, line.crease)}
+          } else {
+            "Touch a crease to see whose it is."
+          }
+        </p>
+        <label>
+          <input type="checkbox" role="switch" checked={edit @is_colored}/>"Color every circle"
+        </label>
+      }
+    </div>
+    <div class="account">
+      <Tally life={game.life}/>
+      <ul class="rows" aria-label="The circles on your face">
+        for i in marking(@circles) {
+          <li class.open={@opened == i}>
+            <button
+              class="plain entry"
+              aria-expanded={@opened == i}
+              on.pointerenter={@listed_circle = i}
+              on.pointerleave={@listed_circle = none}
+              on.click={@opened = if @opened == i { none } else { i }}
+            >
+              <CircleLabel circle={@circles[i]} circles={@circles}/>
+              <Cameos game={game} people={@circles[i].people}/>
+            </button>
+            if @opened == i { <Memories life={game.life} circle={@circles[i]}/> }
+          </li>
+        }
+      </ul>
+    </div>
+  </main>
+}
+
+fn epitaph(life: Life, circles: [Circle]) -> Text {
+  if life.creases.is_empty() {
+    return "Not a line on it. People ask what your secret is, and you don't like to say."
+  }
+
+  deepest = circles[marking(circles)[0]]
+  "You earned every line of it, and nobody did more of the damage than {names(deepest.people)}."
+}
+
+view Tally(life: Life) {
+  <p class="epitaph">{epitaph(life, life.circles())}</p>
+  <dl class="tally">
+    <div><dt>"Laughs"</dt><dd>{life.book.laughs().with_commas()}</dd></div>
+    <div><dt>"Running jokes"</dt><dd>{life.book.jokes.size}</dd></div>
+    <div><dt>"Creases"</dt><dd>{life.creases.size}</dd></div>
+    <div>
+      <dt>"Evenings unspent"</dt>
+      <dd>{life.calendar.past.sum(year => year.unspent()).with_commas()}</dd>
+    </div>
+  </dl>
+}
+
+view Memories(life: Life, circle: Circle) {
+  <div class="memories">
+    <p class="hint marks">
+      {circle.creases.map(i => "{feature_of(i).title} at {life.creases[i].age}").join(" · ")}
+    </p>
+    for i in circle.jokes.sorted_by(i => -life.book.jokes[i].laughs) {
+      (joke, story) = (life.book.jokes[i], story_of(life, i))
+      <p class="memory">
+        <i>{story.title}</i>
+        " {story.text} "
+        <small>
+          "Began at {joke.born}, and retold {joke.retellings.with_noun("time", "times")}, for {laughs(joke.laughs)} in all."
+        </small>
+      </p>
+    }
+  </div>
+}

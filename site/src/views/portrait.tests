@@ -1,0 +1,45 @@
+import test_tabs { css }
+import ../helpers { open_life, two_circles_at }
+
+with test_tabs
+
+test "ending the last year unveils the portrait, with a life's figures" {
+  tab = open_life(two_circles_at(89))
+  tab.click("End the year")
+  expect tab.texts(css("h1")) == ["Sam, at ninety"]
+
+  // Sixty-nine years left 37 evenings each, and the last left all 40.
+  expect tab.texts(css(".tally dd")) == ["210", "2", "4", "2,593"]
+  expect tab.has_text(css(".epitaph"), "than Otto and Kofi.")
+}
+
+test "a circle opens to show its creases and jokes, and closes again" {
+  tab = open_life(two_circles_at(90))
+  tab.click(css(".account li:first-child button"))
+  expect tab.texts(css(".marks"))
+    == ["Smile lines at 22 · Crinkles under the eyes at 26 · Crow's feet at 29"]
+  expect tab.texts(css(".memory small"))
+    == ["Began at 21, and retold 9 times, for 150 laughs in all."]
+  expect tab.count(css(".lit")) == 3
+  tab.click(css(".account li:first-child button"))
+  expect tab.count(css(".memory")) == 0
+}
+
+test "touching a crease names its circle, and opens it" {
+  tab = open_life(two_circles_at(90))
+  tab.click(css(".crease:nth-of-type(3)"))
+  expect tab.texts(css(".caption")) == ["Crow's feet, from Jun, since you were 24."]
+  expect tab.texts(css(".open button")) == ["Jun 60 laughs · 1 crease"]
+}
+
+test "a life spent alone can be drifted through, and leaves a smooth face" {
+  tab = open_life(Life(1))
+  while tab.count(css(".portrait")) == 0 {
+    tab.click(
+      if tab.count(css(".decision")) == 1 { css(".decision button:last-child") } else { "Drift on" }
+    )
+  }
+
+  expect tab.texts(css(".tally dd")) == ["0", "0", "0", "2,800"]
+  expect tab.count(css(".crease")) == 0 and tab.has_text(css(".epitaph"), "Not a line on it.")
+}
