@@ -49,6 +49,11 @@ pub fn begin(name: Str, look: Look) {
   forget()
 }
 
+pub fn abandon() {
+  @save.set(Save {})
+  forget()
+}
+
 fn change_life(change: pure fn(edit Life)) {
   @save.change(saved => if edit saved.game is some(game) { change(edit game.life) })
 }

@@ -36,7 +36,7 @@ pub view Portrait(game: Game) {
         on.point={@crease = value}
         on.pick={@opened = @lines[value].circle}
       />
-      <h1 class="plaque" id="plaque" tabindex="-1">{game.portrait_title()}</h1>
+      <h1 class="plaque" tabindex="-1" autofocus>{game.portrait_title()}</h1>
       if not @lines.is_empty() {
         <p class="caption">
           if @pointed is some(line) {

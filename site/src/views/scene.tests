@@ -10,7 +10,7 @@ test "a first evening's joke is told again the next year, by its title" {
   tab.click("Spend 3 evenings")
   expect tab.is_visible("It's yours, with Jun.") and tab.has_text(css(".story"), "Jun")
   expect tab.count(css(".laugher")) == 2
-  title = tab.texts(css(".title"))[0]
+  title = tab.texts(css(".scene .title"))[0]
 
   tab.click("End the year")
   expect tab.count(css(".scene")) == 0

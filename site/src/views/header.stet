@@ -1,0 +1,79 @@
+// The top of the page: the whole life at a glance, the instructions, and a way to start again.
+import widgets/dialog
+import ../rules/calendar { first_age, last_age }
+import ../rules/life { Life }
+import ../session
+import ../wording { laughs }
+import ./help { Help }
+
+action start_again(life: Life) {
+  skip if running
+
+  detail = if life.calendar.is_over() {
+    "This portrait won't be kept, unless you've saved a copy."
+  } else {
+    "You're only {life.age()}. This life, and all of its jokes, will be lost."
+  }
+
+  if await dialog.confirm(
+    "Begin a new life?",
+    detail: detail,
+    accept: "Begin again",
+    is_destructive: true,
+  ) {
+    session.abandon()
+  }
+}
+
+pub view Header(life: Life) {
+  var shows_help = false
+
+  <header>
+    <p class="title">"Laugh Lines"</p>
+    <Lifeline life={life}/>
+    <div class="buttons">
+      <button class="ghost small" on.click={@shows_help = true}>"How to play"</button>
+      <button class="ghost small" on.click={start_again(life)}>"New life"</button>
+    </div>
+  </header>
+  if @shows_help { <Help on.close={@shows_help = false}/> }
+}
+
+const tallest_bar = 24
+
+// A bar for each year that's been lived, as tall as its laughs.
+view Lifeline(life: Life) {
+  live most = life.calendar.past.map(year => year.laughs).max() else 0
+
+  <svg
+    class="lifeline"
+    viewBox="-22 0 604 28"
+    role="img"
+    aria-label="Your laughs in each year from twenty to ninety"
+  >
+    <text x="-22" y="27">"{first_age}"</text>
+    <text x="565" y="27">"{last_age}"</text>
+    for i in 0..last_age - first_age {
+      match life.calendar.past.get(i) {
+        some(year) => {
+          height = 2 + year.laughs * tallest_bar / max(@most, 50)
+          <rect
+            class="lived"
+            x={i * 8}
+            y={27 - height}
+            width="6"
+            height={height}
+            rx="1"
+            data-tip="At {first_age + i}: {laughs(year.laughs)}"
+          />
+        }
+        none => <circle
+          class.now={first_age + i == life.age()}
+          cx={i * 8 + 3}
+          cy="24"
+          r={if first_age + i == life.age() { 3.5 } else { 1.5 }}
+        />
+      }
+    }
+  </svg>
+}

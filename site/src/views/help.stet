@@ -1,0 +1,39 @@
+import widgets/dialog
+
+pub view Help(on.close) {
+  <dialog.Dialog aria-label="How to play" class="help" on.close={on.close()}>
+    <h2 tabindex="-1" autofocus>"How to play"</h2>
+    <p>"There's no way to lose. There are seventy years, and a portrait at the end of them."</p>
+    <h3>"Evenings"</h3>
+    <p>
+      "You get forty a year, and they never carry over. Pick friends, and spend some on a visit, an "
+      "introduction or a trip. Distance, small children and heavy work all add to the price."
+    </p>
+    <h3>"Friends"</h3>
+    <p>
+      "They come if they have the evenings and the wish to. Anyone with time will see you alone. "
+      "Company takes some fondness, and a trip takes more. It matters who else you ask, too. "
+      "Fondness grows when you meet, and fades a little every year."
+    </p>
+    <h3>"Jokes"</h3>
+    <p>
+      "A joke belongs to whoever was there. It's retold when more than half of the living people who "
+      "know it are together, counting you, and that always means at least two."
+    </p>
+    <p>
+      "It pays a laugh for each friend there who knows it, and as much again for every ten years of "
+      "its age. A joke born on a trip pays double. One that's been told already this year gets a "
+      "single laugh."
+    </p>
+    <h3>"Traditions"</h3>
+    <p>
+      "After a good evening, tick “Meet every year”. Traditions are kept for you as each year ends, "
+      "the longest neglected first. “Drift on” lets up to five years pass that way."
+    </p>
+    <h3>"Your face"</h3>
+    <p>
+      "Age only turns your hair white. Every crease is laughter, and belongs to one circle of friends."
+    </p>
+    <footer><button class="primary" on.click={on.close()}>"Back to it"</button></footer>
+  </dialog.Dialog>
+}
