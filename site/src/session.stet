@@ -82,8 +82,13 @@ pub fn send(plan: Plan) {
     return
   }
 
+  if held is some(gathering) { look_back(gathering) }
+}
+
+// Shows how one of this year's gatherings went.
+pub fn look_back(gathering: Gathering) {
   clear_desk()
-  @scene = held
+  @scene = gathering
   Window.focus("desk")
 }
 

@@ -4,12 +4,14 @@ import ./rules/people { Person }
 import ./rules/plan { Occasion }
 
 // Joins words as in "Ada, Dev and Wen".
-pub fn listed(words: [Text]) -> Text {
+fn listed(words: [Text], conjunction: Str) -> Text {
   last = words.last() else return ""
-  if words.size == 1 { last } else { "{words[..words.size - 1].join(", ")} and {last}" }
+  if words.size == 1 { last } else { "{words[..words.size - 1].join(", ")} {conjunction} {last}" }
 }
 
-pub fn names(people: [Person]) -> Text { listed(people.map(person => Text(person.first_name))) }
+pub fn names(people: [Person], conjunction: Str = "and") -> Text {
+  listed(people.map(person => Text(person.first_name)), conjunction)
+}
 
 expect names([]) == ""
   and names([:ada]) == "Ada"

@@ -14,3 +14,14 @@
 .you { grid-area: you }
 .world { grid-area: world }
 .desk { grid-area: desk; display: grid; gap: 1rem; outline: none }
+.shelf { grid-area: books }
+
+@media (max-width: 1100px) {
+  .play {
+    grid-template: "year year" auto "world desk" auto "you you" auto "books books" auto / minmax(0, 1fr) 20rem;
+  }
+}
+
+@media (max-width: 860px) {
+  .play { grid-template: "year" "world" "desk" "you" "books" / minmax(0, 1fr); padding-inline: 0.75rem }
+}

@@ -1,6 +1,7 @@
 // The screen on which a life is lived.
 import ../game { Game }
 import ../session
+import ./books { Books }
 import ./desk { Desk }
 import ./map { FriendMap }
 import ./mirror { Mirror }
@@ -17,5 +18,6 @@ pub view Play(game: Game) {
       <FriendMap game={game} invited={session.draft?.invited else []}/><Traditions game={game}/>
     </div>
     <div class="desk" id="desk" tabindex="-1"><Desk game={game}/></div>
+    <div class="shelf"><Books game={game}/></div>
   </main>
 }

@@ -8,6 +8,8 @@
   padding: 0 1.25rem 2rem;
 }
 
+.shelf { max-width: 80rem; margin: auto; padding: 0 1.25rem 3rem }
+
 .wall {
   position: sticky;
   top: 0.75rem;
@@ -56,6 +58,7 @@
 
 @media (max-width: 800px) {
   .portrait { grid-template-columns: minmax(0, 1fr); padding-inline: 0.75rem }
+  .shelf { padding-inline: 0.75rem }
   .wall { position: static }
   .epitaph { font-size: 1.5rem }
 }

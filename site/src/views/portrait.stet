@@ -5,6 +5,7 @@ import ../rules/creases { Circle }
 import ../rules/life { Life }
 import ../stories { story_of }
 import ../wording { laughs, names }
+import ./books { Books }
 import ./cameo { Cameos }
 import ./circles { CircleLabel, marking, provenance }
 import ./likeness { Likeness }
@@ -71,6 +72,7 @@ pub view Portrait(game: Game) {
       </ul>
     </div>
   </main>
+  <div class="shelf"><Books game={game}/></div>
 }
 
 fn epitaph(life: Life, circles: [Circle]) -> Text {

@@ -1,0 +1,34 @@
+import test_tabs { css }
+import ../helpers { open_life, two_circles_at }
+import ../rules/life { Life }
+
+with test_tabs
+
+test "the joke book says who each joke takes, with the best joke first" {
+  tab = open_life(two_circles_at(30))
+  expect tab.texts(css(".books tbody td:nth-child(2)")) == ["Otto or Kofi", "Jun"]
+  expect tab.texts(css(".books tbody tr:first-child td:nth-child(n+3)")) == ["21", "28", "150"]
+  tab.type("Find a joke or a friend", "Jun")
+  tab.press("enter")
+  expect tab.texts(css(".books tbody td:last-child")) == ["60"]
+}
+
+test "the address book counts each friend's jokes, with the fondest friend first" {
+  tab = open_life(two_circles_at(30))
+  tab.click("Address book")
+  expect tab.texts(css(".books tbody td:nth-child(5)")) == ["38", "32", "28", "16"]
+  expect tab.texts(css(".books tbody td:nth-child(6)")) == ["1", "1", "0", "1"]
+}
+
+test "the diary reopens an evening, which can still be made a tradition" {
+  tab = open_life(Life(1))
+  expect tab.is_visible("No jokes yet. Spend an evening with anyone, and there will be.")
+  tab.click("Invite Jun")
+  tab.click("Spend 3 evenings")
+  tab.click("Good night")
+  tab.click("Diary")
+  expect tab.texts(css(".diary button")) == ["A visit with Jun 3 evenings · 1 laugh"]
+  tab.click(css(".diary button"))
+  tab.click("Meet every year")
+  expect tab.texts(css(".traditions .entry")) == ["A visit with Jun Kept this year"]
+}

@@ -1,0 +1,42 @@
+// This year's gatherings, and all the news of your life.
+import ../game { Game }
+import ../news { headline }
+import ../rules/calendar { first_age }
+import ../session
+import ../wording { evenings, gathering_title, laughs }
+import ./cameo { Cameos }
+
+pub view Diary(game: Game) {
+  <dl class="diary">
+    for age in reverse first_age..=game.life.age() {
+      headlines =
+        game.life.chronicle.filter(entry => entry.age == age).map(entry => headline(entry.news))
+      has_gatherings = age == game.life.age() and not game.life.calendar.this_year.is_empty()
+      if headlines.is_empty() and not has_gatherings and age != first_age { continue }
+      <dt>"{age}"</dt>
+      <dd>
+        if age == first_age {
+          <p>"You have a few acquaintances, and all the time in the world."</p>
+        }
+        if not headlines.is_empty() { <p>{headlines.join(" ")}</p> }
+        if has_gatherings { <ThisYear game={game}/> }
+      </dd>
+    }
+  </dl>
+}
+
+view ThisYear(game: Game) {
+  <ul class="rows">
+    for i, gathering in game.life.calendar.this_year key i {
+      <li>
+        <button class="plain entry" on.click={session.look_back(gathering)}>
+          <Cameos game={game} people={gathering.guests}/>
+          <span>
+            "{gathering_title(gathering.plan.occasion, gathering.guests)} "
+            <small>"{evenings(gathering.evenings)} · {laughs(gathering.laughs())}"</small>
+          </span>
+        </button>
+      </li>
+    }
+  </ul>
+}
