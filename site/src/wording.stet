@@ -1,5 +1,7 @@
 // How the page puts people and numbers into words.
+import ./art/lines { feature_of }
 import ./rules/friend { Fondness }
+import ./rules/life { Life }
 import ./rules/people { Person }
 import ./rules/plan { Occasion }
 
@@ -35,4 +37,10 @@ pub fn gathering_title(occasion: Occasion, people: [Person]) -> Text {
     :introduction => "Introducing {names(people)}"
     :trip => "A trip with {names(people)}"
   }
+}
+
+// Says where one crease came from.
+pub fn provenance(life: Life, position: Int) -> Text {
+  crease = life.creases[position]
+  "{feature_of(position).title}, from {names(crease.circle)}, since you were {crease.age}."
 }

@@ -67,3 +67,11 @@ pub fn circles(jokes: [Joke], creases: [Crease]) -> List<Circle> {
 
   found.values()
 }
+
+// The positions of the circles that have a crease, with the most laughs first.
+pub fn marking(circles: [Circle]) -> List<Int> {
+  List
+    .filled_by(circles.size, i => i)
+    .filter(i => not circles[i].creases.is_empty())
+    .sorted_by(i => -circles[i].laughs)
+}

@@ -1,22 +1,7 @@
-// The circles of friends that have marked your face, as the mirror and the portrait list them.
-import ../art/lines { color_of, feature_of }
+// A circle of friends, as the mirror and the portrait list it.
+import ../art/lines { color_of }
 import ../rules/creases { Circle }
-import ../rules/life { Life }
 import ../wording { laughs, names }
-
-// The positions of the circles that have a crease, with the most laughs first.
-pub fn marking(circles: [Circle]) -> List<Int> {
-  List
-    .filled_by(circles.size, i => i)
-    .filter(i => not circles[i].creases.is_empty())
-    .sorted_by(i => -circles[i].laughs)
-}
-
-// Says where one crease came from.
-pub fn provenance(life: Life, position: Int) -> Text {
-  crease = life.creases[position]
-  "{feature_of(position).title}, from {names(crease.circle)}, since you were {crease.age}."
-}
 
 pub view CircleLabel(circle: Circle, circles: [Circle]) {
   <svg class="thread" viewBox="0 0 24 24" aria-hidden="true">

@@ -1,11 +1,11 @@
 // Your face as it is now, and whom it's owed to.
 import ../art/lines { lines_of }
 import ../game { Game }
-import ../rules/creases { laughs_for, max_creases }
+import ../rules/creases { laughs_for, marking, max_creases }
 import ../rules/life { Life }
 import ../session
-import ../wording { laughs }
-import ./circles { CircleLabel, marking, provenance }
+import ../wording { laughs, provenance }
+import ./circles { CircleLabel }
 import ./likeness { Likeness }
 
 fn outlook(life: Life) -> Text {

@@ -38,7 +38,9 @@
 }
 
 .caption { min-height: 2.6em; margin: 0; text-align: center; font: 1.1rem/1.3 var(--font-heading) }
+.wall .row { justify-content: center; gap: 0.5rem 1.5rem }
 .wall label { color: inherit }
+.wall button { background: var(--flame); color: var(--night); font-weight: 600 }
 
 .epitaph { margin: 0.5rem 0 0; font: italic 1.9rem/1.2 var(--font-heading) }
 .tally { display: flex; flex-wrap: wrap; justify-content: space-between; gap: 0.5rem 1.5rem; margin: 1.1rem 0 0.75rem; padding: 0.75rem 0; border-block: 1px solid var(--border) }

@@ -1,14 +1,19 @@
 // The end of a life: your face at ninety, with every crease traced to its circle.
 import ../art/lines { feature_of, lines_of }
 import ../game { Game }
-import ../rules/creases { Circle }
+import ../keepsake { keepsake }
+import ../rules/creases { Circle, marking }
 import ../rules/life { Life }
 import ../stories { story_of }
-import ../wording { laughs, names }
+import ../wording { laughs, names, provenance }
 import ./books { Books }
 import ./cameo { Cameos }
-import ./circles { CircleLabel, marking, provenance }
+import ./circles { CircleLabel }
 import ./likeness { Likeness }
+
+fn save_copy(game: Game) {
+  Files.download(Files.from_bytes("laugh-lines.svg", "image/svg+xml", keepsake(game)))
+}
 
 pub view Portrait(game: Game) {
   live circles = game.life.circles()
@@ -46,10 +51,15 @@ pub view Portrait(game: Game) {
             "Touch a crease to see whose it is."
           }
         </p>
-        <label>
-          <input type="checkbox" role="switch" checked={edit @is_colored}/>"Color every circle"
-        </label>
       }
+      <div class="row">
+        if not @lines.is_empty() {
+          <label>
+            <input type="checkbox" role="switch" checked={edit @is_colored}/>"Color every circle"
+          </label>
+        }
+        <button on.click={save_copy(game)}>"Save the portrait"</button>
+      </div>
     </div>
     <div class="account">
       <Tally life={game.life}/>

@@ -43,3 +43,9 @@ test "a life spent alone can be drifted through, and leaves a smooth face" {
   expect tab.texts(css(".tally dd")) == ["0", "0", "0", "2,800"]
   expect tab.count(css(".crease")) == 0 and tab.has_text(css(".epitaph"), "Not a line on it.")
 }
+
+test "the portrait can be saved as a file" {
+  tab = open_life(two_circles_at(90))
+  tab.click("Save the portrait")
+  expect tab.downloads().map(file => file.name) == ["laugh-lines.svg"]
+}

@@ -1,0 +1,66 @@
+// The portrait as an SVG file to keep, with a key to its colors.
+import markup
+import ./art/face { face }
+import ./art/lines { Line, color_of, lines_of }
+import ./art/shapes { Shape }
+import ./game { Game }
+import ./rules/creases { Circle, marking }
+import ./rules/life { Life }
+import ./stories { story_of }
+import ./wording { laughs, names, provenance }
+
+const row_height = 52
+
+pub fn keepsake(game: Game) -> Text {
+  life = game.life
+  circles = life.circles()
+  listed = marking(circles)
+  height = max(720, 170 + listed.size * row_height)
+  shapes = face(game.look, life.age(), :smiling).map(shape => shape_markup(shape))
+  creases = lines_of(circles).map(line => crease_markup(line, life))
+  rows =
+    List.filled_by(listed.size, row => key_row(life, circles, listed[row], 150 + row * row_height))
+
+  picture: Html = """
+    <svg xmlns="http://www.w3.org/2000/svg" viewBox="0 0 1120 {height}" font-family="Palatino, Georgia, serif">
+    <rect width="1120" height="{height}" fill="#f8f1e3"/>
+    <rect width="560" height="{height}" fill="#262a48"/>
+    <g transform="translate(280 {height / 2 - 310}) scale(1.15)">
+    <clipPath id="oval"><ellipse cy="232" rx="190" ry="237"/></clipPath>
+    <ellipse cy="232" rx="202" ry="249" fill="#d4ad5e"/>
+    <ellipse cy="232" rx="190" ry="237" fill="#d3dfd2"/>
+    <g clip-path="url(#oval)" stroke-linecap="round" stroke-linejoin="round">{shapes}{creases}</g>
+    <text y="536" text-anchor="middle" font-size="26" font-style="italic" fill="#f6ecd6">{game.portrait_title()}</text>
+    </g>
+    <text x="600" y="70" font-size="40" font-style="italic" fill="#33262a">Laugh Lines</text>
+    <text x="600" y="102" font-size="18" fill="#6f5f57">{laughs(life.book.laughs())} in seventy years</text>
+    {rows}
+    </svg>
+    """
+  picture.text()
+}
+
+fn shape_markup(shape: Shape) -> Html {
+  color = "{shape.color}"
+  match shape.line_width {
+    some(width) => "<path d='{shape.path}' fill='none' stroke='{color}' stroke-width='{width}'/>"
+    none => "<path d='{shape.path}' fill='{color}'/>"
+  }
+}
+
+fn crease_markup(line: Line, life: Life) -> Html {
+  color = "{line.color}"
+  "<path class='crease' d='{line.path}' fill='{color}'><title>{provenance(life, line.crease)}</title></path>"
+}
+
+// One circle in the key, with the joke that paid it best.
+fn key_row(life: Life, circles: [Circle], position: Int, y: Int) -> Html {
+  circle = circles[position]
+  color = "{color_of(circle, circles)}"
+  best = circle.jokes.max_by(i => life.book.jokes[i].laughs) else panic("a circle has a joke")
+  """
+    <circle cx="609" cy="{y + 2}" r="9" fill="{color}"/>
+    <text x="632" y="{y}" font-size="19" fill="#33262a">{names(circle.people)}</text>
+    <text x="632" y="{y + 20}" font-size="15" font-style="italic" fill="#6f5f57">{story_of(life, best).title} · {laughs(circle.laughs)}</text>
+    """
+}
