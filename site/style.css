@@ -19,6 +19,9 @@
   --flame: #ffcb5c;
 }
 
+/* Whatever is scrolled to has to clear the year's candles, which stick to the top. */
+html { scroll-padding-top: 8rem }
+
 h1, h2, h3 { font-family: var(--font-heading); font-weight: 600; letter-spacing: -0.01em }
 
 /* A sheet of paper on the desk. */

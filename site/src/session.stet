@@ -16,6 +16,8 @@ live save = storage.slot("laugh-lines", Save {}, on.outside_change: forget())
 
 pub live current: Game? = @save.value.game
 
+pub live is_save_unreadable = @save.is_unreadable
+
 // What's on the desk beside the map. None of it is saved.
 var picked: List<Person> = []
 var preferred = Occasion.visit

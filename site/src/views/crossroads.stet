@@ -61,7 +61,7 @@ fn retiring(life: Life) -> Question {
 pub view Decision(life: Life, crossroads: Crossroads) {
   live asked = question(crossroads, life)
 
-  <article class="note decision" role="alert">
+  <article class="note decision" tabindex="-1" autofocus>
     <h2>{@asked.title}</h2>
     <p>"{@asked.gain} {@asked.cost}"</p>
     <footer>

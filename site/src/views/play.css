@@ -3,8 +3,9 @@
   grid-template:
     "year year year" auto
     "you world desk" auto
-    "you books books" 1fr / 15.5rem minmax(0, 1fr) 23rem;
-  gap: 1rem 1.25rem;
+    "you habits desk" 1fr
+    "books books books" auto / 15.5rem minmax(0, 1fr) 23rem;
+  gap: 0.9rem 1.25rem;
   align-items: start;
   max-width: 94rem;
   margin: auto;
@@ -13,15 +14,24 @@
 
 .you { grid-area: you }
 .world { grid-area: world }
-.desk { grid-area: desk; display: grid; gap: 1rem; outline: none }
+.desk { grid-area: desk; display: grid; gap: 0.9rem; outline: none }
+.habits { grid-area: habits }
 .shelf { grid-area: books }
 
 @media (max-width: 1100px) {
   .play {
-    grid-template: "year year" auto "world desk" auto "you you" auto "books books" auto / minmax(0, 1fr) 20rem;
+    grid-template:
+      "year year" auto
+      "world desk" auto
+      "habits desk" 1fr
+      "you you" auto
+      "books books" auto / minmax(0, 1fr) 20rem;
   }
 }
 
 @media (max-width: 860px) {
-  .play { grid-template: "year" "world" "desk" "you" "books" / minmax(0, 1fr); padding-inline: 0.75rem }
+  .play {
+    grid-template: "year" "world" "desk" "habits" "you" "books" / minmax(0, 1fr);
+    padding-inline: 0.75rem;
+  }
 }

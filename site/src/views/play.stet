@@ -14,10 +14,9 @@ pub view Play(game: Game) {
     <div class="you">
       <Mirror game={game}/>
     </div>
-    <div class="world">
-      <FriendMap game={game} invited={session.draft?.invited else []}/><Traditions game={game}/>
-    </div>
+    <div class="world"><FriendMap game={game} invited={session.draft?.invited else []}/></div>
     <div class="desk" id="desk" tabindex="-1"><Desk game={game}/></div>
+    <div class="habits"><Traditions game={game}/></div>
     <div class="shelf"><Books game={game}/></div>
   </main>
 }

@@ -42,6 +42,9 @@ pub view Welcome() {
         "You are twenty, with a few acquaintances and forty free evenings a year. Spend them well. "
         "The jokes you make now can still be paying at ninety, and by then it will show."
       </p>
+      if session.is_save_unreadable {
+        <p class="alert warning" role="status">"The life that was saved here couldn't be read."</p>
+      }
       <form on.submit={session.begin(@name, @look)}>
         <LookPicker look={edit @look}/>
         <label>"Your name, for the portrait" <input maxlength="24" value={edit @name}/></label>
