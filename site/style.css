@@ -14,6 +14,7 @@
   --muted: #f1e8d5;
   --accent: #eadcc0;
   --card: #fffcf5;
+  --popover: #fffcf5;
   --border: #e3d6bd;
   --night: #262a48;
   --flame: #ffcb5c;

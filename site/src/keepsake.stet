@@ -28,8 +28,10 @@ pub fn keepsake(game: Game) -> Text {
     <g transform="translate(280 {height / 2 - 310}) scale(1.15)">
     <clipPath id="oval"><ellipse cy="232" rx="190" ry="237"/></clipPath>
     <ellipse cy="232" rx="202" ry="249" fill="#d4ad5e"/>
-    <ellipse cy="232" rx="190" ry="237" fill="#d3dfd2"/>
-    <g clip-path="url(#oval)" stroke-linecap="round" stroke-linejoin="round">{shapes}{creases}</g>
+    <ellipse cy="232" rx="190" ry="237" fill="#94b8b0"/>
+    <g clip-path="url(#oval)" stroke-linecap="round" stroke-linejoin="round">{shapes}
+    <g stroke="#fffaf0" stroke-opacity="0.55" stroke-width="1.4" paint-order="stroke">{creases}</g>
+    </g>
     <text y="536" text-anchor="middle" font-size="26" font-style="italic" fill="#f6ecd6">{game.portrait_title()}</text>
     </g>
     <text x="600" y="70" font-size="40" font-style="italic" fill="#33262a">Laugh Lines</text>
@@ -61,6 +63,6 @@ fn key_row(life: Life, circles: [Circle], position: Int, y: Int) -> Html {
   """
     <circle cx="609" cy="{y + 2}" r="9" fill="{color}"/>
     <text x="632" y="{y}" font-size="19" fill="#33262a">{names(circle.people)}</text>
-    <text x="632" y="{y + 20}" font-size="15" font-style="italic" fill="#6f5f57">{story_of(life, best).title} · {laughs(circle.laughs)}</text>
+    <text x="632" y="{y + 20}" font-size="15" font-style="italic" fill="#6f5f57">{laughs(circle.laughs)}, led by {story_of(life, best).title}</text>
     """
 }

@@ -6,6 +6,6 @@ test "the file has every crease in its circle's color, a key, and a name that ca
   expect file.split_text("class='crease'").list().size - 1 == 4
   expect file.contains("fill='#1f77b4'><title>Crow&#39;s feet, from Jun, since you were 24.")
   expect file.contains(`<circle cx="609" cy="204" r="9" fill="#1f77b4"/>`)
-  expect file.contains(">Otto and Kofi</text>") and file.contains(" · 150 laughs</text>")
+  expect file.contains(">Otto and Kofi</text>") and file.contains(">150 laughs, led by ")
   expect file.contains("&lt;Sam &amp; co&gt;, at ninety")
 }

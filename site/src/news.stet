@@ -52,9 +52,7 @@ fn legacy(person: Person, life: Life) -> Text {
   departed = life.departed()
   orphaned = shared.count(joke => joke.circle.all(other => departed.has(other)))
   together = "You shared {shared.size.with_noun("joke", "jokes")}"
-  if orphaned == 0 {
-    "{together}, which others still know."
-  } else {
-    "{together}. Only you know {orphaned} of them now."
-  }
+  if orphaned == 0 { return "{together}, which others still know." }
+  if orphaned == shared.size { return "{together}, which only you know now." }
+  "{together}. Only you know {orphaned} of them now."
 }

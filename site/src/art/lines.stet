@@ -100,7 +100,7 @@ fn depth_of(laughs: Int, earlier_creases: Int) -> F64 {
 
 const threads = [
   0xd1402f, 0x1f77b4, 0x2e8b57, 0x8e44ad, 0xe08a00, 0x0f9aa0, 0xd6408f, 0x6b7f16,
-  0x3b44b5, 0x8c4a1f, 0xef6f56, 0x56a5e0, 0x7d1f4b, 0x5bb343, 0xa884e0, 0x14524f,
+  0x3b44b5, 0xb5a300, 0xef6f56, 0x56a5e0, 0x7d1f4b, 0x5bb343, 0xa884e0, 0x14524f,
 ]
 
 const undyed = rgb(0xa79c8e)

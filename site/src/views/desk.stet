@@ -3,6 +3,7 @@ import ../game { Game }
 import ../rules/calendar { first_age }
 import ../session
 import ./crossroads { Decision }
+import ./help { FirstSteps }
 import ./ideas { Ideas }
 import ./planner { Planner }
 import ./recap { Recap }
@@ -24,5 +25,6 @@ pub view Desk(game: Game) {
       <Recap key={@age} game={game} since={min(session.passed_from else @age, @age - 1)}/>
     }
     if game.life.crossroads() is none { <Ideas game={game}/> }
+    if game.life.traditions.is_empty() and @age < first_age + 3 { <FirstSteps/> }
   }
 }

@@ -37,3 +37,19 @@ pub view Help(on.close) {
     <footer><button class="primary" on.click={on.close()}>"Back to it"</button></footer>
   </dialog.Dialog>
 }
+
+pub view FirstSteps() {
+  <section class="note">
+    <h2>"Starting out"</h2>
+    <ol>
+      <li><b>"Make jokes early."</b>" They pay more with every decade."</li>
+      <li>
+        <b>"Introduce people."</b>" Seeing friends together costs less than seeing them apart."
+      </li>
+      <li>
+        <b>"Start a tradition."</b>
+        " Tick “Meet every year”, and it's kept for you while you drift on."
+      </li>
+    </ol>
+  </section>
+}

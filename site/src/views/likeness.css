@@ -9,16 +9,17 @@ svg {
   display: block;
   width: 100%;
   border-radius: 50%;
-  background: radial-gradient(circle at 40% 30%, #f4f1e2, #b9cfc6);
+  background: radial-gradient(circle at 40% 30%, #c5dcd2, #6f9c98);
   box-shadow: 0 0 0 2px #8a6226;
 }
 
 .crease { stroke-linejoin: round; animation: appear 1.5s }
 .reach { fill: transparent; stroke: transparent; stroke-width: 8 }
-.halo { fill: none; stroke: #fffaf0; stroke-width: 3.2; opacity: 0; transition: opacity 0.25s }
+.halo { fill: none; stroke: #fffaf0; opacity: 0; transition: opacity 0.25s }
 .ink { fill: currentColor; stroke: currentColor; stroke-width: 0; transition: all 0.25s }
 .halo, .ink { pointer-events: none }
-.lit .halo { opacity: 0.7 }
+.colored .halo { opacity: 0.55; stroke-width: 1.4 }
+.lit .halo { opacity: 0.7; stroke-width: 3.2 }
 .lit .ink { stroke-width: 1.2 }
 
 @keyframes appear { from { opacity: 0 } }

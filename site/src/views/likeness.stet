@@ -28,6 +28,7 @@ pub view Likeness(
         <g
           class="crease"
           role="presentation"
+          class.colored={shows_color}
           class.lit={is_lit}
           on.pointerenter={on.point(line.crease)}
           on.pointerleave={on.point(none)}

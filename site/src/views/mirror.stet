@@ -24,6 +24,8 @@ pub view Mirror(game: Game) {
   var listed_circle: Int? = none
   live pointed = @lines.first_where(line => line.crease == @crease)
 
+  fn point_at(circle: Int) { (@crease, @listed_circle) = (none, circle) }
+
   <section class="mirror" aria-label="The mirror">
     <Likeness
       look={game.look}
@@ -47,11 +49,11 @@ pub view Mirror(game: Game) {
     <ul class="rows" aria-label="The circles on your face">
       for i in marking(@circles) {
         plan = game.life.plan_with(@circles[i].people, :visit)
-        <li on.pointerenter={@listed_circle = i} on.pointerleave={@listed_circle = none}>
+        <li on.pointerenter={point_at(i)} on.pointerleave={@listed_circle = none}>
           <button
             class="plain entry"
             disabled={plan.invited.is_empty()}
-            on.focus={@listed_circle = i}
+            on.focus={point_at(i)}
             on.blur={@listed_circle = none}
             on.click={session.propose(plan)}
           >

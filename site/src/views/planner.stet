@@ -1,7 +1,7 @@
 // The invitation that's being written: who would come, what it would cost, and what you'd laugh at.
 import ../game { Game }
 import ../rules/bill { Bill }
-import ../rules/friend { Friend, Reply }
+import ../rules/friend { Friend, Reply, keenness_needed }
 import ../rules/jokes { new_joke_chance }
 import ../rules/life { Life }
 import ../rules/outlook { Obstacle, Outlook }
@@ -80,7 +80,11 @@ view Occasions(chosen: Occasion) {
 
 fn answer(friend: Friend, reply: Reply, plan: Plan) -> Text {
   match reply {
-    :yes => if friend.fondness >= 55 { "would love to." } else { "will come." }
+    :yes => if friend.fondness >= keenness_needed(:trip, true) {
+      "would love to."
+    } else {
+      "will come."
+    }
     :gone => "is gone."
     :no_time => "has {evenings(friend.evenings_left())} free this year, and would need {plan.occasion.guest_evenings}."
     :put_off(other) => "would rather not, if {other.first_name} is asked."

@@ -31,6 +31,17 @@ pub view Portrait(game: Game) {
     @listed_circle
   }
 
+  // A finger has already left a crease by the time that it clicks, so this points at it again.
+  fn pick(position: Int) {
+    @crease = position
+    @opened = @lines[position].circle
+  }
+
+  fn toggle(circle: Int) {
+    @crease = none
+    @opened = if @opened == circle { none } else { circle }
+  }
+
   <main class="portrait">
     <div class="wall">
       <Likeness
@@ -40,7 +51,7 @@ pub view Portrait(game: Game) {
         is_colored={@is_colored}
         spotlight={@spotlight}
         on.point={@crease = value}
-        on.pick={@opened = @lines[value].circle}
+        on.pick={pick(value)}
       />
       <h1 class="plaque" tabindex="-1" autofocus>{game.portrait_title()}</h1>
       if not @lines.is_empty() {
@@ -71,7 +82,7 @@ pub view Portrait(game: Game) {
               aria-expanded={@opened == i}
               on.pointerenter={@listed_circle = i}
               on.pointerleave={@listed_circle = none}
-              on.click={@opened = if @opened == i { none } else { i }}
+              on.click={toggle(i)}
             >
               <CircleLabel circle={@circles[i]} circles={@circles}/>
               <Cameos game={game} people={@circles[i].people}/>

@@ -49,3 +49,20 @@ test "the portrait can be saved as a file" {
   tab.click("Save the portrait")
   expect tab.downloads().map(file => file.name) == ["laugh-lines.svg"]
 }
+
+test "a crease that was pressed stays named after the finger has gone, until a circle is chosen" {
+  tab = open_life(two_circles_at(90))
+  tab.tap(css(".crease:nth-of-type(3)"))
+  expect tab.texts(css(".caption")) == ["Crow's feet, from Jun, since you were 24."]
+  tab.tap(css(".account li:first-child button"))
+  expect tab.count(css(".lit")) == 3
+}
+
+test "coloring every circle gives each crease its circle's color" {
+  tab = open_life(two_circles_at(90))
+  expect tab.count(css(".colored")) == 0
+  tab.click("Color every circle")
+  inks = [2, 3, 4, 5].map(n => tab.attribute(css(".crease:nth-of-type({n}) .ink"), "style"))
+  expect tab.count(css(".colored")) == 4
+  expect inks[0] == inks[2] and inks[0] == inks[3] and inks[0] != inks[1]
+}

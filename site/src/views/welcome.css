@@ -24,7 +24,7 @@ input { width: 16rem }
 .faces { display: grid; grid-template-columns: 2fr 3.3fr; gap: 1.25rem; align-items: center }
 figure { margin: 0 }
 figcaption { margin-top: 0.9rem; text-align: center; font: italic 1.3rem var(--font-heading); color: var(--foreground) }
-figcaption small { display: block; font: 0.85rem/1.6 var(--font-sans); color: var(--muted-foreground) }
+figcaption small { display: block; min-height: 3.2em; font: 0.85rem/1.6 var(--font-sans); color: var(--muted-foreground) }
 
 @media (max-width: 860px) {
   .welcome { grid-template-columns: minmax(0, 1fr); max-width: 34rem; padding: 1.25rem; gap: 1rem }

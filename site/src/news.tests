@@ -1,0 +1,15 @@
+import ./rules/player { lived_until }
+
+test "a death is told with the jokes that it leaves behind" {
+  life = lived_until(90, 1)
+  for person in life.departed() {
+    shared = life.book.jokes.count(joke => joke.circle.has(person))
+    opening = if shared == 0 { "You never did" } else { "You shared {shared} joke" }
+    expect aside(:dies(person), life).starts_with(opening)
+  }
+
+  expect not life.departed().is_empty()
+}
+
+expect headline(:arrives(:wen, :through(:ada))) == "Ada thinks you'd like Wen."
+expect headline(:moves(:dev, :port_lumen)) == "Dev moves to Port Lumen."
