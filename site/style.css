@@ -7,17 +7,22 @@
   --font-sans: "Avenir Next", "Segoe UI", Helvetica, Arial, sans-serif;
   --font-size: 15px;
   --radius: 10px;
+  --night: #262a48;
+  --flame: #ffcb5c;
+}
+
+/* The game is played on paper by candlelight, so it stays light whatever the device prefers. */
+:root:has(.light) {
   --background: #f8f1e3;
   --foreground: #33262a;
-  --muted-foreground: #6f5f57;
+  --muted-foreground: #68584f;
   --secondary: #efe3cb;
   --muted: #f1e8d5;
   --accent: #eadcc0;
   --card: #fffcf5;
   --popover: #fffcf5;
   --border: #e3d6bd;
-  --night: #262a48;
-  --flame: #ffcb5c;
+  --input: #857663;
 }
 
 /* Whatever is scrolled to has to clear the year's candles, which stick to the top. */

@@ -137,6 +137,8 @@ pub fn Friend.take_on(edit self, burdens: Burdens) {
 
 // First impressions last, so meeting someone again changes nothing.
 pub fn Friend.meet(edit self, other: Person, feeling: Feeling) {
+  claim @evenings_left() == old @evenings_left()
+
   if other != @person and not @has_met(other) { @feelings[other] = feeling }
 }
 

@@ -34,6 +34,15 @@ pub type Life {
     any joke in @book.jokes { joke.circle == crease.circle }
   }
   claim @creases.size <= max_creases
+  // A crease never goes, and never changes hands.
+  claim every method {
+    @creases.size >= old @creases.size and every i, crease in old @creases { @creases[i] == crease }
+  }
+  // An evening that's spent stays spent.
+  claim every method {
+    @age() > old @age()
+      or (@age() == old @age() and @calendar.evenings_left() <= old @calendar.evenings_left())
+  }
 
 pub Life is Json
 
@@ -118,6 +127,21 @@ pub fn Life.gather(edit self, plan: Plan) -> Gathering fails Obstacle {
     }
   }
 
+  // Those who come give up their own evenings, and nobody else does.
+  claim if succeeds {
+    every i, friend in old @friends {
+      @friends[i].evenings_left()
+        == friend.evenings_left() - time_taken(friend, plan, company(old @friends, plan))
+    }
+  }
+
+  // Every joke that enough of its people are there for is paid.
+  claim if succeeds {
+    every i, joke in old @book.jokes {
+      @book.jokes[i].laughs == joke.laughs + joke.laughs_at(old @reunion(outlook.guests))
+    }
+  }
+
   // An old joke changes only if a friend who knows it came, and a new one belongs to those who
   // came.
   claim if succeeds {
@@ -146,6 +170,10 @@ pub fn Life.gather(edit self, plan: Plan) -> Gathering fails Obstacle {
   gathering
 }
 
+spec fn time_taken(friend: Friend, plan: Plan, others: [Person]) -> Int {
+  if is_coming(friend, plan, others) { plan.occasion.guest_evenings } else { 0 }
+}
+
 // Whether a gathering that's about to be held will start a new joke.
 fn Life.is_inspired(self, gathering: Gathering) -> Bool {
   var rng = luck.dice(@seed, :gathering(@age(), @calendar.this_year.size))
@@ -154,6 +182,11 @@ fn Life.is_inspired(self, gathering: Gathering) -> Bool {
 
 // Each guest gives up their evenings, grows fonder of you, and meets the others.
 fn host(edit friends: [Friend], plan: Plan, guests: [Person], seed: Seed) {
+  claim every i, friend in old friends {
+    friends[i].evenings_left()
+      == friend.evenings_left() - time_taken(friend, plan, company(old friends, plan))
+  }
+
   others = company(friends, plan)
   for edit friend in friends {
     if not is_coming(friend, plan, others) { continue }
