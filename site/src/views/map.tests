@@ -1,6 +1,7 @@
 import test_tabs { css }
 import ../helpers { open_life }
 import ../rules/life { Life }
+import ../rules/player { lived_until }
 
 with test_tabs
 
@@ -20,4 +21,17 @@ test "picking a friend marks those they have never met, and picking them again u
   expect tab.texts(css(".token:has(.tie-unmet)")) == ["Mateo 10", "Jun 12"]
   tab.click("Invite Otto")
   expect tab.count(css(".tie")) == 0
+}
+
+test "the map has just the living, and marks who has children or heavy work" {
+  life = lived_until(each(36, 86), 2)
+  living = life.friends.filter(friend => not friend.is_gone)
+  parents = living.filter(friend => friend.burdens.children > 0)
+  workers = living.filter(friend => friend.burdens.work > 0)
+  expect living.size < life.friends.size or parents.size != workers.size
+
+  tab = open_life(life)
+  expect tab.count(css(".token")) == living.size
+  expect tab.count(css(".burden.children")) == parents.size
+  expect tab.count(css(".burden.work")) == workers.size
 }

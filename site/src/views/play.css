@@ -4,7 +4,7 @@
     "year year year" auto
     "you world desk" auto
     "you habits desk" 1fr
-    "books books books" auto / 15.5rem minmax(0, 1fr) 23rem;
+    "books books books" auto / clamp(15.5rem, 19.5vw, 20rem) minmax(0, 1fr) 23rem;
   gap: 0.9rem 1.25rem;
   align-items: start;
   max-width: 94rem;

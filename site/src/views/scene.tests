@@ -37,3 +37,24 @@ test "a tradition is pencilled into the next year, until it's ended" {
   tab.click("End the tradition: A visit with Otto and Mateo")
   expect tab.count(css(".candle-pencilled")) == 0
 }
+
+test "an introduction shows how it went, and so do the map and the address book afterward" {
+  // In this life, Otto and Jun won't get on, while Mateo and Jun will adore each other.
+  var life = Life(1)
+  _ = life.gather(life.plan_with([:jun], :visit))
+  tab = open_life(life)
+  for name in ["Otto", "Mateo", "Jun"] { tab.click("Invite {name}") }
+  tab.click("Spend 6 evenings")
+  expect tab.texts(css(".impression"))
+    == ["Otto and Jun don't get on.", "Mateo and Jun adore each other."]
+
+  tab.click("Invite Jun")
+  expect tab.texts(css(".token:has(.tie-avoids)")) == ["Otto 6"]
+  expect tab.texts(css(".token:has(.tie-adores)")) == ["Mateo 8"]
+  tab.click("Invite Otto")
+  expect tab.texts(css(".guests li"))[0] == "Otto would rather not, if Jun is asked."
+
+  tab.click("Address book")
+  expect tab.texts(css(".books tbody tr:first-child td:nth-child(4)")) == ["Jun"]
+  expect tab.texts(css(".books tbody tr:nth-child(2) td:nth-child(3)")) == ["Mateo"]
+}
