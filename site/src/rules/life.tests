@@ -140,3 +140,15 @@ test "drifting stops when someone arrives, at a crossroads, and at ninety" {
   life.drift(5)
   expect life.age() == 90
 }
+
+test "when a circle is down to one friend, its joke and its tradition go on with them" {
+  var life = Life(1)
+  life.start_tradition(life.gather(plan_for(life, :introduction, [0, 1, 2])))
+  expect life.tellings([:mateo]) == []
+
+  life.friends[0].pass_away()
+  life.friends[1].pass_away()
+  life.turn_year()
+  expect life.tellings([:mateo]) == [Telling { joke: 0, laughs: 1 }]
+  expect life.traditions.map(tradition => tradition.plan.invited) == [[:mateo]]
+}

@@ -1,5 +1,6 @@
 import test_tabs { css }
 import ../helpers { open_at }
+import ../rules/player { lived_until }
 
 with test_tabs
 
@@ -30,4 +31,14 @@ test "retiring takes you to the town that was offered" {
   expect tab.texts(css(".home b")) != [town]
   tab.click("Move to {town}")
   expect tab.texts(css(".home b")) == [town]
+}
+
+test "the offer to retire says whom you'd join and whom you'd leave" {
+  life = lived_until(67, 1)
+  living_in_port_lumen =
+    life.friends.filter(friend => friend.town == :port_lumen and not friend.is_gone)
+  there = names(living_in_port_lumen.map(friend => friend.person))
+  expect retiring(life).title == "Retire to Port Lumen?"
+  expect retiring(life).gain == "You'd be near {there}."
+  expect retiring(life).cost == "You'd be leaving Otto, Kofi, Jun, Hugo, Greta and Lena."
 }

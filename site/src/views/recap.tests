@@ -34,3 +34,14 @@ test "a new crease is announced with its circle" {
 
 expect summary([PastYear { gatherings: 7, evenings: 40, laughs: 1200 }])
   == "7 gatherings and 1,200 laughs. Not an evening wasted."
+
+test "news is told in the year that it comes, and the diary keeps it under that age" {
+  tab = open_life(Life(1))
+  tab.click("Drift on")
+  arrival = tab.texts(css(".recap .momentous"))[0].cut('.').0
+  tab.click("Diary")
+  expect tab.texts(css(".diary dt"))[0] == "25" and tab.texts(css(".diary dd"))[0].contains(arrival)
+
+  tab.click("End the year")
+  expect tab.count(css(".recap .momentous")) == 0
+}
