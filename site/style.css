@@ -48,10 +48,39 @@ h1, h2, h3 { font-family: var(--font-heading); font-weight: 600; letter-spacing:
 .hint { font-size: 0.87rem; line-height: 1.35; color: var(--muted-foreground) }
 
 /* A list whose rows each have some faces, a line of text, and a smaller line under that. */
-.rows { display: grid; gap: 0.1rem; margin: 0 -0.4rem; padding: 0; list-style: none; --cameo: 1.9rem }
+.rows {
+  display: grid;
+  gap: 0.1rem;
+  margin: 0 -0.4rem;
+  padding: 0;
+  list-style: none;
+  --cameo: 1.9rem;
+}
+
 .rows > li { display: flex; align-items: center; margin: 0 }
-.entry { display: flex; flex: 1; justify-content: start; align-items: center; gap: 0.6rem; min-width: 0; padding: 0.3rem 0.4rem; border-radius: 8px; font-size: 0.93rem; line-height: 1.25; text-align: start; white-space: normal }
-.entry small { display: block; font-weight: 400; font-size: 0.82rem; color: var(--muted-foreground) }
+
+.entry {
+  display: flex;
+  flex: 1;
+  justify-content: start;
+  align-items: center;
+  gap: 0.6rem;
+  min-width: 0;
+  padding: 0.3rem 0.4rem;
+  border-radius: 8px;
+  font-size: 0.93rem;
+  line-height: 1.25;
+  text-align: start;
+  white-space: normal;
+}
+
+.entry small {
+  display: block;
+  font-weight: 400;
+  font-size: 0.82rem;
+  color: var(--muted-foreground);
+}
+
 button.entry:hover, button.entry[aria-pressed="true"] { background: var(--secondary) }
 
 @keyframes settle { from { opacity: 0; translate: 0 6px } }

@@ -1,4 +1,13 @@
-header { display: flex; align-items: center; justify-content: space-between; gap: 0.25rem 1.5rem; max-width: 94rem; margin: auto; padding: 0.6rem 1.25rem }
+header {
+  display: flex;
+  align-items: center;
+  justify-content: space-between;
+  gap: 0.25rem 1.5rem;
+  max-width: 94rem;
+  margin: auto;
+  padding: 0.6rem 1.25rem;
+}
+
 .title { margin: 0; font: italic 600 1.6rem/1.2 var(--font-heading); white-space: nowrap }
 .buttons { display: flex; white-space: nowrap }
 .lifeline { flex: 0 1 40rem; min-width: 0; overflow: visible; fill: #cbbb9d }

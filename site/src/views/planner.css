@@ -5,7 +5,16 @@
 .declines { color: #8f3421 }
 .declines :global(svg) { opacity: 0.5 }
 .obstacle { padding: 0.5rem 0.75rem; border-radius: 8px; background: #f9e4d8; color: #7d2c1a }
-.terms { display: grid; grid-template-columns: auto 1fr; gap: 0.15rem 1rem; margin: 0; padding-top: 0.6rem; border-top: 1px solid var(--border) }
+
+.terms {
+  display: grid;
+  grid-template-columns: auto 1fr;
+  gap: 0.15rem 1rem;
+  margin: 0;
+  padding-top: 0.6rem;
+  border-top: 1px solid var(--border);
+}
+
 .terms dt, .terms dd { margin: 0; padding: 0; border: 0; font-size: 0.93rem }
 .terms dt { color: var(--muted-foreground); font-weight: 400 }
 .terms dd { text-align: end }

@@ -43,7 +43,17 @@
 .wall button { background: var(--flame); color: var(--night); font-weight: 600 }
 
 .epitaph { margin: 0.5rem 0 0; font: italic 1.9rem/1.2 var(--font-heading) }
-.tally { display: flex; flex-wrap: wrap; justify-content: space-between; gap: 0.5rem 1.5rem; margin: 1.1rem 0 0.75rem; padding: 0.75rem 0; border-block: 1px solid var(--border) }
+
+.tally {
+  display: flex;
+  flex-wrap: wrap;
+  justify-content: space-between;
+  gap: 0.5rem 1.5rem;
+  margin: 1.1rem 0 0.75rem;
+  padding: 0.75rem 0;
+  border-block: 1px solid var(--border);
+}
+
 .tally div { display: flex; flex-direction: column-reverse }
 .tally dt { font-size: 0.85rem; font-weight: 400; color: var(--muted-foreground) }
 .tally dd { margin: 0; font: 600 1.9rem/1.1 var(--font-heading) }

@@ -1,4 +1,11 @@
-.picture { display: block; width: calc(100% + 2.3rem); max-width: none; margin: -1rem -1.15rem 0; border-radius: 14px 14px 0 0 }
+.picture {
+  display: block;
+  width: calc(100% + 2.3rem);
+  max-width: none;
+  margin: -1rem -1.15rem 0;
+  border-radius: 14px 14px 0 0;
+}
+
 .picture-visit { background: #c9785a }
 .picture-introduction { background: linear-gradient(#35325e, #7a5a7e) }
 .picture-trip { background: linear-gradient(#f0a27c, #fbe0a6 70%) }
@@ -19,7 +26,14 @@
 .laugher { transform-origin: 0 480px; animation: laugh 0.34s 8 alternate ease-in-out }
 @keyframes laugh { to { transform: translateY(22px) rotate(3deg) } }
 
-.new-joke { display: grid; gap: 0.2rem; padding: 0.7rem 0.85rem; border-radius: 10px; background: #fdefc8 }
+.new-joke {
+  display: grid;
+  gap: 0.2rem;
+  padding: 0.7rem 0.85rem;
+  border-radius: 10px;
+  background: #fdefc8;
+}
+
 .new-joke h3 { display: flex; justify-content: space-between }
 .new-joke h3 span { color: var(--primary) }
 .title { font: italic 600 1.5rem/1.2 var(--font-heading) }

@@ -18,13 +18,34 @@ input { width: 16rem }
 
 .choices { display: flex; flex-wrap: wrap; align-items: center; gap: 0.4rem }
 .choices span { width: 2.4rem; font-weight: 500 }
-.swatch { width: 2.1rem; height: 2.1rem; min-height: 0; padding: 0; border: 3px solid var(--background); border-radius: 50% }
+
+.swatch {
+  width: 2.1rem;
+  height: 2.1rem;
+  min-height: 0;
+  padding: 0;
+  border: 3px solid var(--background);
+  border-radius: 50%;
+}
+
 .choices [aria-pressed="true"] { box-shadow: 0 0 0 2px var(--primary) }
 
 .faces { display: grid; grid-template-columns: 2fr 3.3fr; gap: 1.25rem; align-items: center }
 figure { margin: 0 }
-figcaption { margin-top: 0.9rem; text-align: center; font: italic 1.3rem var(--font-heading); color: var(--foreground) }
-figcaption small { display: block; min-height: 3.2em; font: 0.85rem/1.6 var(--font-sans); color: var(--muted-foreground) }
+
+figcaption {
+  margin-top: 0.9rem;
+  text-align: center;
+  font: italic 1.3rem var(--font-heading);
+  color: var(--foreground);
+}
+
+figcaption small {
+  display: block;
+  min-height: 3.2em;
+  font: 0.85rem/1.6 var(--font-sans);
+  color: var(--muted-foreground);
+}
 
 @media (max-width: 860px) {
   .welcome { grid-template-columns: minmax(0, 1fr); max-width: 34rem; padding: 1.25rem; gap: 1rem }

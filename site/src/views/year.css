@@ -23,7 +23,14 @@
 .pencilled { color: #9fdbe0 }
 
 .wax { fill: #f6ecd6; transition: scale 0.7s, fill 0.3s }
-.flame { fill: var(--flame); transform-origin: 0 -21px; animation: flicker 1.9s infinite alternate ease-in-out; transition: opacity 0.5s }
+
+.flame {
+  fill: var(--flame);
+  transform-origin: 0 -21px;
+  animation: flicker 1.9s infinite alternate ease-in-out;
+  transition: opacity 0.5s;
+}
+
 .candle-spent .wax { scale: 1 0.25; fill: #6f6a92 }
 .candle-spent .flame { opacity: 0 }
 .candle-planned .wax { fill: #f0805a }
