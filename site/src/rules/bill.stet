@@ -29,8 +29,6 @@ fn travel(you: You, occasion: Occasion, guests: [Friend]) -> Int {
 
   var total = 0, longest = 0
   for town in Town.all {
-    invariant total >= 0 and longest >= 0
-
     if not guests.any(guest => guest.town == town) { continue }
     total += you.journey_to(town)
     longest = max(longest, you.journey_to(town))

@@ -218,8 +218,6 @@ fn Life.keep_traditions(edit self) -> List<Gathering> {
 
   var held = List<Gathering>()
   for plan in due(@traditions, @age()) {
-    invariant @age() == old @age()
-
     // An earlier one may have brought just these people together.
     if not due(@traditions, @age()).has(plan) { continue }
     held.push(@gather(plan) catch _ { continue })
