@@ -22,7 +22,7 @@ These are proved of the code in site/src/rules, for every call that returns.
 
 - **Evenings are spent once, and never carry over.** Every gathering costs at least one, no year
   spends more than forty, nothing gives one back, and each new year has exactly forty. A gathering
-  that's refused changes nothing.
+  that's refused changes nothing. Which ones are refused is only tested.
 - **A joke is retold only when at least two people who know it are together.** You are always one of
   them. It pays every time that they're also more than half of the living people who know it, and at
   no other gathering. How much it pays, and the list of who has died, are only tested.

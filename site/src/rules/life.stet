@@ -38,6 +38,11 @@ pub type Life {
   claim every method {
     @creases.size >= old @creases.size and every i, crease in old @creases { @creases[i] == crease }
   }
+  // Nor does a joke.
+  claim every method {
+    @book.jokes.size >= old @book.jokes.size
+      and every i, joke in old @book.jokes { @book.jokes[i].circle == joke.circle }
+  }
   // An evening that's spent stays spent.
   claim every method {
     @age() > old @age()
