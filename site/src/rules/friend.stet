@@ -2,6 +2,7 @@
 import json { Json }
 import ./people { Person }
 import ./plan { Occasion }
+import ./rulebook { free_time, is_free, is_keen }
 import ./towns { Town }
 
 pub type Fondness = Int where 0 <= it <= 100
@@ -72,6 +73,8 @@ fn free_evenings(leisure: Leisure, burdens: Burdens, age: Int) -> Int {
 }
 
 pub fn Friend.evenings_left(self) -> Int {
+  claim result == free_time(self) - @evenings_given and result >= 0
+
   free_evenings(@leisure, @burdens, @age) - @evenings_given
 }
 
@@ -96,8 +99,17 @@ pub table keenness_needed(occasion: Occasion, is_alone: Bool) -> Int {
 
 // `company` is everyone who is asked and has the time, which may include this friend.
 pub fn Friend.reply(self, occasion: Occasion, company: [Person]) -> Reply {
-  spec is_keen = @keenness(company) >= keenness_needed(occasion, company.size <= 1)
-  claim (result == :yes) == (@has_time_for(occasion) and is_keen)
+  claim (result == :yes) == (is_free(self, occasion) and is_keen(self, occasion, company))
+
+  // Nobody who hardly likes you is dragged out in company, unless it's to see someone they adore.
+  claim if result == :yes and @fondness < 20 and (company.size > 1 or occasion == :trip) {
+    any other in company { @feelings.get(other) == :adores }
+  }
+
+  // The reason that's given for a no is true.
+  claim (result == :gone) == @is_gone
+  claim (result == :no_time) == (not @is_gone and not is_free(self, occasion))
+  claim if result is :put_off(other) { company.has(other) and @feelings.get(other) == :avoids }
 
   if @is_gone { return :gone }
   if not @has_time_for(occasion) { return :no_time }

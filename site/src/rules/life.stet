@@ -12,6 +12,7 @@ import ./luck { Seed }
 import ./outlook { Obstacle, Outlook, company, is_coming, outlook_for, strangers_among }
 import ./people { Person }
 import ./plan { Occasion, Plan }
+import ./rulebook { accepting, accepts, is_free, time_for }
 import ./traditions { Tradition, due, mark_kept, repeat_of, without }
 
 pub data Entry is Json { age: Int, news: News }
@@ -94,6 +95,8 @@ pub fn Life.plan_with(self, people: [Person], preferred: Occasion) -> Plan {
 }
 
 pub fn Life.reply(self, friend: Friend, plan: Plan) -> Reply {
+  claim if plan.invited.has(friend.person) { (result == :yes) == accepts(friend, @friends, plan) }
+
   friend.reply(plan.occasion, company(@friends, plan))
 }
 
@@ -123,20 +126,23 @@ pub fn Life.gather(edit self, plan: Plan) -> Gathering fails Obstacle {
     @calendar.evenings_left() == old @calendar.evenings_left() - result.evenings
   }
 
+  claim if succeeds {
+    result.plan == plan
+      and result.guests == accepting(old @friends, plan).map(friend => friend.person)
+  }
+
   // Nobody is made to come who wasn't asked, has died or has no time.
   claim if succeeds {
     every guest in result.guests {
-      plan.invited.has(guest) and any friend in old @friends {
-        friend.person == guest and friend.has_time_for(plan.occasion)
-      }
+      plan.invited.has(guest)
+        and any friend in old @friends { friend.person == guest and is_free(friend, plan.occasion) }
     }
   }
 
   // Those who come give up their own evenings, and nobody else does.
   claim if succeeds {
     every i, friend in old @friends {
-      @friends[i].evenings_left()
-        == friend.evenings_left() - time_taken(friend, plan, company(old @friends, plan))
+      @friends[i].evenings_left() == friend.evenings_left() - time_taken(friend, old @friends, plan)
     }
   }
 
@@ -175,8 +181,8 @@ pub fn Life.gather(edit self, plan: Plan) -> Gathering fails Obstacle {
   gathering
 }
 
-spec fn time_taken(friend: Friend, plan: Plan, others: [Person]) -> Int {
-  if is_coming(friend, plan, others) { plan.occasion.guest_evenings } else { 0 }
+spec fn time_taken(friend: Friend, friends: [Friend], plan: Plan) -> Int {
+  if accepts(friend, friends, plan) { time_for(plan.occasion) } else { 0 }
 }
 
 // Whether a gathering that's about to be held will start a new joke.
@@ -188,8 +194,7 @@ fn Life.is_inspired(self, gathering: Gathering) -> Bool {
 // Each guest gives up their evenings, grows fonder of you, and meets the others.
 fn host(edit friends: [Friend], plan: Plan, guests: [Person], seed: Seed) {
   claim every i, friend in old friends {
-    friends[i].evenings_left()
-      == friend.evenings_left() - time_taken(friend, plan, company(old friends, plan))
+    friends[i].evenings_left() == friend.evenings_left() - time_taken(friend, old friends, plan)
   }
 
   others = company(friends, plan)

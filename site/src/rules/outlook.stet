@@ -4,6 +4,7 @@ import ./bill { Bill, You, bill_for }
 import ./friend { Friend }
 import ./people { Person }
 import ./plan { Plan, max_guests }
+import ./rulebook { accepting, asked_and_free }
 
 pub type Obstacle =
   | nobody_can_come
@@ -16,6 +17,8 @@ pub type Obstacle =
 
 // Those who are asked and have the time. A friend only weighs these in deciding whether to come.
 pub fn company(friends: [Friend], plan: Plan) -> List<Person> {
+  claim result == asked_and_free(friends, plan)
+
   friends
     .filter(friend => plan.invited.has(friend.person) and friend.has_time_for(plan.occasion))
     .map(friend => friend.person)
@@ -50,8 +53,7 @@ fn obstacle_among(guests: [Friend], plan: Plan) -> Obstacle? {
 pub data Outlook { guests: List<Person>, bill: Bill, obstacle: Obstacle? }
 
 pub fn outlook_for(you: You, friends: [Friend], evenings_left: Int, plan: Plan) -> Outlook {
-  spec coming = friends.filter(friend => is_coming(friend, plan, company(friends, plan)))
-  claim result.guests == coming.map(friend => friend.person)
+  claim result.guests == accepting(friends, plan).map(friend => friend.person)
   claim if result.obstacle is none {
     not result.guests.is_empty() and 0 < result.bill.total() <= evenings_left
   }

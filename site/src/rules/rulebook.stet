@@ -1,0 +1,47 @@
+// The rules as README.md gives them, written out plainly for the claims. None of this calls the
+// code that it judges, or borrows its numbers, so a slip in one isn't repeated in the other.
+import ./friend { Friend }
+import ./people { Person }
+import ./plan { Occasion, Plan }
+
+// The evenings that a friend has for you in the whole of this year.
+pub spec fn free_time(friend: Friend) -> Int {
+  children = if friend.burdens.children > 0 { 4 } else { 0 }
+  work = if friend.burdens.work > 0 { 3 } else { 0 }
+  retirement = if friend.age >= 66 { 4 } else { 0 }
+  max(friend.leisure - children - work + retirement, 2)
+}
+
+// The evenings that an occasion takes from each guest.
+pub spec fn time_for(occasion: Occasion) -> Int {
+  if occasion == :trip { 5 } else { 2 }
+}
+
+pub spec fn is_free(friend: Friend, occasion: Occasion) -> Bool {
+  not friend.is_gone and friend.evenings_given + time_for(occasion) <= free_time(friend)
+}
+
+pub spec fn is_keen(friend: Friend, occasion: Occasion, company: [Person]) -> Bool {
+  adored = company.count(other => friend.feelings.get(other) == :adores)
+  avoided = company.count(other => friend.feelings.get(other) == :avoids)
+  is_just_you_two = occasion == :visit and company.size <= 1
+  needed = if occasion == :trip { 55 } else if is_just_you_two { 0 } else { 25 }
+  friend.fondness + 15 * adored - 45 * avoided >= needed
+}
+
+pub spec fn asked_and_free(friends: [Friend], plan: Plan) -> [Person] {
+  friends
+    .filter(friend => plan.invited.has(friend.person) and is_free(friend, plan.occasion))
+    .map(friend => friend.person)
+}
+
+// Whether one of these friends accepts an invitation.
+pub spec fn accepts(friend: Friend, friends: [Friend], plan: Plan) -> Bool {
+  plan.invited.has(friend.person)
+    and is_free(friend, plan.occasion)
+    and is_keen(friend, plan.occasion, asked_and_free(friends, plan))
+}
+
+pub spec fn accepting(friends: [Friend], plan: Plan) -> [Friend] {
+  friends.filter(friend => accepts(friend, friends, plan))
+}
