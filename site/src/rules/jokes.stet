@@ -2,6 +2,7 @@
 import json { Json }
 import ./people { Person }
 import ./plan { Occasion }
+import ./rulebook { is_known_to, lists_what_is_paid, pay }
 
 // The friends who are with you at some age, and those who have died by then. You are at every
 // reunion and know every joke, so you aren't listed here or in a joke's circle.
@@ -43,6 +44,7 @@ pub fn Joke.laughs_at(self, reunion: Reunion) -> Int {
   spec living = 1 + @circle.count(person => not reunion.departed.has(person))
   claim result >= 0
   claim (result > 0) == (present >= 2 and 2 * present > living)
+  claim result == pay(self, reunion)
 
   listeners = @listeners(reunion)
   if listeners < @friends_needed(reunion.departed) { return 0 }
@@ -75,6 +77,10 @@ pub fn JokeBook.laughs(self) -> Int { @jokes.sum(joke => joke.laughs) }
 
 // The jokes that a reunion would bring up, with the best first.
 pub fn JokeBook.tellings(self, reunion: Reunion) -> List<Telling> {
+  claim lists_what_is_paid(result, @jokes, reunion)
+  claim every telling in result { is_known_to(@jokes[telling.joke], reunion.guests) }
+  claim every i in 1..result.size { result[i - 1].laughs >= result[i].laughs }
+
   var tellings = List<Telling>()
   for i, joke in @jokes {
     laughs = joke.laughs_at(reunion)
@@ -86,7 +92,14 @@ pub fn JokeBook.tellings(self, reunion: Reunion) -> List<Telling> {
 
 pub fn JokeBook.retell(edit self, reunion: Reunion) {
   claim @jokes.size == old @jokes.size
-  claim every i, joke in old @jokes { @jokes[i].laughs == joke.laughs + joke.laughs_at(reunion) }
+  claim every i, joke in old @jokes { @jokes[i].laughs == joke.laughs + pay(joke, reunion) }
+  claim every i, joke in old @jokes {
+    if pay(joke, reunion) == 0 {
+      @jokes[i] == joke
+    } else {
+      @jokes[i].retellings == joke.retellings + 1 and @jokes[i].last_told == reunion.age
+    }
+  }
 
   // Nothing happens to a joke unless a friend who knows it is with you.
   claim every i, joke in old @jokes {
@@ -102,6 +115,8 @@ pub fn JokeBook.coin(edit self, occasion: Occasion, reunion: Reunion) -> Telling
   claim @jokes.size == old @jokes.size + 1 and result.joke == old @jokes.size
   claim every i, joke in old @jokes { @jokes[i] == joke }
   claim @jokes[result.joke].circle == reunion.guests
+  claim @jokes[result.joke].occasion == occasion and @jokes[result.joke].born == reunion.age
+  claim @jokes[result.joke].laughs == result.laughs
 
   var joke = Joke { circle: reunion.guests, occasion, born: reunion.age, last_told: reunion.age }
   joke.laughs = reunion.guests.size * joke.ripeness(reunion.age)

@@ -12,7 +12,7 @@ import ./luck { Seed }
 import ./outlook { Obstacle, Outlook, company, is_coming, outlook_for, strangers_among }
 import ./people { Person }
 import ./plan { Occasion, Plan }
-import ./rulebook { accepting, accepts, is_free, time_for }
+import ./rulebook { accepting, accepts, is_free, lists_what_is_paid, pay, time_for }
 import ./traditions { Tradition, due, mark_kept, repeat_of, without }
 
 pub data Entry is Json { age: Int, news: News }
@@ -107,11 +107,21 @@ pub fn Life.outlook(self, plan: Plan) -> Outlook {
 }
 
 fn Life.reunion(self, guests: [Person]) -> Reunion {
+  claim result.age == @age() and result.guests == guests
+  claim every person: Person {
+    result.departed.has(person)
+      == any friend in @friends { friend.person == person and friend.is_gone }
+  }
+
   Reunion { age: @age(), guests, departed: @departed() }
 }
 
 // The jokes that would come up with these guests, with the best first.
-pub fn Life.tellings(self, guests: [Person]) -> List<Telling> { @book.tellings(@reunion(guests)) }
+pub fn Life.tellings(self, guests: [Person]) -> List<Telling> {
+  claim lists_what_is_paid(result, @book.jokes, @reunion(guests))
+
+  @book.tellings(@reunion(guests))
+}
 
 // Sends the invitations, and spends the evenings with whoever accepts.
 pub fn Life.gather(edit self, plan: Plan) -> Gathering fails Obstacle {
@@ -149,9 +159,25 @@ pub fn Life.gather(edit self, plan: Plan) -> Gathering fails Obstacle {
   // Every joke that enough of its people are there for is paid.
   claim if succeeds {
     every i, joke in old @book.jokes {
-      @book.jokes[i].laughs == joke.laughs + joke.laughs_at(old @reunion(outlook.guests))
+      @book.jokes[i].laughs == joke.laughs + pay(joke, old @reunion(outlook.guests))
     }
   }
+
+  // The player is shown just the jokes that were retold, and the one that began, if any did.
+  claim if succeeds {
+    lists_what_is_paid(result.retold, old @book.jokes, old @reunion(outlook.guests))
+  }
+
+  claim if succeeds {
+    match result.new_joke {
+      some(telling) => telling.joke == old @book.jokes.size
+        and @book.jokes.size == telling.joke + 1
+        and telling.laughs == @book.jokes[telling.joke].laughs
+      none => @book.jokes.size == old @book.jokes.size
+    }
+  }
+
+  claim if succeeds { @calendar.this_year == old @calendar.this_year + [result] }
 
   // An old joke changes only if a friend who knows it came, and a new one belongs to those who
   // came.

@@ -1,6 +1,7 @@
 // The rules as README.md gives them, written out plainly for the claims. None of this calls the
 // code that it judges, or borrows its numbers, so a slip in one isn't repeated in the other.
 import ./friend { Friend }
+import ./jokes { Joke, Reunion, Telling }
 import ./people { Person }
 import ./plan { Occasion, Plan }
 
@@ -44,4 +45,36 @@ pub spec fn accepts(friend: Friend, friends: [Friend], plan: Plan) -> Bool {
 
 pub spec fn accepting(friends: [Friend], plan: Plan) -> [Friend] {
   friends.filter(friend => accepts(friend, friends, plan))
+}
+
+// Whether a friend who knows the joke is among the guests. With you, that makes two.
+pub spec fn is_known_to(joke: Joke, guests: [Person]) -> Bool {
+  any person in joke.circle { guests.has(person) }
+}
+
+// What a joke pays at a reunion, which is nothing unless it's retold.
+pub spec fn pay(joke: Joke, reunion: Reunion) -> Int {
+  listeners = joke.circle.count(person => reunion.guests.has(person))
+  present = 1 + listeners
+  living = 1 + joke.circle.count(person => not reunion.departed.has(person))
+  if present < 2 or 2 * present <= living { return 0 }
+  if joke.last_told == reunion.age { return 1 }
+
+  decades = max(reunion.age - joke.born, 0) / 10
+  listeners * (1 + decades) * if joke.occasion == :trip { 2 } else { 1 }
+}
+
+// Whether the tellings list each joke that the reunion pays, once, with its pay, and no other.
+pub spec fn lists_what_is_paid(tellings: [Telling], jokes: [Joke], reunion: Reunion) -> Bool {
+  is_true = every telling in tellings {
+    0 <= telling.joke < jokes.size
+      and telling.laughs > 0
+      and telling.laughs == pay(jokes[telling.joke], reunion)
+  }
+
+  is_complete = every i, joke in jokes {
+    pay(joke, reunion) == 0 or any telling in tellings { telling.joke == i }
+  }
+
+  is_true and is_complete and tellings.all_distinct(telling => telling.joke)
 }
