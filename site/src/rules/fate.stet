@@ -32,11 +32,25 @@ const fondness_to_share = 60
 
 // You begin with four acquaintances in your hometown, of whom only the first two know each other.
 pub fn first_acquaintances(seed: Seed) -> List<Friend> {
+  claim result.size == 4 and result.all_distinct(friend => friend.person)
+
   var rng = luck.dice(seed, :opening)
-  people = rng.sample(Person.all.filter(person => person != your_child), 4)
+  strangers = Person.all.filter(person => person != your_child)
+  prove Person.all.all_distinct(person => person)
+  prove strangers.all_distinct(person => person)
+  prove every i, a in strangers {
+    every j, b in strangers { i == j or a != b }
+  }
+
+  people = rng.sample(strangers, 4)
+  prove every j in 0..people.size {
+    every i in 0..j { people[i] != people[j] }
+  }
 
   var friends = List<Friend>()
   for i, fondness in [38, 32, 28, 16] {
+    invariant friends.size == i and every j, friend in friends { friend.person == people[j] }
+
     friends.push(Friend(people[i], rng.between(19, 22), hometown, rng.between(8, 12), fondness))
   }
 
@@ -122,6 +136,7 @@ pub fn welcome(
   edit rng: Rng,
 ) -> News? {
   if meeting == :grown_up {
+    if friends.any(known => known.person == your_child) { return none }
     friends.push(Friend(your_child, 18, your_town, 8, 80))
     return :arrives(your_child, meeting)
   }

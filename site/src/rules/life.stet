@@ -12,7 +12,7 @@ import ./luck { Seed }
 import ./outlook { Obstacle, Outlook, company, is_coming, outlook_for, strangers_among }
 import ./people { Person }
 import ./plan { Occasion, Plan }
-import ./rulebook { accepting, accepts, is_free, lists_what_is_paid, pay, time_for }
+import ./rulebook { accepting, accepts, is_free, lists_what_is_paid, pay, time_at, time_for }
 import ./traditions { Tradition, due, mark_kept, repeat_of, without }
 
 pub data Entry is Json { age: Int, news: News }
@@ -43,6 +43,33 @@ pub type Life {
   claim every method {
     @book.jokes.size >= old @book.jokes.size
       and every i, joke in old @book.jokes { @book.jokes[i].circle == joke.circle }
+  }
+  // Nobody is your friend twice over, with two lots of evenings.
+  // allow(slow-guard): There are only twenty-one people to meet.
+  claim every later in 0..@friends.size {
+    every earlier in 0..later { @friends[earlier].person != @friends[later].person }
+  }
+  // Each of this year's gatherings still counts against its guests' evenings.
+  // allow(slow-guard): A year has at most forty gatherings.
+  claim every friend in @friends {
+    time_at(@calendar.this_year, friend.person) <= friend.evenings_given
+  }
+  // Only your friends come to them.
+  // allow(slow-guard): The same.
+  claim every gathering in @calendar.this_year {
+    every guest in gathering.guests {
+      any friend in @friends { friend.person == guest }
+    }
+  }
+  // A friend is never forgotten, the dead stay dead, and only a new year brings anyone more time.
+  claim every method {
+    @friends.size >= old @friends.size and every i, friend in old @friends {
+      @friends[i].person == friend.person and (@friends[i].is_gone or not friend.is_gone)
+    }
+  }
+  claim every pub method {
+    @age() > old @age()
+      or every i, friend in old @friends { @friends[i].evenings_left() <= friend.evenings_left() }
   }
   // An evening that's spent stays spent.
   claim every method {
@@ -194,6 +221,8 @@ pub fn Life.gather(edit self, plan: Plan) -> Gathering fails Obstacle {
   Outlook { guests, bill, obstacle } = @outlook(plan)
   if obstacle is some(reason) { fail reason }
 
+  prove every friend in @friends { guests.has(friend.person) == accepts(friend, @friends, plan) }
+
   reunion = @reunion(guests)
   var gathering = Gathering { plan, guests, evenings: bill.total(), retold: @tellings(guests) }
   is_inspired = @is_inspired(gathering)
@@ -221,6 +250,7 @@ fn Life.is_inspired(self, gathering: Gathering) -> Bool {
 fn host(edit friends: [Friend], plan: Plan, guests: [Person], seed: Seed) {
   claim every i, friend in old friends {
     friends[i].evenings_left() == friend.evenings_left() - time_taken(friend, old friends, plan)
+      and friends[i].evenings_given == friend.evenings_given + time_taken(friend, old friends, plan)
   }
 
   others = company(friends, plan)
@@ -290,6 +320,8 @@ pub fn Life.drift(edit self, years: Int) {
 }
 
 fn Life.hear_news(edit self) {
+  proved require @calendar.this_year.is_empty()
+
   var rng = luck.dice(@seed, :year(@age()))
   for news in fate.age_friends(edit @friends, edit rng) { @record(news) }
   if fate.meeting_at(@age(), @friends, edit rng) is some(meeting) { @welcome(meeting, edit rng) }

@@ -1,3 +1,4 @@
+import json
 import ./plan { Occasion }
 
 // A plan for the friends at these positions. The first two know each other, and the fourth is too
@@ -151,4 +152,31 @@ test "when a circle is down to one friend, its joke and its tradition go on with
   life.turn_year()
   expect life.tellings([:mateo]) == [Telling { joke: 0, laughs: 1 }]
   expect life.traditions.map(tradition => tradition.plan.invited) == [[:mateo]]
+}
+
+// A life that the first release saved at twenty-eight, after two trips and a visit.
+const first_release: Str = embed "first_release.json"
+
+test "a life that the first release saved can be carried on" {
+  var life = json.decode<Life>(first_release)
+  expect life.age() == 28 and life.calendar.evenings_left() == 21 and life.book.laughs() == 164
+  expect life.friends.map(friend => friend.evenings_left()) == [3, 2, 0, 12, 12]
+  expect life.gather(plan_for(life, :visit, [0, 1, 2])).guests == [:otto, :kofi]
+}
+
+test "a saved life that breaks a rule is refused" {
+  (sound, damaged) = each(
+    // Mateo has a trip's evenings back.
+    (`"evenings_given":10`, `"evenings_given":5`),
+    // He has given more than he has.
+    (`"evenings_given":10`, `"evenings_given":11`),
+    // Jun is your friend twice over.
+    (`"person":"hugo"`, `"person":"jun"`),
+    // Someone whom you never met came on a trip.
+    (`"guests":["otto","mateo"]`, `"guests":["otto","mateo","wen"]`),
+    // A crease belongs to a circle that has no joke.
+    (`{"circle":["mateo"],"age":27}`, `{"circle":["jun"],"age":27}`),
+  )
+  expect first_release.contains(sound)
+  expect json.try_decode<Life>(first_release.replace(sound, damaged)) is none
 }

@@ -1,5 +1,6 @@
 // The rules as README.md gives them, written out plainly for the claims. None of this calls the
 // code that it judges, or borrows its numbers, so a slip in one isn't repeated in the other.
+import ./calendar { Gathering }
 import ./friend { Friend }
 import ./jokes { Joke, Reunion, Telling }
 import ./people { Person }
@@ -77,4 +78,13 @@ pub spec fn lists_what_is_paid(tellings: [Telling], jokes: [Joke], reunion: Reun
   }
 
   is_true and is_complete and tellings.all_distinct(telling => telling.joke)
+}
+
+// The evenings that these gatherings took from one person.
+pub spec fn time_at(gatherings: [Gathering], person: Person) -> Int {
+  gatherings.sum(gathering => if gathering.guests.has(person) {
+    time_for(gathering.plan.occasion)
+  } else {
+    0
+  })
 }
