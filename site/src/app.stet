@@ -1,10 +1,20 @@
 import widgets/dialog
 import widgets/tooltips
+import ./rules/calendar { Calendar }
+import ./rules/friend { Friend }
+import ./rules/jokes { JokeBook }
+import ./rules/life { Life }
 import ./session
 import ./views/header { Header }
 import ./views/play { Play }
 import ./views/portrait { Portrait }
 import ./views/welcome { Welcome }
+
+// Only a gathering tells a joke, starts one, or spends anyone's evenings.
+claim never uses JokeBook.retell except [Life.gather]
+claim never uses JokeBook.coin except [Life.gather]
+claim never uses Calendar.spend except [Life.gather]
+claim never uses Friend.attend except [Life.gather]
 
 view Page() {
   <div class="light">

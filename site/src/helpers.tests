@@ -25,7 +25,9 @@ pub fn two_circles_at(age: Int) -> Life {
   saved = json.fill(
     `{"seed": 1, "friends": ?, "calendar": {"past": ?}, "book": {"jokes": ?}, "creases": ?}`,
     Life(1).friends,
-    List.filled(age - 20, PastYear { gatherings: 1, evenings: 3, laughs: 3 }),
+    List.filled_by(age - 20, year => {
+      PastYear { gatherings: 1, evenings: 3, laughs: if year < 10 { 21 } else { 0 } }
+    }),
     [
       Joke {
         circle: [:jun],

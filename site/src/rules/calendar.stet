@@ -3,6 +3,7 @@ import json { Json }
 import ./jokes { Telling }
 import ./people { Person }
 import ./plan { Plan }
+import ./rulebook { laughs_lived, laughs_shown }
 
 pub const first_age = 20
 pub const last_age = 90
@@ -17,6 +18,8 @@ pub data Gathering is Json {
 }
 
 pub fn Gathering.laughs(self) -> Int {
+  claim result == laughs_shown(self)
+
   @retold.sum(telling => telling.laughs) + (@new_joke?.laughs else 0)
 }
 
@@ -62,6 +65,7 @@ pub fn Calendar.turn(edit self) {
 
   // Whatever was left over, the new year has forty evenings.
   claim @evenings_left() == 40 and @age() == old @age() + 1
+  claim laughs_lived(self) == laughs_lived(old self)
 
   @past.push(PastYear {
     gatherings: @this_year.size,

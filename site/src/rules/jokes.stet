@@ -68,6 +68,9 @@ pub type JokeBook { pub readonly jokes: List<Joke> = [] }
       @jokes[i].circle == joke.circle and @jokes[i].laughs >= joke.laughs
     }
   }
+  claim every method except [retell] {
+    every i, joke in old @jokes { @jokes[i] == joke }
+  }
 
 pub JokeBook is Json
 
@@ -79,6 +82,7 @@ pub fn JokeBook.laughs(self) -> Int { @jokes.sum(joke => joke.laughs) }
 pub fn JokeBook.tellings(self, reunion: Reunion) -> List<Telling> {
   claim lists_what_is_paid(result, @jokes, reunion)
   claim every telling in result { is_known_to(@jokes[telling.joke], reunion.guests) }
+  claim result.sum(telling => telling.laughs) == @jokes.sum(joke => pay(joke, reunion))
   claim every i in 1..result.size { result[i - 1].laughs >= result[i].laughs }
 
   var tellings = List<Telling>()
@@ -101,6 +105,9 @@ pub fn JokeBook.retell(edit self, reunion: Reunion) {
     }
   }
 
+  claim @jokes.sum(joke => joke.laughs)
+    == (old @jokes).sum(joke => joke.laughs) + (old @jokes).sum(joke => pay(joke, reunion))
+
   // Nothing happens to a joke unless a friend who knows it is with you.
   claim every i, joke in old @jokes {
     @jokes[i] == joke or any person in joke.circle { reunion.guests.has(person) }
@@ -113,7 +120,7 @@ pub fn JokeBook.retell(edit self, reunion: Reunion) {
 pub fn JokeBook.coin(edit self, occasion: Occasion, reunion: Reunion) -> Telling {
   proved require not reunion.guests.is_empty()
   claim @jokes.size == old @jokes.size + 1 and result.joke == old @jokes.size
-  claim every i, joke in old @jokes { @jokes[i] == joke }
+  claim @jokes.sum(joke => joke.laughs) == (old @jokes).sum(joke => joke.laughs) + result.laughs
   claim @jokes[result.joke].circle == reunion.guests
   claim @jokes[result.joke].occasion == occasion and @jokes[result.joke].born == reunion.age
   claim @jokes[result.joke].laughs == result.laughs

@@ -12,7 +12,10 @@ import ./luck { Seed }
 import ./outlook { Obstacle, Outlook, company, is_coming, outlook_for, strangers_among }
 import ./people { Person }
 import ./plan { Occasion, Plan }
-import ./rulebook { accepting, accepts, is_free, lists_what_is_paid, pay, time_at, time_for }
+import ./rulebook {
+  accepting, accepts, is_free, is_known_to, laughs_lived, lists_what_is_paid, pay, time_at,
+  time_for,
+}
 import ./traditions { Tradition, due, mark_kept, repeat_of, without }
 
 pub data Entry is Json { age: Int, news: News }
@@ -43,6 +46,17 @@ pub type Life {
   claim every method {
     @book.jokes.size >= old @book.jokes.size
       and every i, joke in old @book.jokes { @book.jokes[i].circle == joke.circle }
+  }
+  // Every laugh in the book was had at a gathering.
+  claim @book.jokes.sum(joke => joke.laughs) == laughs_lived(@calendar)
+  // Whatever one of this year's gatherings retold, it had a guest who knows that joke.
+  // allow(slow-guard): A year has at most forty gatherings, of up to five guests.
+  claim every gathering in @calendar.this_year {
+    every telling in gathering.retold {
+      0 <= telling.joke < @book.jokes.size
+        and telling.laughs > 0
+        and is_known_to(@book.jokes[telling.joke], gathering.guests)
+    }
   }
   // Nobody is your friend twice over, with two lots of evenings.
   // allow(slow-guard): There are only twenty-one people to meet.
@@ -222,6 +236,9 @@ pub fn Life.gather(edit self, plan: Plan) -> Gathering fails Obstacle {
   if obstacle is some(reason) { fail reason }
 
   prove every friend in @friends { guests.has(friend.person) == accepts(friend, @friends, plan) }
+  prove every guest in guests {
+    any friend in @friends { friend.person == guest }
+  }
 
   reunion = @reunion(guests)
   var gathering = Gathering { plan, guests, evenings: bill.total(), retold: @tellings(guests) }
@@ -229,9 +246,10 @@ pub fn Life.gather(edit self, plan: Plan) -> Gathering fails Obstacle {
 
   @book.retell(reunion)
   if is_inspired { gathering.new_joke = @book.coin(plan.occasion, reunion) }
-  etch(edit @creases, @book.jokes, @age())
+  etch(edit @creases, @book.jokes, reunion.age)
   host(edit @friends, plan, guests, @seed)
-  mark_kept(edit @traditions, gathering, @age())
+  prove @friends.map(friend => friend.person) == (old @friends).map(friend => friend.person)
+  mark_kept(edit @traditions, gathering, reunion.age)
   @calendar.spend(gathering)
   gathering
 }

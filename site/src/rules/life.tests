@@ -174,6 +174,12 @@ test "a saved life that breaks a rule is refused" {
     (`"person":"hugo"`, `"person":"jun"`),
     // Someone whom you never met came on a trip.
     (`"guests":["otto","mateo"]`, `"guests":["otto","mateo","wen"]`),
+    // A joke has laughs that no gathering gave it.
+    (`"retellings":4,"laughs":6`, `"retellings":4,"laughs":7`),
+    // Kofi, alone with you, heard a joke that only Mateo knows.
+    (`"evenings":3,"retold":[{"joke":1,`, `"evenings":3,"retold":[{"joke":4,`),
+    // He heard one that isn't in the book.
+    (`"evenings":3,"retold":[{"joke":1,`, `"evenings":3,"retold":[{"joke":8,`),
     // A crease belongs to a circle that has no joke.
     (`{"circle":["mateo"],"age":27}`, `{"circle":["jun"],"age":27}`),
   )

@@ -1,6 +1,6 @@
 // The rules as README.md gives them, written out plainly for the claims. None of this calls the
 // code that it judges, or borrows its numbers, so a slip in one isn't repeated in the other.
-import ./calendar { Gathering }
+import ./calendar { Calendar, Gathering }
 import ./friend { Friend }
 import ./jokes { Joke, Reunion, Telling }
 import ./people { Person }
@@ -87,4 +87,14 @@ pub spec fn time_at(gatherings: [Gathering], person: Person) -> Int {
   } else {
     0
   })
+}
+
+pub spec fn laughs_shown(gathering: Gathering) -> Int {
+  gathering.retold.sum(telling => telling.laughs) + (gathering.new_joke?.laughs else 0)
+}
+
+// All the laughs that were had at a life's gatherings.
+pub spec fn laughs_lived(calendar: Calendar) -> Int {
+  calendar.past.sum(year => year.laughs)
+    + calendar.this_year.sum(gathering => laughs_shown(gathering))
 }
