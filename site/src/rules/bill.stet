@@ -2,6 +2,7 @@
 import json { Json }
 import ./friend { Burdens, Friend }
 import ./plan { Occasion }
+import ./rulebook { distance, fares, price }
 import ./towns { Town, hometown, journey }
 
 pub data You is Json {
@@ -13,6 +14,7 @@ pub data You is Json {
 
 pub fn You.journey_to(self, town: Town) -> Int {
   claim result >= 0 and (result == 0) == (town == @town)
+  claim result == distance(self, town)
 
   evenings = journey(@town, town)
   if @is_well_off and evenings > 0 { evenings - 1 } else { evenings }
@@ -25,7 +27,7 @@ pub fn Bill.total(self) -> Int { @company + @travel + @children + @work }
 // At home you pay for the journey to each guest's town. On a trip everyone sets out at once, so
 // only the longest journey counts.
 fn travel(you: You, occasion: Occasion, guests: [Friend]) -> Int {
-  claim result >= 0
+  claim result >= 0 and result == fares(you, occasion, guests)
 
   var total = 0, longest = 0
   for town in Town.all {
@@ -39,8 +41,14 @@ fn travel(you: You, occasion: Occasion, guests: [Friend]) -> Int {
 
 // Everyone who has small children or a heavy job, including you, adds an evening of arranging.
 pub fn bill_for(you: You, occasion: Occasion, guests: [Friend]) -> Bill {
-  // No gathering is free.
+  claim result.total() == price(you, occasion, guests)
+
+  // No gathering is free, and distance, children and work always make it dearer.
   claim result.total() > 0
+  claim (result.total() > occasion.evenings + guests.size)
+    == (you.burdens.children > 0 or you.burdens.work > 0 or any guest in guests {
+      guest.town != you.town or guest.burdens.children > 0 or guest.burdens.work > 0
+    })
 
   burdens = guests.map(guest => guest.burdens) + [you.burdens]
   Bill {

@@ -48,6 +48,8 @@ pub type Friend {
 }
   // Nobody gives you more evenings than they have.
   claim 0 <= @evenings_given <= free_evenings(@leisure, @burdens, @age)
+  // Feelings are about other people, so nothing puts a friend off seeing you alone.
+  claim not @feelings.has(@person)
 
 pub Friend is Json
 

@@ -13,8 +13,8 @@ import ./outlook { Obstacle, Outlook, company, is_coming, outlook_for, strangers
 import ./people { Person }
 import ./plan { Occasion, Plan }
 import ./rulebook {
-  accepting, accepts, is_free, is_known_to, laughs_lived, lists_what_is_paid, pay, time_at,
-  time_for,
+  accepting, accepts, asked_and_free, can_be_held, price, is_free, is_known_to, laughs_lived,
+  lists_what_is_paid, pay, time_at, time_for,
 }
 import ./traditions { Tradition, due, mark_kept, repeat_of, without }
 
@@ -168,7 +168,17 @@ pub fn Life.tellings(self, guests: [Person]) -> List<Telling> {
 pub fn Life.gather(edit self, plan: Plan) -> Gathering fails Obstacle {
   spec outlook = old @outlook(plan)
   claim succeeds == (outlook.obstacle is none)
+  claim succeeds
+    == (old @age() < 90
+      and old @crossroads() is none
+      and can_be_held(old @you, old @friends, old @calendar.evenings_left(), plan))
+
   claim if fails { identical(self, old self) }
+  claim if succeeds {
+    result.evenings == price(old @you, plan.occasion, accepting(old @friends, plan))
+  }
+
+  claim if succeeds { 1 <= result.guests.size <= 5 }
   claim if succeeds {
     result.guests == outlook.guests and result.evenings == outlook.bill.total()
   }
@@ -240,6 +250,8 @@ pub fn Life.gather(edit self, plan: Plan) -> Gathering fails Obstacle {
     any friend in @friends { friend.person == guest }
   }
 
+  proof no_more_come_than_are_asked(@friends, plan)
+
   reunion = @reunion(guests)
   var gathering = Gathering { plan, guests, evenings: bill.total(), retold: @tellings(guests) }
   is_inspired = @is_inspired(gathering)
@@ -248,10 +260,28 @@ pub fn Life.gather(edit self, plan: Plan) -> Gathering fails Obstacle {
   if is_inspired { gathering.new_joke = @book.coin(plan.occasion, reunion) }
   etch(edit @creases, @book.jokes, reunion.age)
   host(edit @friends, plan, guests, @seed)
-  prove @friends.map(friend => friend.person) == (old @friends).map(friend => friend.person)
+  prove every guest in guests {
+    any friend in @friends { friend.person == guest }
+  }
+
+  prove every earlier in @calendar.this_year {
+    every guest in earlier.guests {
+      any friend in @friends { friend.person == guest }
+    }
+  }
+
   mark_kept(edit @traditions, gathering, reunion.age)
   @calendar.spend(gathering)
   gathering
+}
+
+proof fn no_more_come_than_are_asked(friends: [Friend], plan: Plan) {
+  require friends.all_distinct(friend => friend.person)
+  claim accepting(friends, plan).size <= plan.invited.size
+  claim asked_and_free(friends, plan).size <= plan.invited.size
+
+  pigeonhole(accepting(friends, plan), friend => friend.person, plan.invited)
+  pigeonhole(asked_and_free(friends, plan), person => person, plan.invited)
 }
 
 spec fn time_taken(friend: Friend, friends: [Friend], plan: Plan) -> Int {
@@ -269,6 +299,10 @@ fn host(edit friends: [Friend], plan: Plan, guests: [Person], seed: Seed) {
   claim every i, friend in old friends {
     friends[i].evenings_left() == friend.evenings_left() - time_taken(friend, old friends, plan)
       and friends[i].evenings_given == friend.evenings_given + time_taken(friend, old friends, plan)
+  }
+
+  claim every was in old friends {
+    any friend in friends { friend.person == was.person }
   }
 
   others = company(friends, plan)
@@ -365,4 +399,25 @@ pub fn Life.choose(edit self, crossroads: Crossroads, is_yes: Bool) {
     var rng = luck.dice(@seed, :colleagues)
     for _ in 0..2 { @welcome(:at_work, edit rng) }
   }
+}
+
+// No friendship is lost for good. However distant a friend has grown, and wherever they live,
+// twelve evenings are enough to see them alone.
+pub proof fn anyone_with_time_will_see_you(life: Life, position: Int, plan: Plan) {
+  require 0 <= position < life.friends.size
+
+  spec friend = life.friends[position]
+
+  require plan.occasion == :visit and plan.invited == [friend.person]
+  require not friend.is_gone and friend.evenings_left() >= 2
+
+  claim can_be_held(life.you, life.friends, 12, plan)
+
+  no_more_come_than_are_asked(life.friends, plan)
+  prove asked_and_free(life.friends, plan).has(friend.person)
+  prove asked_and_free(life.friends, plan) == [friend.person]
+  prove accepts(friend, life.friends, plan)
+  prove accepting(life.friends, plan).has(friend)
+  prove accepting(life.friends, plan) == [friend]
+  prove price(life.you, :visit, [friend]) <= 12
 }

@@ -64,6 +64,15 @@ test "a gathering that nobody accepts, or that you can't afford, doesn't happen"
   expect life.gather(plan_for(life, :visit, [1])) fails Obstacle.too_dear
 }
 
+test "five can be asked, but not six, even if fewer would come" {
+  var life = idle_until(27, 1, says_yes: false)
+  life.choose(:city_job, true)
+  six = plan_for(life, :introduction, [0, 1, 2, 3, 4, 5])
+  expect life.outlook(six).guests.size < 5
+  expect life.gather(six) fails Obstacle.too_many
+  expect life.outlook(plan_for(life, :introduction, [0, 1, 2, 3, 4])).obstacle != :too_many
+}
+
 test "nothing more happens at ninety" {
   var life = idle_until(90, 1, says_yes: false)
   expect life.age() == 90

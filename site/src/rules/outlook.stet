@@ -4,7 +4,7 @@ import ./bill { Bill, You, bill_for }
 import ./friend { Friend }
 import ./people { Person }
 import ./plan { Plan, max_guests }
-import ./rulebook { accepting, asked_and_free }
+import ./rulebook { accepting, asked_and_free, can_be_held, has_strangers, price }
 
 pub type Obstacle =
   | nobody_can_come
@@ -30,6 +30,8 @@ pub fn is_coming(friend: Friend, plan: Plan, others: [Person]) -> Bool {
 
 // Returns two of these friends who have never met.
 pub fn strangers_among(friends: [Friend]) -> (Person, Person)? {
+  claim (result is not none) == has_strangers(friends)
+
   for i, friend in friends {
     other = friends[i + 1..].first_where(later => not friend.has_met(later.person)) else continue
     return (friend.person, other.person)
@@ -54,6 +56,8 @@ pub data Outlook { guests: List<Person>, bill: Bill, obstacle: Obstacle? }
 
 pub fn outlook_for(you: You, friends: [Friend], evenings_left: Int, plan: Plan) -> Outlook {
   claim result.guests == accepting(friends, plan).map(friend => friend.person)
+  claim result.bill.total() == price(you, plan.occasion, accepting(friends, plan))
+  claim (result.obstacle is none) == can_be_held(you, friends, evenings_left, plan)
   claim if result.obstacle is none {
     not result.guests.is_empty() and 0 < result.bill.total() <= evenings_left
   }

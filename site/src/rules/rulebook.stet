@@ -1,10 +1,12 @@
 // The rules as README.md gives them, written out plainly for the claims. None of this calls the
 // code that it judges, or borrows its numbers, so a slip in one isn't repeated in the other.
+import ./bill { You }
 import ./calendar { Calendar, Gathering }
-import ./friend { Friend }
+import ./friend { Burdens, Friend }
 import ./jokes { Joke, Reunion, Telling }
 import ./people { Person }
 import ./plan { Occasion, Plan }
+import ./towns { Town }
 
 // The evenings that a friend has for you in the whole of this year.
 pub spec fn free_time(friend: Friend) -> Int {
@@ -46,6 +48,57 @@ pub spec fn accepts(friend: Friend, friends: [Friend], plan: Plan) -> Bool {
 
 pub spec fn accepting(friends: [Friend], plan: Plan) -> [Friend] {
   friends.filter(friend => accepts(friend, friends, plan))
+}
+
+// The evenings that it takes you to reach a town.
+pub spec fn distance(you: You, town: Town) -> Int {
+  if town == you.town { return 0 }
+
+  is_abroad = town == :port_lumen or you.town == :port_lumen
+  is_direct = town == :larkfield or you.town == :larkfield
+  by_slow_train = if is_abroad { 5 } else if is_direct { 2 } else { 3 }
+  if you.is_well_off { by_slow_train - 1 } else { by_slow_train }
+}
+
+spec fn fare(you: You, town: Town, guests: [Friend]) -> Int {
+  if any guest in guests { guest.town == town } { distance(you, town) } else { 0 }
+}
+
+pub spec fn fares(you: You, occasion: Occasion, guests: [Friend]) -> Int {
+  each_town = Town.all.map(town => fare(you, town, guests))
+  if occasion == :trip { each_town.max() else 0 } else { each_town.sum() }
+}
+
+spec fn arranging(burdens: Burdens) -> Int {
+  (if burdens.children > 0 { 1 } else { 0 }) + (if burdens.work > 0 { 1 } else { 0 })
+}
+
+pub spec fn price(you: You, occasion: Occasion, guests: [Friend]) -> Int {
+  base = match occasion {
+    :visit => 2
+    :introduction => 3
+    :trip => 6
+  }
+
+  base
+    + guests.size
+    + fares(you, occasion, guests)
+    + arranging(you.burdens)
+    + guests.sum(guest => arranging(guest.burdens))
+}
+
+pub spec fn has_strangers(guests: [Friend]) -> Bool {
+  any i in 0..guests.size {
+    any j in i + 1..guests.size { not guests[i].feelings.has(guests[j].person) }
+  }
+}
+
+pub spec fn can_be_held(you: You, friends: [Friend], evenings_left: Int, plan: Plan) -> Bool {
+  guests = accepting(friends, plan)
+  plan.invited.size <= 5
+    and guests.size > 0
+    and has_strangers(guests) == (plan.occasion == :introduction)
+    and price(you, plan.occasion, guests) <= evenings_left
 }
 
 // Whether a friend who knows the joke is among the guests. With you, that makes two.
