@@ -119,6 +119,17 @@ pub data Line { key crease: Int, circle: Int, path: Text, depth: F64, color: Col
 pub fn Line.opacity(self) -> F64 { (0.3 + 0.4 * @depth).round_to(2) }
 
 pub fn lines_of(circles: [Circle]) -> List<Line> {
+  // Every crease is drawn, and no line is put down to a circle that didn't make it.
+  claim every line in result {
+    0 <= line.circle < circles.size and circles[line.circle].creases.has(line.crease)
+  }
+
+  claim every circle in circles {
+    every crease in circle.creases {
+      any line in result { line.crease == crease }
+    }
+  }
+
   var lines = List<Line>()
   for i, circle in circles {
     for earlier, crease in circle.creases {

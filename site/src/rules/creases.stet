@@ -51,10 +51,41 @@ pub fn etch(edit creases: List<Crease>, jokes: [Joke], age: Int) {
 // Everything that one group of friends has left you. Jokes and creases are given by position.
 pub data Circle { people: List<Person>, laughs: Int, jokes: List<Int>, creases: List<Int> }
 
+// Whether a circle lists just its own jokes and creases, and all of them.
+pub spec fn is_true_to(circle: Circle, jokes: [Joke], creases: [Crease]) -> Bool {
+  lists_just(circle.jokes, jokes.map(joke => joke.circle), circle.people)
+    and lists_just(circle.creases, creases.map(crease => crease.circle), circle.people)
+    and circle.laughs == jokes.sum(joke => share_of(joke, circle.people))
+}
+
+spec fn lists_just(positions: [Int], owners: [List<Person>], people: [Person]) -> Bool {
+  are_theirs = every i in positions { 0 <= i < owners.size and owners[i] == people }
+  are_all = every i, owner in owners { owner != people or positions.has(i) }
+  are_theirs and are_all and positions.all_distinct(i => i)
+}
+
+spec fn share_of(joke: Joke, people: [Person]) -> Int {
+  if joke.circle == people { joke.laughs } else { 0 }
+}
+
 // The circles, in the order that they first had a joke.
 pub fn circles(jokes: [Joke], creases: [Crease]) -> List<Circle> {
+  claim every circle in result { is_true_to(circle, jokes, creases) and circle.jokes.size > 0 }
+  claim every joke in jokes {
+    any circle in result { circle.people == joke.circle }
+  }
+
+  claim result.all_distinct(circle => circle.people)
+
   var found = Map<List<Person>, Circle>()
   for i, joke in jokes {
+    invariant every people, circle in found {
+      circle.people == people and is_true_to(circle, jokes[..i], []) and circle.jokes.size > 0
+    }
+
+    invariant every earlier in jokes[..i] { found.has(earlier.circle) }
+
+    prove found.has(joke.circle) or jokes[..i].sum(earlier => share_of(earlier, joke.circle)) == 0
     empty = Circle { people: joke.circle, laughs: 0, jokes: [], creases: [] }
     edit circle = found.get_or_insert(joke.circle, empty)
     circle.laughs += joke.laughs
@@ -62,6 +93,12 @@ pub fn circles(jokes: [Joke], creases: [Crease]) -> List<Circle> {
   }
 
   for i, crease in creases {
+    invariant every people, circle in found {
+      circle.people == people and is_true_to(circle, jokes, creases[..i]) and circle.jokes.size > 0
+    }
+
+    invariant every joke in jokes { found.has(joke.circle) }
+
     if edit found.get(crease.circle) is some(circle) { circle.creases.push(i) }
   }
 
@@ -70,6 +107,9 @@ pub fn circles(jokes: [Joke], creases: [Crease]) -> List<Circle> {
 
 // The positions of the circles that have a crease, with the most laughs first.
 pub fn marking(circles: [Circle]) -> List<Int> {
+  claim every i in result { 0 <= i < circles.size and circles[i].creases.size > 0 }
+  claim every i, circle in circles { circle.creases.is_empty() or result.has(i) }
+
   List
     .filled_by(circles.size, i => i)
     .filter(i => not circles[i].creases.is_empty())

@@ -3,7 +3,7 @@ import json { Json }
 import random { Rng }
 import ./bill { You }
 import ./calendar { Calendar, Gathering }
-import ./creases { Circle, Crease, circles, etch, max_creases }
+import ./creases { Circle, Crease, circles, etch, is_true_to, max_creases }
 import ./crossroads { Crossroads, child_grown_at, say_yes }
 import ./fate { Meeting, News }
 import ./friend { Friend, Reply }
@@ -47,6 +47,8 @@ pub type Life {
     @book.jokes.size >= old @book.jokes.size
       and every i, joke in old @book.jokes { @book.jokes[i].circle == joke.circle }
   }
+  // Only laughter draws a crease.
+  claim every method { has_earned_its_creases(old self, self) }
   // Every laugh in the book was had at a gathering.
   claim @book.jokes.sum(joke => joke.laughs) == laughs_lived(@calendar)
   // Whatever one of this year's gatherings retold, it had a guest who knows that joke.
@@ -93,6 +95,13 @@ pub type Life {
 
 pub Life is Json
 
+spec fn has_earned_its_creases(was: Life, now: Life) -> Bool {
+  laughs = now.book.jokes.sum(joke => joke.laughs)
+  count = now.creases.size
+  laughs >= was.book.jokes.sum(joke => joke.laughs)
+    and (count == was.creases.size or laughs >= 12 * count * count)
+}
+
 pub fn Life.new(seed: Seed) -> Life { Life { seed, friends: fate.first_acquaintances(seed) } }
 
 pub fn Life.age(self) -> Int { @calendar.age() }
@@ -101,7 +110,18 @@ pub fn Life.friend(self, person: Person) -> read Friend? {
   @friends.first_where(friend => friend.person == person)
 }
 
-pub fn Life.circles(self) -> List<Circle> { circles(@book.jokes, @creases) }
+pub fn Life.circles(self) -> List<Circle> {
+  claim every circle in result {
+    is_true_to(circle, @book.jokes, @creases) and circle.jokes.size > 0
+  }
+
+  // No crease is left off the portrait.
+  claim every i in 0..@creases.size {
+    any circle in result { circle.creases.has(i) }
+  }
+
+  circles(@book.jokes, @creases)
+}
 
 pub fn Life.departed(self) -> List<Person> {
   @friends.filter(friend => friend.is_gone).map(friend => friend.person)
@@ -228,6 +248,11 @@ pub fn Life.gather(edit self, plan: Plan) -> Gathering fails Obstacle {
     }
   }
 
+  // No crease that's due is left out.
+  claim if succeeds and @creases.size < 40 {
+    @book.jokes.sum(joke => joke.laughs) < 12 * (@creases.size + 1) * (@creases.size + 1)
+  }
+
   claim if succeeds { @calendar.this_year == old @calendar.this_year + [result] }
 
   // An old joke changes only if a friend who knows it came, and a new one belongs to those who
@@ -336,6 +361,8 @@ fn Life.keep_traditions(edit self) -> List<Gathering> {
 
   var held = List<Gathering>()
   for plan in due(@traditions, @age()) {
+    invariant has_earned_its_creases(old self, self)
+
     // An earlier one may have brought just these people together.
     if not due(@traditions, @age()).has(plan) { continue }
     held.push(@gather(plan) catch _ { continue })
@@ -366,6 +393,8 @@ pub fn Life.turn_year(edit self) fails Obstacle {
 // Turns up to this many years, but stops at one that deserves your attention.
 pub fn Life.drift(edit self, years: Int) {
   for _ in 0..years {
+    invariant has_earned_its_creases(old self, self)
+
     @turn_year() catch _ { return }
     if @chronicle.any(entry => entry.age == @age() and entry.news.is_momentous()) { return }
   }
