@@ -16,6 +16,16 @@ claim never uses JokeBook.coin except [Life.gather]
 claim never uses Calendar.spend except [Life.gather]
 claim never uses Friend.attend except [Life.gather]
 
+// The saved life is only written in these four places, and is only given up once you've said so.
+claim never uses Storage.set except [
+  session.begin,
+  session.abandon,
+  session.change_life,
+  session.send,
+]
+
+claim before session.abandon() { dialog.confirm returned true }
+
 view Page() {
   <div class="light">
     match session.current {

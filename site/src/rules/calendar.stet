@@ -49,6 +49,8 @@ pub fn Calendar.age(self) -> Int { first_age + @past.size }
 pub fn Calendar.is_over(self) -> Bool { @age() == last_age }
 
 pub fn Calendar.evenings_left(self) -> Int {
+  claim result == 40 - @this_year.sum(gathering => gathering.evenings) and 0 <= result <= 40
+
   evenings_a_year - @this_year.sum(gathering => gathering.evenings)
 }
 
@@ -65,6 +67,7 @@ pub fn Calendar.turn(edit self) {
 
   // Whatever was left over, the new year has forty evenings.
   claim @evenings_left() == 40 and @age() == old @age() + 1
+  claim @past[old @past.size].evenings == 40 - old @evenings_left()
   claim laughs_lived(self) == laughs_lived(old self)
 
   @past.push(PastYear {

@@ -61,6 +61,11 @@ pub fn first_acquaintances(seed: Seed) -> List<Friend> {
 
 // Makes every friend a year older, and returns what became of them.
 pub fn age_friends(edit friends: [Friend], edit rng: Rng) -> List<News> {
+  claim every friend in friends { friend.is_gone or friend.evenings_given == 0 }
+  claim every i, friend in old friends {
+    if friend.is_gone { friends[i] == friend } else { friends[i].age == friend.age + 1 }
+  }
+
   var news = List<News>()
   for edit friend in friends {
     if friend.is_gone { continue }
@@ -126,6 +131,16 @@ pub fn meeting_at(age: Int, friends: [Friend], edit rng: Rng) -> Meeting? {
   :through((try rng.choice(close)).person)
 }
 
+pub spec fn only_adds_newcomers(was: [Friend], now: [Friend]) -> Bool {
+  now.size >= was.size and every i, friend in now {
+    if i < was.size {
+      friend.evenings_given == was[i].evenings_given and friend.is_gone == was[i].is_gone
+    } else {
+      friend.evenings_given == 0
+    }
+  }
+}
+
 // Adds someone new. They live in your town, unless you meet them through a friend who lives
 // elsewhere.
 pub fn welcome(
@@ -135,6 +150,8 @@ pub fn welcome(
   your_town: Town,
   edit rng: Rng,
 ) -> News? {
+  claim only_adds_newcomers(old friends, friends)
+
   if meeting == :grown_up {
     if friends.any(known => known.person == your_child) { return none }
     friends.push(Friend(your_child, 18, your_town, 8, 80))

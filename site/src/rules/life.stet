@@ -87,6 +87,12 @@ pub type Life {
     @age() > old @age()
       or every i, friend in old @friends { @friends[i].evenings_left() <= friend.evenings_left() }
   }
+  // Only ending a year brings new evenings, and a year that has ended is never rewritten.
+  claim every method except [turn_year, drift] { @age() == old @age() }
+  claim every method {
+    @calendar.past.size >= old @calendar.past.size
+      and every i, year in old @calendar.past { @calendar.past[i] == year }
+  }
   // An evening that's spent stays spent.
   claim every method {
     @age() > old @age()
@@ -102,7 +108,12 @@ spec fn has_earned_its_creases(was: Life, now: Life) -> Bool {
     and (count == was.creases.size or laughs >= 12 * count * count)
 }
 
-pub fn Life.new(seed: Seed) -> Life { Life { seed, friends: fate.first_acquaintances(seed) } }
+pub fn Life.new(seed: Seed) -> Life {
+  claim result.age() == 20 and result.calendar.evenings_left() == 40
+  claim result.friends.size == 4 and result.book.jokes.is_empty()
+
+  Life { seed, friends: fate.first_acquaintances(seed) }
+}
 
 pub fn Life.age(self) -> Int { @calendar.age() }
 
@@ -357,8 +368,6 @@ pub fn Life.end_tradition(edit self, plan: Plan) {
 
 // Holds each tradition that's due. One that can't be held is simply missed this year.
 fn Life.keep_traditions(edit self) -> List<Gathering> {
-  claim @age() == old @age()
-
   var held = List<Gathering>()
   for plan in due(@traditions, @age()) {
     invariant has_earned_its_creases(old self, self)
@@ -383,6 +392,11 @@ pub fn Life.turn_year(edit self) fails Obstacle {
   claim if fails { identical(self, old self) }
   claim if succeeds { @age() == old @age() + 1 and @calendar.evenings_left() == 40 }
 
+  // Your friends get a whole new year too.
+  claim if succeeds and @age() < 90 {
+    every friend in @friends { friend.is_gone or friend.evenings_given == 0 }
+  }
+
   if @pause() is some(reason) { fail reason }
   _ = @keep_traditions()
   @calendar.turn()
@@ -392,6 +406,8 @@ pub fn Life.turn_year(edit self) fails Obstacle {
 
 // Turns up to this many years, but stops at one that deserves your attention.
 pub fn Life.drift(edit self, years: Int) {
+  claim @age() <= old @age() + max(years, 0)
+
   for _ in 0..years {
     invariant has_earned_its_creases(old self, self)
 
@@ -402,6 +418,7 @@ pub fn Life.drift(edit self, years: Int) {
 
 fn Life.hear_news(edit self) {
   proved require @calendar.this_year.is_empty()
+  claim every friend in @friends { friend.is_gone or friend.evenings_given == 0 }
 
   var rng = luck.dice(@seed, :year(@age()))
   for news in fate.age_friends(edit @friends, edit rng) { @record(news) }
@@ -411,11 +428,17 @@ fn Life.hear_news(edit self) {
 }
 
 fn Life.welcome(edit self, meeting: Meeting, edit rng: Rng) {
+  claim fate.only_adds_newcomers(old @friends, @friends)
+
   news = fate.welcome(edit @friends, meeting, @age(), @you.town, edit rng) else return
   @record(news)
 }
 
-fn Life.record(edit self, news: News) { @chronicle.push(Entry { age: @age(), news }) }
+fn Life.record(edit self, news: News) {
+  claim identical(@friends, old @friends)
+
+  @chronicle.push(Entry { age: @age(), news })
+}
 
 // Answers a crossroads. This does nothing unless it's the one that's waiting.
 pub fn Life.choose(edit self, crossroads: Crossroads, is_yes: Bool) {
