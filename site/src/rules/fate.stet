@@ -69,10 +69,10 @@ pub fn age_friends(edit friends: [Friend], edit rng: Rng) -> List<News> {
   var news = List<News>()
   for edit friend in friends {
     if friend.is_gone { continue }
-    expected = milestone(friend)
+    expected = milestones(friend)
     friend.grow_older()
     surprising = surprise(edit friend, edit rng)
-    if expected is some(item) and not friend.is_gone { news.push(item) }
+    if not friend.is_gone { news.extend(expected) }
     if surprising is some(item) { news.push(item) }
   }
 
@@ -80,10 +80,12 @@ pub fn age_friends(edit friends: [Friend], edit rng: Rng) -> List<News> {
 }
 
 // What this friend can look forward to at the turn of the year.
-fn milestone(friend: Friend) -> News? {
-  if friend.age + 1 == retirement_age { return :retires(friend.person) }
-  if friend.burdens.children == 1 { return :children_grow(friend.person) }
-  if friend.burdens.work == 1 { :work_eases(friend.person) } else { none }
+fn milestones(friend: Friend) -> List<News> {
+  var news = List<News>()
+  if friend.age + 1 == retirement_age { news.push(:retires(friend.person)) }
+  if friend.burdens.children == 1 { news.push(:children_grow(friend.person)) }
+  if friend.burdens.work == 1 { news.push(:work_eases(friend.person)) }
+  news
 }
 
 fn surprise(edit friend: Friend, edit rng: Rng) -> News? {

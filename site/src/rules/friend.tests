@@ -47,3 +47,13 @@ test "fondness grows with a visit, and fades with a year" {
   friend.grow_older()
   expect friend.fondness == 54
 }
+
+test "a trip brings you closest, and any gathering ends the years unseen" {
+  (occasion, fondness) =
+    each((Occasion.visit, 58), (Occasion.introduction, 56), (Occasion.trip, 67))
+  var friend = Friend { ..ada(50), years_unseen: 3 }
+  friend.attend(occasion)
+  expect friend.fondness == fondness and friend.years_unseen == 0
+  friend.grow_older()
+  expect friend.years_unseen == 1
+}

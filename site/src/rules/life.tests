@@ -195,3 +195,42 @@ test "a saved life that breaks a rule is refused" {
   expect first_release.contains(sound)
   expect json.try_decode<Life>(first_release.replace(sound, damaged)) is none
 }
+
+test "drifting stops in the year that a friend dies" (seed: Seed) {
+  var life = idle_until(74, seed, says_yes: false)
+  while life.age() < 90 {
+    from = life.age()
+    life.drift(5)
+    deaths = life.chronicle.filter(entry => entry.news is :dies(_) and entry.age > from)
+    expect deaths.all(entry => entry.age == life.age())
+    expect life.age() == min(from + 5, 90) or not deaths.is_empty()
+  }
+}
+
+test "the dead are left out of a plan, so that they can't make it an introduction" {
+  var life = Life(1)
+  expect life.plan_with([:mateo, :otto], :trip) == plan_for(life, :introduction, [0, 2])
+  life.friends[2].pass_away()
+  expect life.plan_with([:mateo, :otto], :trip) == plan_for(life, :trip, [0])
+}
+
+test "ending a tradition leaves another of the same people" {
+  var life = Life(1)
+  for _ in 0..3 { _ = life.gather(plan_for(life, :visit, [0])) }
+  life.turn_year()
+  life.start_tradition(life.gather(plan_for(life, :visit, [0])))
+  life.start_tradition(life.gather(plan_for(life, :trip, [0])))
+  life.end_tradition(plan_for(life, :visit, [0]))
+  expect life.traditions.map(tradition => tradition.plan) == [plan_for(life, :trip, [0])]
+}
+
+test "a tradition isn't held again when an earlier one brought just its people together" {
+  var life = Life(1)
+  life.start_tradition(life.gather(plan_for(life, :visit, [0, 1])))
+  life.start_tradition(life.gather(plan_for(life, :visit, [0])))
+  life.turn_year()
+  for _ in 0..4 { _ = life.gather(plan_for(life, :visit, [1])) }
+
+  // Kofi has no time left, so Otto comes alone.
+  expect life.pencilled_in().map(held => held.guests) == [[:otto]]
+}
