@@ -7,6 +7,7 @@ import ./rules/calendar { PastYear }
 import ./rules/creases { Crease }
 import ./rules/jokes { Joke }
 import ./rules/life { Life }
+import ./rules/people { Person }
 import ./rules/player { lived_until }
 
 pub fn open_life(life: Life) -> BrowserTab {
@@ -21,10 +22,15 @@ pub fn open_at(age: Int, seed: u32) -> BrowserTab { open_life(lived_until(age, s
 
 // A life of two jokes, with no luck in it, so that a test can work out every figure. Otto and
 // Kofi's joke has paid 150 laughs and drawn three creases. Jun's has paid 60, and drawn one.
-pub fn two_circles_at(age: Int) -> Life {
+pub fn two_circles_at(age: Int, departed: [Person] = []) -> Life {
+  var friends = copy Life(1).friends
+  for edit friend in friends {
+    if departed.has(friend.person) { friend.pass_away() }
+  }
+
   saved = json.fill(
     `{"seed": 1, "friends": ?, "calendar": {"past": ?}, "book": {"jokes": ?}, "creases": ?}`,
-    Life(1).friends,
+    friends,
     List.filled_by(age - 20, year => {
       PastYear { gatherings: 1, evenings: 3, laughs: if year < 10 { 21 } else { 0 } }
     }),

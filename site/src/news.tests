@@ -1,3 +1,4 @@
+import ./helpers { two_circles_at }
 import ./rules/player { lived_until }
 
 test "a death is told with the jokes that it leaves behind" {
@@ -9,6 +10,13 @@ test "a death is told with the jokes that it leaves behind" {
   }
 
   expect not life.departed().is_empty()
+}
+
+test "a joke is only yours alone once all of its friends have died" {
+  expect aside(:dies(:otto), two_circles_at(80, departed: [:otto]))
+    == "You shared 1 joke, which others still know."
+  expect aside(:dies(:otto), two_circles_at(80, departed: [:otto, :kofi]))
+    == "You shared 1 joke, which only you know now."
 }
 
 expect headline(:arrives(:wen, :through(:ada))) == "Ada thinks you'd like Wen."

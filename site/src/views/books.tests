@@ -13,6 +13,11 @@ test "the joke book says who each joke takes, with the best joke first" {
   expect tab.texts(css(".books tbody td:last-child")) == ["60"]
 }
 
+test "the joke book doesn't ask for the dead" {
+  tab = open_life(two_circles_at(80, departed: [:otto, :jun]))
+  expect tab.texts(css(".books tbody td:nth-child(2)")) == ["Kofi", "Only you know it now"]
+}
+
 test "the address book counts each friend's jokes, with the fondest friend first" {
   tab = open_life(two_circles_at(30))
   tab.click("Address book")

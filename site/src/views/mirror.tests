@@ -28,3 +28,19 @@ test "pressing a circle invites it, and its old jokes have ripened" {
   expect tab.texts(css(".new-joke h3")) == ["A new running joke 2 laughs"]
   expect tab.texts(css(".mirror li"))[0] == "Otto and Kofi 160 laughs · 3 creases"
 }
+
+test "pointing at each crease in the mirror names its own circle" {
+  tab = open_life(two_circles_at(30))
+  var captions = List<Text>()
+  for n in 2..=5 {
+    tab.hover(css(".crease:nth-of-type({n})"))
+    captions.extend(tab.texts(css(".mirror .tally .hint")))
+  }
+
+  expect captions == [
+    "Smile lines, from Otto and Kofi, since you were 22.",
+    "Crow's feet, from Jun, since you were 24.",
+    "Crinkles under the eyes, from Otto and Kofi, since you were 26.",
+    "Crow's feet, from Otto and Kofi, since you were 29.",
+  ]
+}

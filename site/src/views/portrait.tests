@@ -1,5 +1,6 @@
 import test_tabs { css }
 import ../helpers { open_life, two_circles_at }
+import ../rules/player { lived_until }
 
 with test_tabs
 
@@ -65,4 +66,19 @@ test "coloring every circle gives each crease its circle's color" {
   inks = [2, 3, 4, 5].map(n => tab.attribute(css(".crease:nth-of-type({n}) .ink"), "style"))
   expect tab.count(css(".colored")) == 4
   expect inks[0] == inks[2] and inks[0] == inks[3] and inks[0] != inks[1]
+}
+
+test "every crease of a whole life can be touched, and names the circle that drew it" {
+  set_time_limit(120s)
+  life = lived_until(90, 1)
+  tab = open_life(life)
+  expect tab.count(css(".crease")) == life.creases.size
+  for i, crease in life.creases {
+    tab.click(css(".crease:nth-of-type({i + 2})"))
+    expect tab.has_text(
+      css(".caption"),
+      ", from {names(crease.circle)}, since you were {crease.age}.",
+    )
+    expect tab.texts(css(".open .words"))[0].starts_with("{names(crease.circle)} ")
+  }
 }

@@ -58,3 +58,19 @@ test "an introduction shows how it went, and so do the map and the address book 
   expect tab.texts(css(".books tbody tr:first-child td:nth-child(4)")) == ["Jun"]
   expect tab.texts(css(".books tbody tr:nth-child(2) td:nth-child(3)")) == ["Mateo"]
 }
+
+test "a friend who stayed away isn't named in the scene, and their joke isn't told again" {
+  var life = Life(1)
+  _ = life.gather(life.plan_with([:jun], :visit))
+  for _ in 0..3 { life.turn_year() }
+  _ = life.gather(life.plan_with([:otto], :visit))
+  _ = life.gather(life.plan_with([:mateo], :visit))
+  tab = open_life(life)
+  for name in ["Otto", "Mateo", "Jun"] { tab.click("Invite {name}") }
+  expect tab.texts(css(".declines b")) == ["Jun"]
+  tab.click(css(".planner .primary"))
+
+  expect tab.texts(css(".scene h2")) == ["Introducing Otto and Mateo"]
+  expect tab.is_visible("It's yours, with Otto and Mateo.") and tab.count(css(".laugher")) == 3
+  expect tab.texts(css(".tellings i")) == [story_of(life, 1).title, story_of(life, 2).title]
+}
