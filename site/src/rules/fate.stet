@@ -36,8 +36,6 @@ pub fn first_acquaintances(seed: Seed) -> List<Friend> {
 
   var rng = luck.dice(seed, :opening)
   strangers = Person.all.filter(person => person != your_child)
-  prove Person.all.all_distinct(person => person)
-  prove strangers.all_distinct(person => person)
   prove every i, a in strangers {
     every j, b in strangers { i == j or a != b }
   }

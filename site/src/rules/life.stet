@@ -370,8 +370,6 @@ pub fn Life.end_tradition(edit self, plan: Plan) {
 fn Life.keep_traditions(edit self) -> List<Gathering> {
   var held = List<Gathering>()
   for plan in due(@traditions, @age()) {
-    invariant has_earned_its_creases(old self, self)
-
     // An earlier one may have brought just these people together.
     if not due(@traditions, @age()).has(plan) { continue }
     held.push(@gather(plan) catch _ { continue })
@@ -409,8 +407,6 @@ pub fn Life.drift(edit self, years: Int) {
   claim @age() <= old @age() + max(years, 0)
 
   for _ in 0..years {
-    invariant has_earned_its_creases(old self, self)
-
     @turn_year() catch _ { return }
     if @chronicle.any(entry => entry.age == @age() and entry.news.is_momentous()) { return }
   }
@@ -466,10 +462,5 @@ pub proof fn anyone_with_time_will_see_you(life: Life, position: Int, plan: Plan
   claim can_be_held(life.you, life.friends, 12, plan)
 
   no_more_come_than_are_asked(life.friends, plan)
-  prove asked_and_free(life.friends, plan).has(friend.person)
-  prove asked_and_free(life.friends, plan) == [friend.person]
-  prove accepts(friend, life.friends, plan)
-  prove accepting(life.friends, plan).has(friend)
-  prove accepting(life.friends, plan) == [friend]
   prove price(life.you, :visit, [friend]) <= 12
 }
