@@ -13,8 +13,8 @@ import ./outlook { Obstacle, Outlook, company, is_coming, outlook_for, strangers
 import ./people { Person }
 import ./plan { Occasion, Plan }
 import ./rulebook {
-  accepting, accepts, asked_and_free, can_be_held, price, is_free, is_known_to, laughs_lived,
-  lists_what_is_paid, pay, time_at, time_for,
+  accepting, accepts, asked_and_free, can_be_held, free_time, is_free, is_known_to, laughs_lived,
+  lists_what_is_paid, pay, price, time_at, time_for,
 }
 import ./traditions { Tradition, due, mark_kept, repeat_of, without }
 
@@ -140,6 +140,8 @@ pub fn Life.departed(self) -> List<Person> {
 
 // The choice that's waiting for an answer, if there is one.
 pub fn Life.crossroads(self) -> Crossroads? {
+  claim if result is some(waiting) { @age() is 27 | 32 | 43 | 67 and not @choices.has(waiting) }
+
   Crossroads.all.first_where(
     crossroads => crossroads.age == @age() and not @choices.has(crossroads)
   )
@@ -173,6 +175,10 @@ pub fn Life.reply(self, friend: Friend, plan: Plan) -> Reply {
 }
 
 pub fn Life.outlook(self, plan: Plan) -> Outlook {
+  // The planner is told the truth, even about a plan that can't be held.
+  claim result.guests == accepting(@friends, plan).map(friend => friend.person)
+  claim result.bill.total() == price(@you, plan.occasion, accepting(@friends, plan))
+
   var outlook = outlook_for(@you, @friends, @calendar.evenings_left(), plan)
   if @pause() is some(reason) { outlook.obstacle = reason }
   outlook
@@ -296,6 +302,8 @@ pub fn Life.gather(edit self, plan: Plan) -> Gathering fails Obstacle {
   if is_inspired { gathering.new_joke = @book.coin(plan.occasion, reunion) }
   etch(edit @creases, @book.jokes, reunion.age)
   host(edit @friends, plan, guests, @seed)
+
+  // Hosting changes nobody's name, so all of this year's guests are still your friends.
   prove every guest in guests {
     any friend in @friends { friend.person == guest }
   }
@@ -446,6 +454,14 @@ pub fn Life.choose(edit self, crossroads: Crossroads, is_yes: Bool) {
   if crossroads == :city_job {
     var rng = luck.dice(@seed, :colleagues)
     for _ in 0..2 { @welcome(:at_work, edit rng) }
+  }
+}
+
+// However the evenings were counted along the way, a friend has never been at more of this year's
+// gatherings than they had time for.
+pub proof fn nobody_gives_more_than_they_have(life: Life) {
+  claim every friend in life.friends {
+    time_at(life.calendar.this_year, friend.person) <= free_time(friend)
   }
 }
 
