@@ -18,29 +18,61 @@ It's written in Stet, whose pages are experimental. It has only been tried in Ch
 
 ## The rules, and what's proved
 
-These are proved of the code in site/src/rules, for every call that returns.
+These are proved for every call that returns. The claims take their definitions and numbers from
+rules/rulebook.stet, which calls none of the game's code. To change a number, change it in both.
 
 - **Evenings are spent once, and never carry over.** Every gathering costs at least one, no year
-  spends more than forty, nothing gives one back, and each new year has exactly forty. A gathering
-  that's refused changes nothing. Which ones are refused is only tested.
+  spends more than forty, and nothing gives one back. Only ending a year brings more, and then there
+  are exactly forty.
 - **A joke is retold only when at least two people who know it are together.** You are always one of
-  them. It pays every time that they're also more than half of the living people who know it, and at
-  no other gathering. How much it pays, and the list of who has died, are only tested.
-- **A joke belongs to whoever was there,** and its circle never changes.
+  them. It's retold just when they're also more than half of the living people who know it, and pays
+  what's given below. Only a gathering can retell a joke, and every laugh in the book was had at
+  one. The list that the planner promises, and the one that a gathering keeps, have just the jokes
+  that are paid, once each, with their pay.
+- **A joke belongs to whoever was there,** and its circle never changes. Whether a gathering starts
+  one, and what its first telling pays, are only tested.
 - **Friends accept according to their own free time and affections.** The guests are exactly those
-  who were asked, have the evenings, and are keen enough. Each gives up evenings of their own, and
-  never more than they have. How their free time and keenness are worked out is only tested.
-- **Every crease can be traced to a circle of friends** with whom you share a joke. A crease never
-  goes, and never changes hands. Which circle gets the next one is only tested.
+  who were asked, are alive, have the evenings and are keen enough, by the figures below. Each gives
+  up evenings of their own, and nothing hands those back before the year ends, so nobody comes to
+  more than they have time for. How fondness grows and fades, and who gets on, are only tested.
+- **Moves, children and work make reunions dearer.** A gathering costs just the price below. It's
+  refused only if you're ninety, a choice is waiting, more than five are asked, nobody accepts, you
+  can't afford it, it has strangers and isn't an introduction, or it's an introduction that has
+  none. Then it changes nothing. Twelve evenings are enough to see any living friend alone, if they
+  have two left. Which reason you're given for a refusal is only tested.
+- **Every crease can be traced to a circle of friends** with whom you share a joke. A crease comes
+  when the laughs have earned it, never goes, and never changes hands. The portrait's circles have
+  just their own creases, jokes and laughs, and each of their creases gets a line. Which circle gets
+  the next crease, and a line's shape and color, are only tested.
 
-Everything else is only tested: the prices, and that moves, children and work raise them; what
-happens to friends; the crossroads, traditions and suggestions; saving; and all that the page draws
-or says. Page tests read back its figures and lists. Nothing tests that the faces look right.
+**Where the proofs stop.** They cover each method of a Life, including any that's added later, and
+end at the values that the views are given. What a view asks for and draws is only tested, by page
+tests that read back its figures and lists. Only four functions in session.stet can write the save,
+and "New life" only erases it after a yes, if Stet's experimental model of a page is right. That
+those functions change a life by its methods, and don't put back an earlier one, is only tested.
+
+**Checked at run time.** A saved life is tested against its types' claims as it's read, and one that
+breaks them isn't played. That stops a save that contradicts itself, but not a careful forgery. That
+a friend only takes on children or work before giving any of a year's evenings is checked on each
+call.
+
+**Only tested** is everything else: what happens to friends, and the news of it; that feelings are
+mutual; the crossroads, traditions and suggestions; and saving, with two tabs and with a life from
+the first release. Nothing tests that the faces look right.
 
 ## Where the brief was silent
 
 - You always have forty evenings. Life makes reunions dearer by raising their price, and by taking
   away your friends' free time.
+- A visit costs 2 evenings, an introduction 3 and a trip 6, plus one for each guest. Small children
+  and heavy work each add one for everyone there who has them, including you. You also pay the
+  journey to each guest's town, or just the longest on a trip. That's 5 to or from Port Lumen, or
+  else 2 to or from Larkfield, or else 3, and one less after a promotion.
+- A friend has 6 to 12 evenings a year, less 4 for children and 3 for work, plus 4 from the age of
+  66, and never fewer than 2. A trip takes 5 of them, and anything else 2.
+- A friend's keenness is their fondness for you, from 0 to 100, plus 15 for each person they adore
+  and less 45 for each they avoid, among those who are asked and have the time. A trip takes 55, a
+  visit alone 0, and anything else 25.
 - "Enough of those people" is more than half of the living ones, counting you. Friends don't retell
   jokes without you, so a joke whose other people have all died can't be told again.
 - A joke pays a laugh for each friend there who knows it, times one more for each decade of its age,
@@ -58,7 +90,7 @@ or says. Page tests read back its figures and lists. Nothing tests that the face
 
 | In site/src | |
 |-|-|
-| rules/ | The game, with no vars or views. Start at life.stet |
+| rules/ | The game, with no vars or views. Start at life.stet, or at rulebook.stet for the rules alone |
 | art/ | Faces, creases and the map's seating, as plain data |
 | stories/ | What the jokes are about, one to a line |
 | session.stet | The saved game, and what's open on the page |
