@@ -18,8 +18,9 @@ It's written in Stet, whose pages are experimental. It has only been tried in Ch
 
 ## The rules, and what's proved
 
-These are proved for every call that returns. The claims take their definitions and numbers from
-rules/rulebook.stet, which calls none of the game's code. To change a number, change it in both.
+These are proved for every call that returns. Who comes, what it costs and what a joke pays are
+written out again for the claims in rules/rulebook.stet, which calls none of the game's code. To
+change one of those numbers, change it in both.
 
 - **Evenings are spent once, and never carry over.** Every gathering costs at least one, no year
   spends more than forty, and nothing gives one back. Only ending a year brings more, and then there
