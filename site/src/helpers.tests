@@ -10,10 +10,15 @@ import ./rules/life { Life }
 import ./rules/people { Person }
 import ./rules/player { lived_until }
 
+// Saves a life as another tab would. A tab that's frozen, or behind the Back button, doesn't hear.
+pub fn save_elsewhere(tab: BrowserTab, life: Life, is_heard: Bool = true) {
+  game = Game { name: "Sam", look: Look {}, life }
+  tab.store(:local, "laugh-lines", "\{\"game\": {json.encode(game)}}", is_heard: is_heard)
+}
+
 pub fn open_life(life: Life) -> BrowserTab {
   tab = open_blank_tab()
-  game = Game { name: "Sam", look: Look {}, life }
-  tab.store(:local, "laugh-lines", "\{\"game\": {json.encode(game)}}")
+  save_elsewhere(tab, life)
   tab.visit("/")
   tab
 }
