@@ -32,3 +32,76 @@ test "a tab that's out of date doesn't end a year that it never showed" {
   tab.click("End the year")
   expect saved_life(tab) == two_circles_at(60) and tab.texts(css(".age")) == ["Age 60"]
 }
+
+// Each way to write the save, with the buttons that lead up to it and the one that does it.
+table Move        | age: Int? | lead_up: List<Text>                 | button: Str {
+  begin           | none      | []                                  | "Begin at twenty"
+  give_up         | 20        | ["New life"]                        | "Begin again"
+  gather          | 20        | ["Invite Otto"]                     | "Spend 3 evenings"
+  start_tradition | 20        | ["Invite Otto", "Spend 3 evenings"] | "Meet every year"
+  end_tradition   | 20        | []                                  | "End the tradition: A visit with Kofi"
+  choose          | 27        | []                                  | "Take the job"
+  end_year        | 20        | []                                  | "End the year"
+  drift           | 20        | []                                  | "Drift on"
+}
+
+fn visiting_kofi_until(age: Int) -> Life {
+  var life = Life(1)
+  life.start_tradition(life.gather(life.plan_with([:kofi], :visit)))
+  while life.age() < age {
+    life.choose(:city_job, false)
+    life.turn_year()
+  }
+
+  life
+}
+
+fn open_before(move: Move) -> BrowserTab {
+  tab = if move.age is some(age) { open_life(visiting_kofi_until(age)) } else { open_tab("/") }
+  for button in move.lead_up { tab.click(button) }
+  tab
+}
+
+test "each move saves just what it does to the life that's shown" {
+  move = each(Move.all)
+  tab = open_before(move)
+  var life = copy (saved_life(tab) else Life(1))
+  tab.click(move.button)
+
+  match move {
+    :begin => life = Life(saved_life(tab)?.seed else 0)
+    :give_up => {}
+    :gather => _ = life.gather(life.plan_with([:otto], :visit))
+    :start_tradition => life.start_tradition(copy life.calendar.this_year[1])
+    :end_tradition => life.end_tradition(life.plan_with([:kofi], :visit))
+    :choose => life.choose(:city_job, true)
+    :end_year => life.turn_year()
+    :drift => life.drift(5)
+  }
+
+  expect saved_life(tab) == if move == :give_up { none } else { some(life) }
+}
+
+test "no move changes a life that the tab hasn't shown, and the tab catches up" {
+  move = each(Move.all)
+  tab = open_before(move)
+
+  // The other tab has played on, in the same year or a later one, or has begun another life.
+  var newest = copy (saved_life(tab) else Life(1))
+  match each(0..3) {
+    0 => if newest.crossroads() is none {
+      _ = newest.gather(newest.plan_with([:jun], :visit))
+    } else {
+      newest.end_tradition(newest.plan_with([:kofi], :visit))
+    }
+    1 => newest = visiting_kofi_until(newest.age() + 1)
+    else => newest = Life(2)
+  }
+
+  save_elsewhere(tab, newest, is_heard: false)
+  tab.click(move.button)
+  expect saved_life(tab) == newest
+  expect tab.texts(css(".age")) == ["Age {newest.age()}"]
+    and tab.count(css(".planner, .scene")) == 0
+  expect tab.texts(css(".year b")) == ["{newest.calendar.evenings_left()} evenings left"]
+}
