@@ -48,9 +48,10 @@ change one of those numbers, change it in both.
 
 **Where the proofs stop.** They cover each method of a Life, including any that's added later, and
 end at the values that the views are given. What a view asks for and draws is only tested, by page
-tests that read back its figures and lists. Only four functions in session.stet can write the save,
-and "New life" only erases it after a yes, if Stet's experimental model of a page is right. That
-those functions change a life by its methods, and don't put back an earlier one, is only tested.
+tests that read back its figures and lists. Only one function in session.stet can write the save, and
+"New life" only erases it after a yes, if Stet's experimental model of a page is right. It's only
+tested that nothing else erases a life or puts back an earlier one, and that a tab only changes the
+life that it's showing.
 
 **Checked at run time.** A saved life is tested against its types' claims as it's read, and one that
 breaks them isn't played. That stops a save that contradicts itself, but not a careful forgery. That
@@ -86,6 +87,8 @@ the first release. Nothing tests that the faces look right.
   child at 32, a promotion at 43 and a move at 67. You always reach ninety.
 - The nth crease comes at 12n² laughs, up to forty creases. A life spent alone leaves a smooth face.
 - Chance comes from the life's seed, so reloading changes nothing. There's no undo.
+- Tabs share one life. One that has fallen behind catches up in place of making your move, and "New
+  life" asks again if the life has changed since it asked.
 
 ## The code
 

@@ -16,15 +16,9 @@ claim never uses JokeBook.coin except [Life.gather]
 claim never uses Calendar.spend except [Life.gather]
 claim never uses Friend.attend except [Life.gather]
 
-// The saved life is only written in these four places, and is only given up once you've said so.
-claim never uses Storage.set except [
-  session.begin,
-  session.abandon,
-  session.change_life,
-  session.send,
-]
-
-claim before session.abandon() { dialog.confirm returned true }
+// The saved life is only written in one place, and is only given up once you've said so.
+claim never uses Storage.set except [session.change_game]
+claim before session.abandon(_) { dialog.confirm returned true }
 
 view Page() {
   <div class="light">

@@ -45,19 +45,28 @@ fn forget() {
   @passed_from = none
 }
 
+// Changes the save only if it still holds the game that the player saw. If another tab has saved
+// since, this returns none, and the page catches up with that tab.
+fn change_game<R: Owned, E>(seen: Game?, change: pure fn(edit Game?) -> R fails E) -> R? fails E {
+  @save.change(saved => if saved.game == seen { some(change(edit saved.game)) } else { none })
+}
+
+fn change_life<R: Owned, E>(change: pure fn(edit Life) -> R fails E) -> R? fails E {
+  try change_game(@current, saved => {
+    if edit saved is some(game) { some(change(edit game.life)) } else { none }
+  })
+}
+
 pub fn begin(name: Str, look: Look) {
   game = Game { name: name.trim(), look, life: Life(u32(Random.below(1_000_000_000))) }
-  @save.set(Save { game })
+  _ = change_game(none, saved => saved = game)
   forget()
 }
 
-pub fn abandon() {
-  @save.set(Save {})
+// Gives up this game, unless it has changed since the player was asked.
+pub fn abandon(game: Game) {
+  _ = change_game(copy game, saved => saved = none)
   forget()
-}
-
-fn change_life(change: pure fn(edit Life)) {
-  @save.change(saved => if edit saved.game is some(game) { change(edit game.life) })
 }
 
 pub fn toggle(person: Person) {
@@ -75,15 +84,10 @@ pub fn propose(plan: Plan) {
 
 pub fn prefer(occasion: Occasion) { @preferred = occasion }
 
-// The button is disabled for a plan that can't be held, so this only fails if another tab has just
-// spent the evenings. Then the planner stays open, and says why.
+// The button is disabled for a plan that can't be held. If one is sent anyway, the planner stays
+// open, and says why.
 pub fn send(plan: Plan) {
-  held = @save.change(saved => {
-    if edit saved.game is some(game) { some(game.life.gather(plan)) } else { none }
-  }) catch _ {
-    return
-  }
-
+  held = change_life(life => life.gather(plan)) catch _ { return }
   if held is some(gathering) { look_back(gathering) }
 }
 
@@ -96,21 +100,21 @@ pub fn look_back(gathering: Gathering) {
 
 pub fn set_tradition(gathering: Gathering, is_wanted: Bool) {
   if is_wanted {
-    change_life(life => life.start_tradition(gathering))
+    _ = change_life(life => life.start_tradition(gathering))
   } else {
     end_tradition(repeat_of(gathering))
   }
 }
 
-pub fn end_tradition(plan: Plan) { change_life(life => life.end_tradition(plan)) }
+pub fn end_tradition(plan: Plan) { _ = change_life(life => life.end_tradition(plan)) }
 
 pub fn choose(crossroads: Crossroads, is_yes: Bool) {
-  change_life(life => life.choose(crossroads, is_yes))
+  _ = change_life(life => life.choose(crossroads, is_yes))
   Window.focus("desk")
 }
 
 pub fn pass_years(years: Int) {
   @passed_from = @current.map(game => game.life.age())
-  change_life(life => life.drift(years))
+  _ = change_life(life => life.drift(years))
   clear_desk()
 }

@@ -17,6 +17,11 @@ test "a yes to giving up one life doesn't erase the next, which another tab has 
 
   first.click("Begin again")
   expect second.texts(css(".age")) == ["Age 21"]
+
+  // The question is put again, about the life that's there now.
+  expect first.has_text(css("dialog"), "You're only 21.")
+  first.click("Begin again")
+  expect second.is_visible("Begin at twenty") and first.count(css("dialog")) == 0
 }
 
 test "a first screen that's out of date doesn't begin over a saved life" {
@@ -31,6 +36,15 @@ test "a tab that's out of date doesn't end a year that it never showed" {
   save_elsewhere(tab, two_circles_at(60), is_heard: false)
   tab.click("End the year")
   expect saved_life(tab) == two_circles_at(60) and tab.texts(css(".age")) == ["Age 60"]
+}
+
+test "play goes on while the browser's storage is full, and is saved once there's room" {
+  tab = open_life(Life(1))
+  tab.set_storage_full(true)
+  for _ in 0..2 { tab.click("End the year") }
+  tab.set_storage_full(false)
+  tab.click("End the year")
+  expect saved_life(tab)?.age() == 23
 }
 
 // Each way to write the save, with the buttons that lead up to it and the one that does it.

@@ -6,22 +6,31 @@ import ../session
 import ../wording { laughs }
 import ./help { Help }
 
-action start_again(life: Life) {
-  skip if running
-
-  detail = if life.calendar.is_over() {
-    "This portrait won't be kept, unless you've saved a copy."
-  } else {
-    "You're only {life.age()}. This life, and all of its jokes, will be lost."
+fn what_is_lost(life: Life) -> Text {
+  if life.calendar.is_over() {
+    return "This portrait won't be kept, unless you've saved a copy."
   }
 
-  if await dialog.confirm(
-    "Begin a new life?",
-    detail: detail,
-    accept: "Begin again",
-    is_destructive: true,
-  ) {
-    session.abandon()
+  "You're only {life.age()}. This life, and all of its jokes, will be lost."
+}
+
+// A yes is only for the life that was asked about. If another tab has played meanwhile, the life
+// is still there afterward, so this asks again.
+action start_again() {
+  skip if running
+
+  var title = "Begin a new life?"
+  loop {
+    game = copy (session.current else return)
+    is_agreed = await dialog.confirm(
+      title,
+      detail: what_is_lost(game.life),
+      accept: "Begin again",
+      is_destructive: true,
+    )
+    if not is_agreed { return }
+    session.abandon(game)
+    title = "You've played on in another tab. Still begin a new life?"
   }
 }
 
@@ -33,7 +42,7 @@ pub view Header(life: Life) {
     <Lifeline life={life}/>
     <div class="buttons">
       <button class="ghost small" on.click={@shows_help = true}>"How to play"</button>
-      <button class="ghost small" on.click={start_again(life)}>"New life"</button>
+      <button class="ghost small" on.click={start_again()}>"New life"</button>
     </div>
   </header>
   if @shows_help { <Help on.close={@shows_help = false}/> }
