@@ -9,3 +9,9 @@ test "the file has every crease in its circle's color, a key, and a name that ca
   expect file.contains(">Otto and Kofi</text>") and file.contains(">150 laughs, led by ")
   expect file.contains("&lt;Sam &amp; co&gt;, at ninety")
 }
+
+test "a name that was pasted with a control character still makes a file that opens" {
+  // Word processors copy a line break as U+000B, which XML forbids.
+  file = keepsake(Game { name: "Sam\u{b}Lee", look: Look {}, life: two_circles_at(90) })
+  expect not file.contains("\u{b}") and file.contains("Lee, at ninety")
+}
