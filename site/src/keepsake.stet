@@ -39,7 +39,7 @@ pub fn keepsake(game: Game) -> Text {
     {rows}
     </svg>
     """
-  picture.text()
+  picture.xml()
 }
 
 fn shape_markup(shape: Shape) -> Html {
