@@ -37,3 +37,10 @@ test "the diary reopens an evening, which can still be made a tradition" {
   tab.click("Meet every year")
   expect tab.texts(css(".traditions .entry")) == ["A visit with Jun Kept this year"]
 }
+
+test "a friend's jokes can still be found by their name after they've died" {
+  tab = open_life(two_circles_at(80, departed: [:otto, :kofi]))
+  tab.type("Find a joke or a friend", each("Otto", "Kofi"))
+  tab.press("enter")
+  expect tab.texts(css(".books tbody td:last-child")) == ["150"]
+}
