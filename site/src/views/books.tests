@@ -1,6 +1,8 @@
 import test_tabs { css }
 import ../helpers { open_life, two_circles_at }
 import ../rules/life { Life }
+import ../rules/player { lived_until }
+import ../stories { story_of }
 
 with test_tabs
 
@@ -43,4 +45,20 @@ test "a friend's jokes can still be found by their name after they've died" {
   tab.type("Find a joke or a friend", each("Otto", "Kofi"))
   tab.press("enter")
   expect tab.texts(css(".books tbody td:last-child")) == ["150"]
+}
+
+test "searching for any friend, living or dead, finds every joke that they were in on" {
+  set_time_limit(120s)
+  life = lived_until(90, each(1, 2))
+  expect 0 < life.departed().size < life.friends.size
+  tab = open_life(life)
+  tab.type("Rows per page", "100")
+  for friend in life.friends {
+    tab.type("Find a joke or a friend", friend.person.first_name)
+    tab.press("enter")
+    found = tab.texts(css(".books .joke i"))
+    for i, joke in life.book.jokes {
+      if joke.circle.has(friend.person) { expect found.has(story_of(life, i).title) }
+    }
+  }
 }
