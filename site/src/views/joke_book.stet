@@ -10,6 +10,8 @@ import ../wording { names }
 data JokeRow is Fields {
   title: Text,
   story: Text,
+  // Everyone who was there, so that a search finds the dead too.
+  circle: Text,
   needs: Text,
   born: Int,
   last_told: Int,
@@ -31,6 +33,7 @@ fn rows_of(life: Life) -> List<JokeRow> {
     JokeRow {
       title: story.title,
       story: story.text,
+      circle: names(joke.circle),
       needs: needs(joke, life.departed()),
       born: joke.born,
       last_told: joke.last_told,
@@ -41,7 +44,7 @@ fn rows_of(life: Life) -> List<JokeRow> {
 
 pub view JokeTable(life: Life) {
   live columns = [
-    column("title", "Joke", also_shows: ["story"]),
+    column("title", "Joke", also_shows: ["story", "circle"]),
     column("needs", "Who it takes"),
     column("born", "Began at", numeric: true),
     column("last_told", "Last told", numeric: true),
