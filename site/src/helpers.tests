@@ -66,3 +66,16 @@ pub fn two_circles_at(age: Int, departed: [Person] = []) -> Life {
   )
   json.decode<Life>(saved) catch e { panic("{e}") }
 }
+
+// A life that has ended with Otto's one joke, and all forty creases at their deepest. Each came at
+// an age of its own, from 21 on, so their captions can be told apart.
+pub fn fully_creased() -> Life {
+  saved = json.fill(
+    `{"seed": 1, "friends": ?, "calendar": {"past": ?}, "book": {"jokes": ?}, "creases": ?}`,
+    Life(1).friends,
+    List.filled(70, PastYear { gatherings: 1, evenings: 3, laughs: 1000 }),
+    [Joke { circle: [:otto], occasion: :visit, born: 20, last_told: 89, laughs: 70_000 }],
+    List.filled_by(40, i => Crease { circle: [:otto], age: 21 + i }),
+  )
+  json.decode<Life>(saved) catch e { panic("{e}") }
+}
