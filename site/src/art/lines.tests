@@ -40,3 +40,11 @@ fn expect_named(tab: BrowserTab, crease: Int, along: F64) {
 test "the foot of the first crease down the cheek isn't taken for the second" with test_tabs {
   expect_named(open_portrait(), 16, 0.85)
 }
+
+test "on a full face, every crease answers to the pointer from end to end" with test_tabs {
+  set_time_limit(120s)
+  tab = open_portrait()
+  for crease in 0..max_creases {
+    for along in [0.0, 0.25, 0.5, 0.75, 1.0] { expect_named(tab, crease, along) }
+  }
+}
