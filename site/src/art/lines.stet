@@ -24,25 +24,26 @@ type Place { feature: Feature, curve: [Int; 6] }
 
 fn at(feature: Feature, curve: [Int; 6]) -> Place { Place { feature, curve } }
 
-// These are in the order that a face takes them on.
+// These are in the order that a face takes them on. A crease takes the pointer from 4 units round
+// it (.reach in likeness.css), so no two may come closer than that.
 const places: List<Place> = [
   at(:smile, [27, 252, 54, 268, 54, 304]),
   at(:crows_foot, [69, 207, 83, 205, 98, 211]),
   at(:under_eye, [28, 217, 45, 226, 63, 216]),
   at(:crows_foot, [69, 202, 82, 196, 97, 196]),
-  at(:dimple, [44, 284, 50, 293, 45, 304]),
+  at(:dimple, [43, 284, 49, 293, 45, 304]),
   at(:forehead, [-62, 149, 0, 134, 62, 149]),
   at(:crows_foot, [68, 212, 82, 215, 93, 227]),
   at(:eyelid, [26, 195, 44, 181, 64, 194]),
   at(:smile, [50, 264, 70, 284, 61, 320]),
   at(:forehead, [-66, 137, 0, 120, 66, 137]),
-  at(:under_eye, [26, 224, 45, 237, 67, 223]),
+  at(:under_eye, [26, 224, 45, 237, 66, 224]),
   at(:chin, [-20, 339, 0, 330, 20, 339]),
-  at(:nose, [12, 208, 18, 214, 20, 224]),
+  at(:nose, [12, 208, 18, 214, 20, 223]),
   at(:crows_foot, [68, 196, 78, 187, 92, 183]),
   at(:brow, [32, 160, 54, 150, 77, 166]),
   at(:neck, [-37, 384, 0, 402, 37, 384]),
-  at(:cheek, [89, 242, 92, 266, 82, 292]),
+  at(:cheek, [89, 242, 91, 259, 87, 278]),
   at(:crows_foot, [67, 218, 78, 225, 85, 239]),
   at(:dimple, [44, 309, 48, 325, 39, 342]),
   at(:forehead, [-52, 123, 0, 108, 52, 123]),
@@ -61,11 +62,11 @@ const places: List<Place> = [
   at(:dimple, [54, 314, 55, 333, 45, 348]),
   at(:nose, [16, 226, 22, 232, 24, 242]),
   at(:neck, [-30, 414, 0, 430, 30, 414]),
-  at(:cheek, [97, 226, 101, 246, 95, 268]),
+  at(:cheek, [98, 228, 101, 246, 96, 268]),
   at(:chin, [26, 332, 34, 342, 31, 353]),
   at(:lip, [31, 270, 35, 277, 36, 285]),
   at(:brow, [0, 163, 1, 174, 0, 186]),
-  at(:chin, [0, 342, 1, 349, 0, 357]),
+  at(:chin, [0, 342, 1, 349, 0, 355]),
 ]
 
 expect places.size == max_creases
