@@ -82,3 +82,10 @@ test "every crease of a whole life can be touched, and names the circle that dre
     expect tab.texts(css(".open .words"))[0].starts_with("{names(crease.circle)} ")
   }
 }
+
+test "the epitaph names the circle with the most creases, even if another laughed more" {
+  tab = open_life(lived_until(90, 4))
+  expect tab.texts(css(".account .words"))[..2]
+    == ["Femi 1,440 laughs · 4 creases", "Greta 1,304 laughs · 5 creases"]
+  expect tab.has_text(css(".epitaph"), "more of the damage than Greta.")
+}
