@@ -115,3 +115,13 @@ pub fn marking(circles: [Circle]) -> List<Int> {
     .filter(i => not circles[i].creases.is_empty())
     .sorted_by(i => -circles[i].laughs)
 }
+
+// The circle that has done most to a face, unless the face is smooth.
+pub fn most_marking(circles: [Circle]) -> read Circle? {
+  claim (result is none) == every circle in circles { circle.creases.is_empty() }
+  claim if result is some(best) {
+    circles.has(best) and every circle in circles { circle.creases.size <= best.creases.size }
+  }
+
+  circles[try marking(circles).first()]
+}

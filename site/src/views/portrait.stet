@@ -2,7 +2,7 @@
 import ../art/lines { feature_of, lines_of }
 import ../game { Game }
 import ../keepsake { keepsake }
-import ../rules/creases { Circle, marking }
+import ../rules/creases { Circle, marking, most_marking }
 import ../rules/life { Life }
 import ../stories { story_of }
 import ../wording { laughs, names, provenance }
@@ -96,17 +96,15 @@ pub view Portrait(game: Game) {
   <div class="shelf"><Books game={game}/></div>
 }
 
-fn epitaph(life: Life, circles: [Circle]) -> Text {
-  if life.creases.is_empty() {
-    return "Not a line on it. People ask what your secret is, and you don't like to say."
-  }
+fn epitaph(circles: [Circle]) -> Text {
+  deepest = most_marking(circles)
+    else return "Not a line on it. People ask what your secret is, and you don't like to say."
 
-  deepest = circles[marking(circles)[0]]
   "You earned every line of it, and nobody did more of the damage than {names(deepest.people)}."
 }
 
 view Tally(life: Life) {
-  <p class="epitaph">{epitaph(life, life.circles())}</p>
+  <p class="epitaph">{epitaph(life.circles())}</p>
   <dl class="tally">
     <div><dt>"Laughs"</dt><dd>{life.book.laughs().with_commas()}</dd></div>
     <div><dt>"Running jokes"</dt><dd>{life.book.jokes.size}</dd></div>
