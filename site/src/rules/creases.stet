@@ -116,12 +116,13 @@ pub fn marking(circles: [Circle]) -> List<Int> {
     .sorted_by(i => -circles[i].laughs)
 }
 
-// The circle that has done most to a face, unless the face is smooth.
+// The circle with the most creases, unless the face is smooth. A tie goes to the most laughs.
 pub fn most_marking(circles: [Circle]) -> read Circle? {
   claim (result is none) == every circle in circles { circle.creases.is_empty() }
   claim if result is some(best) {
     circles.has(best) and every circle in circles { circle.creases.size <= best.creases.size }
   }
 
-  circles[try marking(circles).first()]
+  best = try circles.max_by(circle => (circle.creases.size, circle.laughs))
+  if best.creases.is_empty() { none } else { best }
 }
