@@ -19,3 +19,14 @@ test "each joke in a long life has its own title, and is about someone who was t
 
   expect titles.size == life.book.jokes.size
 }
+
+test "an introduction's story isn't about two guests who had already met" {
+  var life = Life(1)
+  _ = life.gather(life.plan_with([:otto, :mateo], :visit))
+
+  // Otto knows both of them, so only Kofi and Mateo are being introduced.
+  gathering = life.gather(life.plan_with([:otto, :kofi, :mateo], :visit))
+  expect gathering.plan.occasion == :introduction and gathering.guests.size == 3
+  text = story_of(life, 1).text
+  expect text.contains("Kofi") and text.contains("Mateo") and not text.contains("Otto")
+}
