@@ -30,3 +30,19 @@ test "an introduction's story isn't about two guests who had already met" {
   text = story_of(life, 1).text
   expect text.contains("Kofi") and text.contains("Mateo") and not text.contains("Otto")
 }
+
+test "whoever is introduced, the story names two who had never met" (seed: u8) {
+  set_time_limit(120s)
+  var life = lived_until(each(20, 31), seed), rng = random.new(seed)
+  for _ in 0..8 {
+    was = copy life
+    asked = rng.sample(life.friends.map(friend => friend.person), 4)
+    gathering = life.gather(life.plan_with(asked, :visit)) catch _ { continue }
+    if gathering.plan.occasion != :introduction { continue }
+
+    text = story_of(life, life.book.jokes.size - 1).text
+    named = was.friends.filter(friend => text.contains(friend.person.first_name))
+    expect named.size == 2 and not named[0].has_met(named[1].person)
+    expect named.all(friend => gathering.guests.has(friend.person))
+  }
+}
