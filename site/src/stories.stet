@@ -1,7 +1,9 @@
 // What the jokes are about. Each line in stories/ has a title and a story, in which {a} and {b}
 // stand for two of the friends who were there.
 import random
+import ./rules/jokes { Joke }
 import ./rules/life { Life }
+import ./rules/people { Person }
 import ./rules/plan { Occasion }
 
 pub data Story { title: Text, text: Text }
@@ -27,6 +29,33 @@ table stories_for(occasion: Occasion) -> [Story] {
   :trip         => trips
 }
 
+// Whether two friends knew each other before the joke at this position began. The first two always
+// have, and so has anyone with the friend who brought them. Everyone else meets at an introduction,
+// which always starts a joke.
+fn had_met(life: Life, position: Int, earlier: Person, later: Person) -> Bool {
+  (earlier, later) == (life.friends[0].person, life.friends[1].person)
+    or life.chronicle.any(entry => entry.news == :arrives(later, :through(earlier)))
+    or life.book.jokes[..position].any(joke => joke.circle.has(earlier) and joke.circle.has(later))
+}
+
+// Who a joke's story is about. For an introduction it's two who were strangers, beginning with
+// whoever joined your life last. Other stories only need one friend.
+fn cast_of(life: Life, position: Int) -> (Person, Person) {
+  Joke { circle, occasion, .. } = life.book.jokes[position]
+  if occasion != :introduction {
+    friend = circle[position % circle.size]
+    return (friend, friend)
+  }
+
+  for i, later in reverse circle {
+    for earlier in circle[..i] {
+      if not had_met(life, position, earlier, later) { return (later, earlier) }
+    }
+  }
+
+  panic("an introduction has strangers")
+}
+
 // Each life goes through the stories in its own order. One that uses them all up goes on to
 // sequels.
 pub fn story_of(life: Life, position: Int) -> Story {
@@ -39,12 +68,8 @@ pub fn story_of(life: Life, position: Int) -> Story {
   story = stories[order[earlier % stories.size]]
   part = earlier / stories.size + 1
 
-  // An introduction is usually of whoever joined your life last.
-  people = joke.circle
-  a = if joke.occasion == :introduction { people.size - 1 } else { position % people.size }
-  text = story.text
-    .replace(`{a}`, people[a].first_name)
-    .replace(`{b}`, people[(a + 1) % people.size].first_name)
+  (a, b) = cast_of(life, position)
+  text = story.text.replace(`{a}`, a.first_name).replace(`{b}`, b.first_name)
 
   if part == 1 { return Story { title: story.title, text } }
   Story { title: "{story.title}, part {part}", text: "It happened again. {text}" }
