@@ -21,3 +21,18 @@ test "a joke is only yours alone once all of its friends have died" {
 
 expect headline(:arrives(:wen, :through(:ada))) == "Ada thinks you'd like Wen."
 expect headline(:moves(:dev, :port_lumen)) == "Dev moves to Port Lumen."
+
+test "a close friend who never had a joke isn't mourned as a stranger" {
+  // Dev comes twelve times, but every evening goes to Wen's old joke.
+  var life = Life(22)
+  _ = life.gather(life.plan_with([:wen], :visit))
+  for _ in 0..6 {
+    life.turn_year()
+    for _ in 0..2 {
+      expect life.gather(life.plan_with([:wen, :dev], :visit)).guests.has(:dev)
+    }
+  }
+
+  expect life.friend(:dev)?.fondness == 78
+  expect aside(:dies(:dev), life) == "You never did share a joke."
+}
