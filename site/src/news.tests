@@ -36,3 +36,20 @@ test "a close friend who never had a joke isn't mourned as a stranger" {
   expect life.friend(:dev)?.fondness == 78
   expect aside(:dies(:dev), life) == "You never did share a joke."
 }
+
+test "whoever dies, the notice says just what the joke book bears out" {
+  set_time_limit(120s)
+  life = lived_until(each(21, 85), each(1, 2, 8, 29))
+  living = life.friends.filter(friend => not friend.is_gone).map(friend => friend.person)
+  for friend in life.friends {
+    shared = life.book.jokes.filter(joke => joke.circle.has(friend.person))
+    lost = shared.count(joke => not living.any(person => joke.circle.has(person)))
+    opening = "You shared {shared.size.with_noun("joke", "jokes")}"
+    expect aside(:dies(friend.person), life) == match (lost, shared.size - lost) {
+      (0, 0) => "You never did share a joke."
+      (0, _) => "{opening}, which others still know."
+      (_, 0) => "{opening}, which only you know now."
+      else => "{opening}. Only you know {lost} of them now."
+    }
+  }
+}
