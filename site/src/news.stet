@@ -47,7 +47,7 @@ pub fn aside(news: News, life: Life) -> Text {
 
 fn legacy(person: Person, life: Life) -> Text {
   shared = life.book.jokes.filter(joke => joke.circle.has(person))
-  if shared.is_empty() { return "You never did get to know each other." }
+  if shared.is_empty() { return "You never did share a joke." }
 
   departed = life.departed()
   orphaned = shared.count(joke => joke.circle.all(other => departed.has(other)))
