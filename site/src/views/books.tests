@@ -62,3 +62,12 @@ test "searching for any friend, living or dead, finds every joke that they were 
     }
   }
 }
+
+test "the diary gives each year's laughs, which the lifeline only tells a mouse" {
+  var life = Life(1)
+  _ = life.gather(life.plan_with([:otto, :kofi, :mateo], :visit))
+  life.turn_year()
+  tab = open_life(life)
+  tab.press_in("Diary", "enter")
+  expect tab.texts(css(".diary .laughs")) == ["3 laughs"]
+}

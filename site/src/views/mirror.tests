@@ -1,4 +1,4 @@
-import test_tabs { css }
+import test_tabs { css, role, wait }
 import ../helpers { open_life, two_circles_at }
 
 with test_tabs
@@ -43,4 +43,14 @@ test "pointing at each crease in the mirror names its own circle" {
     "Crinkles under the eyes, from Otto and Kofi, since you were 26.",
     "Crow's feet, from Otto and Kofi, since you were 29.",
   ]
+}
+
+test "the keyboard can trace the creases of a circle that has died, but not invite it" {
+  tab = open_life(two_circles_at(80, departed: [:jun]))
+  tab.press_in(css(".mirror li:first-child button"), "tab")
+  expect tab.count(css(".lit")) == 1
+  wait(1s)
+  expect tab.texts(role(:tooltip)) == ["Crow's feet at 24"]
+  tab.press("enter")
+  expect tab.count(css(".planner")) == 0 and tab.count(css(".lit")) == 1
 }
