@@ -71,3 +71,18 @@ test "the diary gives each year's laughs, which the lifeline only tells a mouse"
   tab.press_in("Diary", "enter")
   expect tab.texts(css(".diary .laughs")) == ["3 laughs"]
 }
+
+test "every year's laughs on the lifeline are in the diary too" {
+  set_time_limit(120s)
+  tab = open_life(lived_until(each(45, 90), 1))
+  tab.press_in("Diary", "enter")
+  ages = tab.texts(css(".diary dt:has(+ dd .laughs)"))
+  in_diary = tab.texts(css(".diary .laughs"))
+  var on_lifeline = List<Text>()
+  for n in reverse 1..=tab.count(css(".lived")) {
+    tip = tab.attribute(css(".lived:nth-of-type({n})"), "data-tip") else panic("a bar has no tip")
+    if not tip.ends_with(": 0 laughs") { on_lifeline.push(tip) }
+  }
+
+  expect List.filled_by(ages.size, i => "At {ages[i]}: {in_diary[i]}") == on_lifeline
+}

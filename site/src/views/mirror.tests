@@ -1,5 +1,8 @@
 import test_tabs { css, role, wait }
+import ../art/lines { feature_of }
 import ../helpers { open_life, two_circles_at }
+import ../rules/player { lived_until }
+import ../wording { names }
 
 with test_tabs
 
@@ -53,4 +56,26 @@ test "the keyboard can trace the creases of a circle that has died, but not invi
   expect tab.texts(role(:tooltip)) == ["Crow's feet at 24"]
   tab.press("enter")
   expect tab.count(css(".planner")) == 0 and tab.count(css(".lit")) == 1
+}
+
+test "Tab reaches every circle of a long life, and tells of each of its creases" {
+  set_time_limit(120s)
+  life = lived_until(89, each(1, 2))
+  tab = open_life(life)
+  var tips = Map<Text, Text>()
+  tab.focus("Drift on")
+  for _ in 0..tab.count(css(".mirror li")) {
+    tab.press("tab")
+    wait(1s)
+    for words in tab.texts(css(".mirror button:focus .words")) {
+      tips[words] = tab.texts(role(:tooltip)).join("")
+    }
+  }
+
+  for i, crease in life.creases {
+    expect tips.any((words, tip) => {
+      is_theirs = words.starts_with("{names(crease.circle)} ")
+      is_theirs and tip.contains("{feature_of(i).title} at {crease.age}")
+    })
+  }
 }
