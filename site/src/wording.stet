@@ -1,5 +1,6 @@
 // How the page puts people and numbers into words.
 import ./art/lines { feature_of }
+import ./rules/creases { Circle }
 import ./rules/friend { Fondness }
 import ./rules/life { Life }
 import ./rules/people { Person }
@@ -37,6 +38,11 @@ pub fn gathering_title(occasion: Occasion, people: [Person]) -> Text {
     :introduction => "Introducing {names(people)}"
     :trip => "A trip with {names(people)}"
   }
+}
+
+// Lists one circle's creases, with the age at which each came.
+pub fn marks(life: Life, circle: Circle) -> Text {
+  circle.creases.map(i => "{feature_of(i).title} at {life.creases[i].age}").join(" · ")
 }
 
 // Says where one crease came from.

@@ -1,4 +1,4 @@
-// This year's gatherings, and all the news of your life.
+// This year's gatherings, and the news and laughs of all the years before.
 import ../game { Game }
 import ../news { headline }
 import ../rules/calendar { first_age }
@@ -12,13 +12,15 @@ pub view Diary(game: Game) {
       headlines =
         game.life.chronicle.filter(entry => entry.age == age).map(entry => headline(entry.news))
       has_gatherings = age == game.life.age() and not game.life.calendar.this_year.is_empty()
-      if headlines.is_empty() and not has_gatherings and age != first_age { continue }
+      laughed = game.life.calendar.past.get(age - first_age)?.laughs else 0
+      if headlines.is_empty() and laughed == 0 and not has_gatherings and age != first_age { continue }
       <dt>"{age}"</dt>
       <dd>
         if age == first_age {
           <p>"You have a few acquaintances, and all the time in the world."</p>
         }
         if not headlines.is_empty() { <p>{headlines.join(" ")}</p> }
+        if laughed > 0 { <p class="hint laughs">{laughs(laughed)}</p> }
         if has_gatherings { <ThisYear game={game}/> }
       </dd>
     }

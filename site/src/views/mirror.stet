@@ -4,7 +4,7 @@ import ../game { Game }
 import ../rules/creases { laughs_for, marking, max_creases }
 import ../rules/life { Life }
 import ../session
-import ../wording { laughs, provenance }
+import ../wording { laughs, marks, provenance }
 import ./circles { CircleLabel }
 import ./likeness { Likeness }
 
@@ -50,12 +50,16 @@ pub view Mirror(game: Game) {
       for i in marking(@circles) {
         plan = game.life.plan_with(@circles[i].people, :visit)
         <li on.pointerenter={point_at(i)} on.pointerleave={@listed_circle = none}>
+          // A circle that has died can't be invited, but still takes the focus, to show its
+          // creases.
           <button
             class="plain entry"
-            disabled={plan.invited.is_empty()}
+            aria-disabled={plan.invited.is_empty()}
+            data-tip={marks(game.life, @circles[i])}
+            data-tip-side="right"
             on.focus={point_at(i)}
             on.blur={@listed_circle = none}
-            on.click={session.propose(plan)}
+            on.click={if not plan.invited.is_empty() { session.propose(plan) }}
           >
             <CircleLabel circle={@circles[i]} circles={@circles}/>
           </button>

@@ -1,11 +1,11 @@
 // The end of a life: your face at ninety, with every crease traced to its circle.
-import ../art/lines { feature_of, lines_of }
+import ../art/lines { lines_of }
 import ../game { Game }
 import ../keepsake { keepsake }
 import ../rules/creases { Circle, marking, most_marking }
 import ../rules/life { Life }
 import ../stories { story_of }
-import ../wording { laughs, names, provenance }
+import ../wording { laughs, marks, names, provenance }
 import ./books { Books }
 import ./cameo { Cameos }
 import ./circles { CircleLabel }
@@ -118,9 +118,7 @@ view Tally(life: Life) {
 
 view Memories(life: Life, circle: Circle) {
   <div class="memories">
-    <p class="hint marks">
-      {circle.creases.map(i => "{feature_of(i).title} at {life.creases[i].age}").join(" · ")}
-    </p>
+    <p class="hint marks">{marks(life, circle)}</p>
     for i in circle.jokes.sorted_by(i => -life.book.jokes[i].laughs) {
       (joke, story) = (life.book.jokes[i], story_of(life, i))
       <p class="memory">
