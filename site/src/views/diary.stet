@@ -13,7 +13,9 @@ pub view Diary(game: Game) {
         game.life.chronicle.filter(entry => entry.age == age).map(entry => headline(entry.news))
       has_gatherings = age == game.life.age() and not game.life.calendar.this_year.is_empty()
       laughed = game.life.calendar.past.get(age - first_age)?.laughs else 0
-      if headlines.is_empty() and laughed == 0 and not has_gatherings and age != first_age { continue }
+      if headlines.is_empty() and laughed == 0 and not has_gatherings and age != first_age {
+        continue
+      }
       <dt>"{age}"</dt>
       <dd>
         if age == first_age {
