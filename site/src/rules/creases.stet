@@ -37,6 +37,8 @@ pub fn etch(edit creases: List<Crease>, jokes: [Joke], age: Int) {
     any joke in jokes { joke.circle == creases[i].circle }
   }
 
+  claim every i in old creases.size..creases.size { creases[i].age == age }
+
   // No crease comes early, and none that's due is left out.
   claim creases.size == old creases.size or total >= laughs_for(creases.size)
   claim creases.size >= max_creases or total < laughs_for(creases.size + 1)

@@ -68,6 +68,12 @@ pub type JokeBook { pub readonly jokes: List<Joke> = [] }
       @jokes[i].circle == joke.circle and @jokes[i].laughs >= joke.laughs
     }
   }
+  // Nor is it ever given another beginning, on which its pay depends.
+  claim every method {
+    every i, joke in old @jokes {
+      @jokes[i].born == joke.born and @jokes[i].occasion == joke.occasion
+    }
+  }
   claim every method except [retell] {
     every i, joke in old @jokes { @jokes[i] == joke }
   }
@@ -123,7 +129,7 @@ pub fn JokeBook.coin(edit self, occasion: Occasion, reunion: Reunion) -> Telling
   claim @jokes.sum(joke => joke.laughs) == (old @jokes).sum(joke => joke.laughs) + result.laughs
   claim @jokes[result.joke].circle == reunion.guests
   claim @jokes[result.joke].occasion == occasion and @jokes[result.joke].born == reunion.age
-  claim @jokes[result.joke].laughs == result.laughs
+  claim @jokes[result.joke].laughs == result.laughs and @jokes[result.joke].last_told == reunion.age
 
   var joke = Joke { circle: reunion.guests, occasion, born: reunion.age, last_told: reunion.age }
   joke.laughs = reunion.guests.size * joke.ripeness(reunion.age)

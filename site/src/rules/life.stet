@@ -47,6 +47,12 @@ pub type Life {
     @book.jokes.size >= old @book.jokes.size
       and every i, joke in old @book.jokes { @book.jokes[i].circle == joke.circle }
   }
+  // Nor is it given another beginning, on which its pay depends.
+  claim every method {
+    every i, joke in old @book.jokes {
+      @book.jokes[i].born == joke.born and @book.jokes[i].occasion == joke.occasion
+    }
+  }
   // Only laughter draws a crease.
   claim every method { has_earned_its_creases(old self, self) }
   // Every laugh in the book was had at a gathering.
@@ -156,6 +162,12 @@ fn Life.pause(self) -> Obstacle? {
 // The plan for these people. It's an introduction if any of them are strangers, and otherwise the
 // visit or trip that you prefer. They're always listed in one order, so that plans can be compared.
 pub fn Life.plan_with(self, people: [Person], preferred: Occasion) -> Plan {
+  claim every person: Person {
+    result.invited.has(person)
+      == (people.has(person)
+        and any friend in @friends { friend.person == person and not friend.is_gone })
+  }
+
   asked = @friends.filter(friend => people.has(friend.person) and not friend.is_gone)
   occasion: Occasion = if strangers_among(asked) is not none {
     :introduction
@@ -264,6 +276,22 @@ pub fn Life.gather(edit self, plan: Plan) -> Gathering fails Obstacle {
       none => @book.jokes.size == old @book.jokes.size
     }
   }
+
+  // The book records when and how a joke really began, and when it was last told.
+  claim if succeeds {
+    every i, joke in @book.jokes {
+      if i >= old @book.jokes.size {
+        joke.occasion == plan.occasion and joke.born == @age() and joke.last_told == @age()
+      } else if pay(old @book.jokes[i], old @reunion(outlook.guests)) > 0 {
+        joke.last_told == @age()
+      } else {
+        joke.last_told == old @book.jokes[i].last_told
+      }
+    }
+  }
+
+  // A new crease is dated this year.
+  claim every i in old @creases.size..@creases.size { @creases[i].age == @age() }
 
   // No crease that's due is left out.
   claim if succeeds and @creases.size < 40 {
