@@ -16,6 +16,17 @@ the browser after every move, and the portrait can be saved as an SVG file.
 
 It's written in Stet, whose pages are experimental. It has only been tried in Chromium.
 
+## Open questions
+
+- **Should a double click on "End the year" or "Drift on" count once?** It counts twice, which suits
+  someone who's skipping ahead, but a slip loses a year's evenings for good.
+- **Should a crease only go to a circle that has just laughed?** It goes to the one with the most
+  laughter not yet shown, so now and then a crease is dated after all of its friends have died.
+- **Should friends weigh those who come, and not those who are asked?** Someone can stay away because
+  of a guest who declines too, or come for one who doesn't.
+- **Should a save that can't be read be offered back?** The page says so, and beginning again leaves
+  its text in the browser under "laugh-lines.unread", where only a programmer would find it.
+
 ## The rules, and what's proved
 
 These are proved for every call that returns. Who comes, what it costs and what a joke pays are
@@ -27,9 +38,9 @@ change one of those numbers, change it in both.
   are exactly forty.
 - **A joke is retold only when at least two people who know it are together.** You are always one of
   them. It's retold just when they're also more than half of the living people who know it, and pays
-  what's given below. Only a gathering can retell a joke, and every laugh in the book was had at
-  one. The list that the planner promises, and the one that a gathering keeps, have just the jokes
-  that are paid, once each, with their pay.
+  what's given below, by when and how it really began. Only a gathering can retell a joke, and every
+  laugh in the book was had at one. The list that the planner promises, and the one that a
+  gathering keeps, have just the jokes that are paid, once each, with their pay.
 - **A joke belongs to whoever was there,** and its circle never changes. Whether a gathering starts
   one, and what its first telling pays, are only tested.
 - **Friends accept according to their own free time and affections.** The guests are exactly those
@@ -43,8 +54,9 @@ change one of those numbers, change it in both.
   have two left. Which reason you're given for a refusal is only tested.
 - **Every crease can be traced to a circle of friends** with whom you share a joke. A crease comes
   when the laughs have earned it, never goes, and never changes hands. The portrait's circles have
-  just their own creases, jokes and laughs, and each of their creases gets a line. Which circle gets
-  the next crease, and a line's shape and color, are only tested.
+  just their own creases, jokes and laughs, and each of their creases gets a line. No circle has more
+  creases than the one that the epitaph names. Which circle gets the next crease, a line's shape and
+  color, and that the pointer finds the line that it's on, are only tested.
 
 **Where the proofs stop.** They cover each method of a Life, including any that's added later, and
 end at the values that the views are given. What a view asks for and draws is only tested, by page
@@ -54,13 +66,14 @@ tested that nothing else erases a life or puts back an earlier one, and that a t
 life that it's showing.
 
 **Checked at run time.** A saved life is tested against its types' claims as it's read, and one that
-breaks them isn't played. That stops a save that contradicts itself, but not a careful forgery. That
-a friend only takes on children or work before giving any of a year's evenings is checked on each
-call.
+breaks them isn't played. That catches overspent evenings and laughs that don't add up. It
+doesn't cover everything, so a save that's edited by hand can have creases that it never earned, or
+jokes dated in the future. That a friend only takes on children or work before giving any of a
+year's evenings is checked on each call.
 
 **Only tested** is everything else: what happens to friends, and the news of it; that feelings are
-mutual; the crossroads, traditions and suggestions; and saving, with two tabs and with a life from
-the first release. Nothing tests that the faces look right.
+mutual; the crossroads, traditions, suggestions and stories; and saving, with two tabs and with a life
+from the first release. Nothing tests that the faces look right.
 
 ## Where the brief was silent
 
