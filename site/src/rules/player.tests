@@ -1,6 +1,9 @@
 // A sociable player, who lives whole lives for the other tests and shows that the game is in
 // balance.
+import codec
+import json
 import random { Rng }
+import sha256
 import ./life { Life }
 import ./luck { Seed }
 import ./plan { Occasion, Plan }
@@ -33,4 +36,14 @@ test "a sociable life is wrinkled slowly, and its books add up" {
   expect life.creases.count(crease => crease.age < 30) <= 8
   expect life.creases.size >= 20
   expect life.creases.any(crease => crease.age >= 70)
+}
+
+// Nothing but a change to the rules may change these. They cover the whole of what's saved.
+test "the same seed and the same moves give the same life as they always have" {
+  set_time_limit(120s)
+  digests = [1, 2, 3, 4].map(seed => {
+    codec.hex(sha256.sha256(json.encode(lived_until(90, u32(seed))))[..6])
+  })
+
+  expect digests == ["e831e10758a5", "507eced002c7", "18ec08d78c9d", "b031679dc25a"]
 }
