@@ -22,10 +22,6 @@ It's written in Stet, whose pages are experimental. It has only been tried in Ch
   someone who's skipping ahead, but a slip loses a year's evenings for good.
 - **Should a crease only go to a circle that has just laughed?** It goes to the one with the most
   laughter not yet shown, so now and then a crease is dated after all of its friends have died.
-- **Should friends weigh those who come, and not those who are asked?** Someone can stay away because
-  of a guest who declines too, or come for one who doesn't.
-- **Should a save that can't be read be offered back?** The page says so, and beginning again leaves
-  its text in the browser under "laugh-lines.unread", where only a programmer would find it.
 
 ## The rules, and what's proved
 
@@ -88,6 +84,8 @@ from the first release. Nothing tests that the faces look right.
 - A friend's keenness is their fondness for you, from 0 to 100, plus 15 for each person they adore
   and less 45 for each they avoid, among those who are asked and have the time. A trip takes 55, a
   visit alone 0, and anything else 25.
+- Friends weigh who is asked, and not who comes, since a guest list is all that they have to go on.
+  So someone can stay away because of a guest who declines too, or come for one who doesn't.
 - "Enough of those people" is more than half of the living ones, counting you. Friends don't retell
   jokes without you, so a joke whose other people have all died can't be told again.
 - A joke pays a laugh for each friend there who knows it, times one more for each decade of its age,
@@ -102,6 +100,8 @@ from the first release. Nothing tests that the faces look right.
 - Chance comes from the life's seed, so reloading changes nothing. There's no undo.
 - Tabs share one life. One that has fallen behind catches up in place of making your move, and "New
   life" asks again if the life has changed since it asked.
+- A save that can't be read isn't offered back. The page says that it couldn't be read, and beginning
+  again leaves its text in the browser under "laugh-lines.unread".
 
 ## The code
 
