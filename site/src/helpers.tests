@@ -1,5 +1,5 @@
 // Ways to open the page in the middle of a life.
-import json
+import json { Json }
 import test_tabs { BrowserTab, open_blank_tab }
 import ./art/looks { Look }
 import ./game { Game }
@@ -14,6 +14,12 @@ import ./rules/player { lived_until }
 pub fn save_elsewhere(tab: BrowserTab, life: Life, is_heard: Bool = true) {
   game = Game { name: "Sam", look: Look {}, life }
   tab.store(:local, "laugh-lines", "\{\"game\": {json.encode(game)}}", is_heard: is_heard)
+}
+
+data Saved is Json { game: Game? = none }
+
+pub fn saved_life(tab: BrowserTab) -> Life? {
+  json.decode<Saved>(try tab.stored(:local, "laugh-lines")).game?.life
 }
 
 pub fn open_life(life: Life) -> BrowserTab {

@@ -1,11 +1,7 @@
 import test_tabs { BrowserTab, css, open_tab }
-import ./helpers { open_life, save_elsewhere, two_circles_at }
+import ./helpers { open_life, save_elsewhere, saved_life, two_circles_at }
 
 with test_tabs
-
-fn saved_life(tab: BrowserTab) -> Life? {
-  json.decode<Save>(try tab.stored(:local, "laugh-lines")).game?.life
-}
 
 test "a yes to giving up one life doesn't erase the next, which another tab has begun" {
   first = open_life(two_circles_at(90))
