@@ -18,8 +18,6 @@ It's written in Stet, whose pages are experimental. It has only been tried in Ch
 
 ## Open questions
 
-- **Should a double click on "End the year" or "Drift on" count once?** It counts twice, which suits
-  someone who's skipping ahead, but a slip loses a year's evenings for good.
 - **Should a crease only go to a circle that has just laughed?** It goes to the one with the most
   laughter not yet shown, so now and then a crease is dated after all of its friends have died.
 
@@ -98,6 +96,9 @@ from the first release. Nothing tests that the faces look right.
   child at 32, a promotion at 43 and a move at 67. You always reach ninety.
 - The nth crease comes at 12n² laughs, up to forty creases. A life spent alone leaves a smooth face.
 - Chance comes from the life's seed, so reloading changes nothing. There's no undo.
+- A double click or tap on "End the year" or "Drift on" counts once. The first press acts at once, and
+  a click on either is dropped if it comes within half a second of the last, or within 0.9 seconds
+  if the browser calls it a double click. Every press of a key counts.
 - Tabs share one life. One that has fallen behind catches up in place of making your move, and "New
   life" asks again if the life has changed since it asked.
 - A save that can't be read isn't offered back. The page says that it couldn't be read, and beginning

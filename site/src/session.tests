@@ -1,4 +1,4 @@
-import test_tabs { BrowserTab, css, open_tab }
+import test_tabs { BrowserTab, css, open_tab, wait }
 import ./helpers { open_life, save_elsewhere, saved_life, two_circles_at }
 
 with test_tabs
@@ -37,7 +37,11 @@ test "a tab that's out of date doesn't end a year that it never showed" {
 test "play goes on while the browser's storage is full, and is saved once there's room" {
   tab = open_life(Life(1))
   tab.set_storage_full(true)
-  for _ in 0..2 { tab.click("End the year") }
+  for _ in 0..2 {
+    tab.click("End the year")
+    wait(1s)
+  }
+
   tab.set_storage_full(false)
   tab.click("End the year")
   expect saved_life(tab)?.age() == 23

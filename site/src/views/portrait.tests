@@ -1,4 +1,4 @@
-import test_tabs { css }
+import test_tabs { css, wait }
 import ../helpers { open_life, two_circles_at }
 import ../rules/player { lived_until }
 
@@ -39,6 +39,7 @@ test "a life spent alone can be drifted through, and leaves a smooth face" {
     tab.click(
       if tab.count(css(".decision")) == 1 { css(".decision button:last-child") } else { "Drift on" }
     )
+    wait(1s)
   }
 
   expect tab.texts(css(".tally dd")) == ["0", "0", "0", "2,800"]

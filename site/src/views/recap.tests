@@ -1,4 +1,4 @@
-import test_tabs { css }
+import test_tabs { css, wait }
 import ../helpers { open_life }
 import ../rules/life { Life }
 
@@ -13,6 +13,7 @@ test "the recap adds up the years that were just passed, and no others" {
   expect tab.count(css(".recap .joke")) == 1
 
   tab.click("End the tradition: A visit with Otto and Kofi")
+  wait(1s)
   tab.click("Drift on")
   expect tab.texts(css(".age")) == ["Age 25"] and tab.is_visible("4 years go by")
   expect tab.texts(css(".summary")) == ["You saw nobody. 160 evenings slipped away."]
@@ -42,6 +43,7 @@ test "news is told in the year that it comes, and the diary keeps it under that 
   tab.click("Diary")
   expect tab.texts(css(".diary dt"))[0] == "25" and tab.texts(css(".diary dd"))[0].contains(arrival)
 
+  wait(1s)
   tab.click("End the year")
   expect tab.count(css(".recap .momentous")) == 0
 }

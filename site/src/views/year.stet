@@ -20,6 +20,28 @@ fn evenings_planned(life: Life, draft: Plan?) -> Int {
   if outlook.obstacle is none { outlook.bill.total() } else { 0 }
 }
 
+// Whether a click, this many milliseconds after the last, is the rest of a double click or tap. The
+// browser's count isn't enough, since it starts again if a finger lands a little to one side. But
+// it knows when someone has set their double clicks to be slow.
+fn is_repeat(click_count: Int, gap: F64) -> Bool {
+  gap < if click_count > 1 { 900.0 } else { 500.0 }
+}
+
+// When either button was last clicked or tapped, whether or not that counted.
+var last_clicked: F64? = none
+
+// Years can't be had back, so a double click passes them once. A key makes a click whose count
+// is 0.
+fn press(click: PointerEvent, years: Int) {
+  if click.click_count > 0 {
+    previous = copy @last_clicked
+    @last_clicked = click.time_stamp
+    if previous is some(time) and is_repeat(click.click_count, click.time_stamp - time) { return }
+  }
+
+  session.pass_years(years)
+}
+
 pub view YearBar(life: Life) {
   live left = life.calendar.evenings_left()
   live planned = evenings_planned(life, session.draft)
@@ -53,13 +75,11 @@ pub view YearBar(life: Life) {
       </p>
     </div>
     <div class="turn">
-      <button class="next" disabled={@is_waiting} on.click={session.pass_years(1)}>
-        "End the year"
-      </button>
+      <button class="next" disabled={@is_waiting} on.click={press(event, 1)}>"End the year"</button>
       <button
         disabled={@is_waiting}
         data-tip="Keeps your traditions for up to five years. It stops early if you're needed."
-        on.click={session.pass_years(5)}
+        on.click={press(event, 5)}
       >
         "Drift on"
       </button>

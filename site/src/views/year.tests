@@ -99,3 +99,6 @@ test "keys count however quickly they're pressed" {
   for _ in 0..3 { tab.press_in("End the year", "enter") }
   expect tab.texts(css(".age")) == ["Age 23"]
 }
+
+// Someone whose double clicks are set to be slow can still end a year every second.
+expect is_repeat(2, 800.0) and not is_repeat(1, 800.0) and not is_repeat(2, 1000.0)
