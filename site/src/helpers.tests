@@ -5,6 +5,7 @@ import ./art/looks { Look }
 import ./game { Game }
 import ./rules/calendar { PastYear }
 import ./rules/creases { Crease }
+import ./rules/friend { Friend }
 import ./rules/jokes { Joke }
 import ./rules/life { Life }
 import ./rules/people { Person }
@@ -82,6 +83,19 @@ pub fn fully_creased() -> Life {
     List.filled(70, PastYear { gatherings: 1, evenings: 3, laughs: 1000 }),
     [Joke { circle: [:otto], occasion: :visit, born: 20, last_told: 89, laughs: 70_000 }],
     List.filled_by(40, i => Crease { circle: [:otto], age: 21 + i }),
+  )
+  json.decode<Life>(saved) catch e { panic("{e}") }
+}
+
+// A life with no past, in which a test chooses the friends.
+pub fn staged(
+  age: Int,
+  friends: [Friend],
+) -> Life {
+  saved = json.fill(
+    `{"seed": 1, "friends": ?, "calendar": {"past": ?}}`,
+    friends.list(),
+    List.filled(age - 20, PastYear { gatherings: 0, evenings: 0, laughs: 0 }),
   )
   json.decode<Life>(saved) catch e { panic("{e}") }
 }
