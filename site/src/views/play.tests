@@ -1,4 +1,4 @@
-import test_tabs { BoundingBox, BrowserTab, css, wait }
+import test_tabs { BrowserTab, css, wait }
 import ../helpers { open_life, staged }
 import ../rules/friend { Friend }
 import ../rules/life { Life }
@@ -32,4 +32,63 @@ test "on a phone, picking a friend shows the price, and one more tap shows the p
   expect is_on_screen(tab, css(".planner"), 800.0)
   tab.tap("Invite Jun")
   expect tab.texts(css(".planner h2")) == ["Introducing Ada and Jun"]
+}
+
+// At 43 a decision is waiting, which lies on the desk above the planner.
+test "wherever the desk is below the map, every pick shows what the planner says of it" {
+  set_time_limit(120s)
+  (width, height, age) = each((390, 800, 55), (320, 568, 43), (844, 390, 55), (860, 800, 55))
+  life = with_thirteen_friends(age)
+  tab = open_life(life)
+  tab.resize(width, height)
+  wait(2s)
+
+  // The sixth guest is one too many.
+  for friend in life.friends {
+    token = "Invite {friend.person.first_name}"
+    tab.hover(token)
+    list = tab.bounding_box(css(".map"))
+    tab.tap(token)
+    wait(1s)
+    expect tab.attribute(token, "aria-pressed") == "true" and tab.bounding_box(css(".map")) == list
+
+    button = tab.texts(css(".planner .primary"))[0]
+    expect tab.texts(css(".plan-bar b")) == [button.strip_prefix("Spend ") else "Can't be held"]
+    expect is_on_screen(tab, css(".plan-bar"), F64(height))
+  }
+
+  tab.tap("See the plan")
+  wait(1s)
+  expect is_on_screen(tab, css(".planner h2"), tab.bounding_box(css(".plan-bar")).y)
+  tab.tap("Never mind")
+  expect tab.count(css(".plan-bar")) == 0
+}
+
+test "the price covers no friend that Tab comes to, nor the foot of the page" {
+  set_time_limit(120s)
+  tab = open_life(with_thirteen_friends(55))
+  tab.resize(390, 800)
+  tab.press_in("Invite Ada", "enter")
+  bar = tab.bounding_box(css(".plan-bar"))
+  for _ in 0..12 {
+    tab.press("tab")
+    expect is_on_screen(tab, css(".token:focus"), bar.y)
+  }
+
+  tab.press("tab")
+  tab.press("enter")
+  expect tab.is_focused(css(".planner"))
+
+  tab.scroll_by(css(".planner"), 0.0, 10_000.0)
+  wait(1s)
+  books = tab.bounding_box(css(".books"))
+  expect books.y + books.height <= bar.y
+}
+
+test "a screen that has the desk beside the map gets nothing more" {
+  set_time_limit(120s)
+  tab = open_life(with_thirteen_friends(55))
+  tab.resize(each(861, 1400), 800)
+  tab.click("Invite Ada")
+  expect tab.is_visible("Spend 3 evenings") and not tab.is_visible("See the plan")
 }
