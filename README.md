@@ -99,6 +99,8 @@ from the first release. Nothing tests that the faces look right.
 - A double click or tap on "End the year" or "Drift on" counts once. The first press acts at once, and
   a click on either is dropped if it comes within half a second of the last, or within 0.9 seconds
   if the browser calls it a double click. Every press of a key counts.
+- On a screen up to 860 pixels wide, the planner is below the friends. So while anyone is picked, a
+  bar at the foot gives the price, or says that the plan can't be held, and leads to the planner.
 - Tabs share one life. One that has fallen behind catches up in place of making your move, and "New
   life" asks again if the life has changed since it asked.
 - A save that can't be read isn't offered back. The page says that it couldn't be read, and beginning

@@ -9,6 +9,7 @@
   --radius: 10px;
   --night: #262a48;
   --flame: #ffcb5c;
+  --plan-bar-height: 3.75rem;
 }
 
 /* The game is played on paper by candlelight, so it stays light whatever the device prefers. */
@@ -27,6 +28,11 @@
 
 /* Whatever is scrolled to has to clear the year's candles, which stick to the top. */
 html { scroll-padding-top: 8rem }
+
+/* On a narrow screen it has to clear a plan's price too, which sticks to the foot. */
+@media (max-width: 860px) {
+  html:has(.plan-bar) { scroll-padding-bottom: var(--plan-bar-height) }
+}
 
 h1, h2, h3 { font-family: var(--font-heading); font-weight: 600; letter-spacing: -0.01em }
 

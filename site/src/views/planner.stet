@@ -14,7 +14,7 @@ import ./tellings { Tellings }
 pub view Planner(game: Game, plan: Plan) {
   live outlook = game.life.outlook(plan)
 
-  <article class="note planner">
+  <article class="note planner" id="planner" tabindex="-1">
     <h2>{gathering_title(plan.occasion, plan.invited)}</h2>
     <Occasions chosen={plan.occasion}/>
     <ul class="guests">
@@ -48,6 +48,24 @@ pub view Planner(game: Game, plan: Plan) {
       <button class="ghost" on.click={session.clear_desk()}>"Never mind"</button>
     </footer>
   </article>
+}
+
+fn show_planner() {
+  Window.focus("planner")
+  Window.scroll_to("planner")
+}
+
+// On a narrow screen the planner is below the friends, and may be out of sight. So this stays at
+// the foot of the window.
+pub view PlanBar(life: Life, plan: Plan) {
+  live outlook = life.outlook(plan)
+
+  <div class="plan-bar">
+    <b role="status">
+      if @outlook.obstacle is none { {evenings(@outlook.bill.total())} } else { "Can't be held" }
+    </b>
+    <button on.click={show_planner()}>"See the plan"</button>
+  </div>
 }
 
 table label(occasion: Occasion) -> Str {

@@ -34,4 +34,6 @@
     grid-template: "year" "world" "desk" "habits" "you" "books" / minmax(0, 1fr);
     padding-inline: 0.75rem;
   }
+
+  .play:has(:global(.plan-bar)) { padding-bottom: calc(var(--plan-bar-height) + 1rem) }
 }

@@ -5,6 +5,7 @@ import ./books { Books }
 import ./desk { Desk }
 import ./map { FriendMap }
 import ./mirror { Mirror }
+import ./planner { PlanBar }
 import ./traditions { Traditions }
 import ./year { YearBar }
 
@@ -15,6 +16,7 @@ pub view Play(game: Game) {
       <Mirror game={game}/>
     </div>
     <div class="world"><FriendMap game={game} invited={session.draft?.invited else []}/></div>
+    if session.draft is some(plan) { <PlanBar life={game.life} plan={plan}/> }
     <div class="desk" id="desk" tabindex="-1"><Desk game={game}/></div>
     <div class="habits"><Traditions game={game}/></div>
     <div class="shelf"><Books game={game}/></div>
