@@ -64,6 +64,23 @@ test "wherever the desk is below the map, every pick shows what the planner says
   expect tab.count(css(".plan-bar")) == 0
 }
 
+test "the list stays put when its last row is at the top, and what's under the desk is in sight" {
+  set_time_limit(120s)
+  tab = open_life(with_thirteen_friends(55))
+  tab.resize(each(390, 820), 1000)
+  wait(2s)
+  tab.scroll_by(css(".year"), 0.0, tab.bounding_box("Invite Jun").y - 160.0)
+  wait(1s)
+  list = tab.bounding_box(css(".map"))
+  expect list.y < 0.0 and tab.bounding_box(css(".mirror")).y < 900.0
+
+  for name in ["Jun", "Esme", "Esme", "Jun"] {
+    tab.tap("Invite {name}")
+    wait(1s)
+    expect tab.bounding_box(css(".map")) == list
+  }
+}
+
 test "the price covers no friend that Tab comes to, nor the foot of the page" {
   set_time_limit(120s)
   tab = open_life(with_thirteen_friends(55))
