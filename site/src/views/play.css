@@ -35,5 +35,8 @@
     padding-inline: 0.75rem;
   }
 
+  /* A browser would hold the mirror still as the desk changes height, and so move the friends. */
+  .you { overflow-anchor: none }
+
   .play:has(:global(.plan-bar)) { padding-bottom: calc(var(--plan-bar-height) + 1rem) }
 }

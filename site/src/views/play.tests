@@ -69,13 +69,15 @@ test "the list stays put when its last row is at the top, and what's under the d
   tab = open_life(with_thirteen_friends(55))
   tab.resize(each(390, 820), 1000)
   wait(2s)
-  tab.scroll_by(css(".year"), 0.0, tab.bounding_box("Invite Jun").y - 160.0)
+  tokens = Person.all[..13].map(person => "Invite {person.first_name}")
+  lowest = tokens.max_by(token => tab.bounding_box(token).y) else panic("there are friends")
+  tab.scroll_by(css(".year"), 0.0, tab.bounding_box(lowest).y - 160.0)
   wait(1s)
   list = tab.bounding_box(css(".map"))
   expect list.y < 0.0 and tab.bounding_box(css(".mirror")).y < 900.0
 
-  for name in ["Jun", "Esme", "Esme", "Jun"] {
-    tab.tap("Invite {name}")
+  for _ in 0..2 {
+    tab.tap(lowest)
     wait(1s)
     expect tab.bounding_box(css(".map")) == list
   }
