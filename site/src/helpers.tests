@@ -3,13 +3,15 @@ import json { Json }
 import test_tabs { BrowserTab, open_blank_tab }
 import ./art/looks { Look }
 import ./game { Game }
-import ./rules/calendar { PastYear }
+import ./rules/calendar { Gathering, PastYear }
 import ./rules/creases { Crease }
 import ./rules/friend { Friend }
 import ./rules/jokes { Joke }
 import ./rules/life { Life }
 import ./rules/people { Person }
+import ./rules/plan { Plan }
 import ./rules/player { lived_until }
+import ./rules/traditions { Tradition }
 
 // Saves a life as another tab would. A tab that's frozen, or behind the Back button, doesn't hear.
 pub fn save_elsewhere(tab: BrowserTab, life: Life, is_heard: Bool = true) {
@@ -87,15 +89,20 @@ pub fn fully_creased() -> Life {
   json.decode<Life>(saved) catch e { panic("{e}") }
 }
 
-// A life with no past, in which a test chooses the friends.
+// A life with no past, in which a test chooses the friends, and anything else that it's about.
 pub fn staged(
   age: Int,
   friends: [Friend],
+  traditions: [Tradition] = [],
+  evenings_left: Int = 40,
 ) -> Life {
+  alone = Gathering { plan: Plan { occasion: :visit, invited: [] }, guests: [], evenings: 1 }
   saved = json.fill(
-    `{"seed": 1, "friends": ?, "calendar": {"past": ?}}`,
+    `{"seed": 1, "friends": ?, "calendar": {"past": ?, "this_year": ?}, "traditions": ?}`,
     friends.list(),
     List.filled(age - 20, PastYear { gatherings: 0, evenings: 0, laughs: 0 }),
+    List.filled(40 - evenings_left, alone),
+    traditions.list(),
   )
   json.decode<Life>(saved) catch e { panic("{e}") }
 }

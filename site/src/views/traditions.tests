@@ -1,5 +1,8 @@
 import test_tabs { css }
-import ../helpers { open_life }
+import ../helpers { open_life, staged }
+import ../rules/friend { Friend }
+import ../rules/people { Person }
+import ../rules/plan { Occasion, Plan }
 
 with test_tabs
 
@@ -42,4 +45,33 @@ test "a tradition can be kept by hand, and then isn't kept again" {
   expect tab.texts(css(".planner h2")) == ["A trip with Otto"]
   tab.click("Spend 7 evenings")
   expect tab.is_checked("Go every year") and tab.is_visible(", of which traditions will take 9")
+}
+
+fn tradition(occasion: Occasion, invited: List<Person>, last_kept: Int) -> Tradition {
+  Tradition { plan: Plan { occasion, invited }, last_kept }
+}
+
+test "a tradition that's too dear gives its price, and what those before it will leave" {
+  friends = [Friend(:ada, 35, :port_lumen, 8, 50), Friend(:dev, 35, :larkfield, 8, 50)]
+  traditions = [tradition(:visit, [:ada], 34), tradition(:visit, [:dev], 33)]
+  tab = open_life(staged(35, friends, traditions: traditions, evenings_left: 10))
+  expect tab.texts(css(".traditions small")) == [
+    "Will be missed this year: it needs 8 evenings, and only 7 will be left",
+    "Will take 3 evenings",
+  ]
+}
+
+test "a tradition that nobody would come to says who lacks the time, and who the wish" {
+  friends = [Friend(:ada, 35, :larkfield, 6, 80), Friend(:dev, 35, :larkfield, 10, 40)]
+  traditions = [
+    tradition(:trip, [:ada], 32),
+    tradition(:visit, [:ada], 33),
+    tradition(:trip, [:dev], 34),
+  ]
+  tab = open_life(staged(35, friends, traditions: traditions))
+  expect tab.texts(css(".traditions small")) == [
+    "Will take 7 evenings",
+    "Will be missed this year: Ada won't have the time",
+    "Will be missed this year: Dev isn't keen enough",
+  ]
 }
