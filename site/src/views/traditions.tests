@@ -1,8 +1,9 @@
 import test_tabs { css }
-import ../helpers { open_life, staged }
-import ../rules/friend { Friend }
+import ../helpers { open_life, saved_life, staged }
+import ../rules/friend { Feeling, Fondness, Friend, Leisure }
 import ../rules/people { Person }
 import ../rules/plan { Occasion, Plan }
+import ../rules/towns { Town }
 
 with test_tabs
 
@@ -74,4 +75,120 @@ test "a tradition that nobody would come to says who lacks the time, and who the
     "Will be missed this year: Ada won't have the time",
     "Will be missed this year: Dev isn't keen enough",
   ]
+}
+
+// Three friends who have all met, and up to seven traditions among them.
+type Drawn { leisure: Leisure, fondness: Fondness, town: Town, feels_for_next: Feeling }
+type Guests = Int where 1 <= it <= 7
+type LastKept = Int where 32 <= it <= 35
+type Habit { guests: Guests, is_trip: Bool, last_kept: LastKept }
+type Evenings = Int where 0 <= it <= 40
+
+const trio: [Person; 3] = [:ada, :dev, :wen]
+
+fn life_of(cast: [Drawn; 3], habits: [Habit], evenings_left: Int) -> Life {
+  friends = List.filled_by(3, i => {
+    var friend = Friend(trio[i], 35, cast[i].town, cast[i].leisure, cast[i].fondness)
+    friend.meet(trio[(i + 1) % 3], cast[i].feels_for_next)
+    friend.meet(trio[(i + 2) % 3], cast[(i + 2) % 3].feels_for_next)
+    friend
+  })
+
+  var traditions = List<Tradition>()
+  for habit in habits {
+    invited = [0, 1, 2].filter(i => (habit.guests >> i) & 1 == 1).map(i => trio[i])
+    drawn = tradition(if habit.is_trip { :trip } else { :visit }, invited, habit.last_kept)
+    if not traditions.any(other => other.plan == drawn.plan) { traditions.push(drawn) }
+  }
+
+  staged(35, friends, traditions: traditions, evenings_left: evenings_left)
+}
+
+// Why a plan that has just been refused was, by the ticket's words.
+fn reason_owed(life: Life, plan: Plan) -> Text {
+  (outlook, left) = (life.outlook(plan), life.calendar.evenings_left())
+  if not outlook.guests.is_empty() {
+    only = if left == 0 { "" } else { "only " }
+    return "it needs {outlook.bill.total()} evenings, and {only}{left} will be left"
+  }
+
+  needed = if plan.occasion == :trip { 5 } else { 2 }
+  busy = plan.invited.filter(person => (life.friend(person)?.evenings_left() else 0) < needed)
+  cool = plan.invited.filter(person => not busy.has(person))
+  no_time = "{names(busy)} won't have the time"
+  no_wish = "{names(cool)} {if cool.size == 1 { "isn't" } else { "aren't" }} keen enough"
+  if cool.is_empty() {
+    no_time
+  } else if busy.is_empty() {
+    no_wish
+  } else {
+    "{no_time}, and {no_wish}"
+  }
+}
+
+fn is_kept(life: Life, plan: Plan) -> Bool {
+  life.traditions.any(other => other.plan == plan and other.last_kept == life.age())
+}
+
+// Holds each tradition by hand, the longest neglected first, and expects the page to have said how
+// that would go. Ending the year then has to leave the very same life.
+fn expect_foretold(life: Life) {
+  var by_hand = copy life, held = Map<Plan, Text>(), refused = Map<Plan, Text>()
+  for next in life.traditions.sorted_by(other => other.last_kept) {
+    plan = next.plan
+    if is_kept(by_hand, plan) { continue }
+    gathering = by_hand.gather(plan) catch _ {
+      refused[plan] = reason_owed(by_hand, plan)
+      continue
+    }
+
+    absent = plan.invited.filter(person => not gathering.guests.has(person))
+    without = if absent.is_empty() { "" } else { ", without {names(absent)}" }
+    held[plan] = "Will take {gathering.evenings} evenings{without}"
+  }
+
+  var owed = List<Text>()
+  for listed in life.traditions {
+    owed.push(
+      if is_kept(life, listed.plan) {
+        "Kept this year"
+      } else if is_kept(by_hand, listed.plan) {
+        held.get(listed.plan) else "Will be kept as part of another"
+      } else {
+        "Will be missed this year: {refused.get(listed.plan) else panic("it had no turn")}"
+      }
+    )
+  }
+
+  tab = open_life(life)
+  expect tab.texts(css(".traditions small")) == owed
+  tab.click("End the year")
+  ended = saved_life(tab) else panic("nothing was saved")
+  expect ended.traditions == by_hand.traditions and ended.book == by_hand.book
+  expect ended.calendar.past[15].unspent() == by_hand.calendar.evenings_left()
+}
+
+test "whatever the traditions, the page says what will become of each, and why" (
+  cast: [Drawn; 3],
+  habits: [Habit; 7],
+  evenings_left: Evenings,
+) {
+  set_time_limit(120s)
+  expect_foretold(life_of(cast, habits, evenings_left))
+}
+
+test "one that nobody would come to isn't called missed, if a later one will keep it" {
+  // Ada will only go away if Dev is asked too, though he won't go.
+  cast = [
+    Drawn { leisure: 8, fondness: 45, town: :larkfield, feels_for_next: :adores },
+    Drawn { leisure: 8, fondness: 10, town: :larkfield, feels_for_next: :likes },
+    Drawn { leisure: 8, fondness: 10, town: :larkfield, feels_for_next: :likes },
+  ]
+  habits = [
+    Habit { guests: 1, is_trip: true, last_kept: 33 },
+    Habit { guests: 3, is_trip: true, last_kept: 34 },
+  ]
+  tab = open_life(life_of(cast, habits, 40))
+  expect tab.texts(css(".traditions small"))
+    == ["Will be kept as part of another", "Will take 7 evenings, without Dev"]
 }
