@@ -46,6 +46,9 @@ change one of those numbers, change it in both.
   can't afford it, it has strangers and isn't an introduction, or it's an introduction that has
   none. Then it changes nothing. Twelve evenings are enough to see any living friend alone, if they
   have two left. Which reason you're given for a refusal is only tested.
+- **The reason that a plan falls short is true.** If it's too dear, those are its price and the
+  evenings left. If nobody would come, those who lack the time are named for that, and the rest as
+  not keen enough. That a tradition's reason is taken at its turn, and its wording, are only tested.
 - **Every crease can be traced to a circle of friends** with whom you share a joke. A crease comes
   when the laughs have earned it, never goes, and never changes hands. The portrait's circles have
   just their own creases, jokes and laughs, and each of their creases gets a line. No circle has more
@@ -92,6 +95,9 @@ from the first release. Nothing tests that the faces look right.
   at an introduction. Anyone who has the time will see you alone, so no friendship is lost for good.
 - An introduction always starts a joke, and so does a gathering that has none to retell. Otherwise
   the chance falls as old jokes pile up.
+- Traditions are kept as the year ends, the longest neglected first. One that will be missed says why,
+  as things will stand at its turn: its price and the evenings that will be left, or else who lacks
+  the time and who isn't keen enough. Time comes first if both are true.
 - Friends move, have children, get busy, retire, and from 67 may die. You're offered a job at 27, a
   child at 32, a promotion at 43 and a move at 67. You always reach ninety.
 - The nth crease comes at 12n² laughs, up to forty creases. A life spent alone leaves a smooth face.

@@ -9,7 +9,9 @@ import ./fate { Meeting, News }
 import ./friend { Friend, Reply }
 import ./jokes { JokeBook, Reunion, Telling, new_joke_chance }
 import ./luck { Seed }
-import ./outlook { Obstacle, Outlook, company, is_coming, outlook_for, strangers_among }
+import ./outlook {
+  Obstacle, Outlook, Shortfall, company, is_coming, outlook_for, shortfall_of, strangers_among,
+}
 import ./people { Person }
 import ./plan { Occasion, Plan }
 import ./rulebook {
@@ -402,23 +404,35 @@ pub fn Life.end_tradition(edit self, plan: Plan) {
   @traditions.retain(tradition => tradition.plan != plan)
 }
 
+// The gatherings that traditions held, and what stopped the others when their turn came.
+pub data Round { held: List<Gathering> = [], shortfalls: Map<Plan, Shortfall> = Map() }
+
 // Holds each tradition that's due. One that can't be held is simply missed this year.
-fn Life.keep_traditions(edit self) -> List<Gathering> {
-  var held = List<Gathering>()
+fn Life.keep_traditions(edit self) -> Round {
+  var round = Round {}
   for plan in due(@traditions, @age()) {
     // An earlier one may have brought just these people together.
     if not due(@traditions, @age()).has(plan) { continue }
-    held.push(@gather(plan) catch _ { continue })
+    gathering = @gather(plan) catch _ {
+      shortfall = shortfall_of(@you, @friends, @calendar.evenings_left(), plan) else continue
+      round.shortfalls[plan] = shortfall
+      continue
+    }
+
+    round.held.push(gathering)
   }
 
-  held
+  round
 }
 
-// The gatherings that your traditions would hold, if the year ended now.
-pub fn Life.pencilled_in(self) -> List<Gathering> {
+// What would become of your traditions, if the year ended now.
+pub fn Life.rehearse_traditions(self) -> Round {
   var rehearsal = copy self
   rehearsal.keep_traditions()
 }
+
+// The gatherings that they would hold.
+pub fn Life.pencilled_in(self) -> List<Gathering> { @rehearse_traditions().held }
 
 // Keeps your traditions with the evenings that are left, and begins the next year.
 pub fn Life.turn_year(edit self) fails Obstacle {

@@ -4,7 +4,7 @@ import ./bill { Bill, You, bill_for }
 import ./friend { Friend }
 import ./people { Person }
 import ./plan { Plan, max_guests }
-import ./rulebook { accepting, asked_and_free, can_be_held, has_strangers, price }
+import ./rulebook { accepting, asked_and_free, can_be_held, has_strangers, is_free, price }
 
 pub type Obstacle =
   | nobody_can_come
@@ -68,4 +68,43 @@ pub fn outlook_for(you: You, friends: [Friend], evenings_left: Int, plan: Plan) 
   var obstacle = obstacle_among(guests, plan)
   if obstacle is none and bill.total() > evenings_left { obstacle = :too_dear }
   Outlook { guests: guests.map(guest => guest.person), bill, obstacle }
+}
+
+// What stands in the way of a gathering, with the figures or the names that say what to change.
+pub type Shortfall =
+  | evenings(needed: Int, left: Int)
+  | guests(busy: List<Person>, unwilling: List<Person>)
+
+// This is none unless the plan is too dear, or nobody would come.
+pub fn shortfall_of(you: You, friends: [Friend], evenings_left: Int, plan: Plan) -> Shortfall? {
+  spec guests = accepting(friends, plan)
+  claim match result {
+    some(:evenings(needed, left)) => guests.size > 0
+      and needed == price(you, plan.occasion, guests)
+      and left == evenings_left
+      and needed > left
+    // Whoever has the time and doesn't accept isn't keen enough.
+    some(:guests(busy, unwilling)) => guests.size == 0
+      and unwilling == asked_and_free(friends, plan)
+      and every person: Person {
+        busy.has(person) == (plan.invited.has(person) and any friend in friends {
+          friend.person == person and not is_free(friend, plan.occasion)
+        })
+      }
+    none => can_be_held(you, friends, evenings_left, plan)
+      or plan.invited.size > 5
+      or (guests.size > 0 and has_strangers(guests) != (plan.occasion == :introduction))
+  }
+
+  outlook = outlook_for(you, friends, evenings_left, plan)
+  match try outlook.obstacle {
+    :too_dear => :evenings(outlook.bill.total(), evenings_left)
+    :nobody_can_come => {
+      busy = friends
+        .filter(friend => plan.invited.has(friend.person) and not friend.has_time_for(plan.occasion))
+        .map(friend => friend.person)
+      :guests(busy, company(friends, plan))
+    }
+    else => none
+  }
 }

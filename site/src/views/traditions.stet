@@ -1,30 +1,48 @@
 // Your traditions, and what will become of each this year.
 import icons { Icon }
 import ../game { Game }
-import ../rules/calendar { Gathering }
-import ../rules/life { Life }
+import ../rules/life { Life, Round }
+import ../rules/outlook { Shortfall }
 import ../rules/traditions { Tradition, repeat_of }
 import ../session
 import ../wording { evenings, gathering_title, names }
 import ./cameo { Cameos }
 
-fn prospect(tradition: Tradition, life: Life, pencilled: [Gathering]) -> Text {
+fn reason(shortfall: Shortfall) -> Text {
+  match shortfall {
+    :evenings(needed, 0) => "it needs {evenings(needed)}, and 0 will be left"
+    :evenings(needed, left) => "it needs {evenings(needed)}, and only {left} will be left"
+    :guests(busy, unwilling) => {
+      var clauses = List<Text>()
+      if not busy.is_empty() { clauses.push("{names(busy)} won't have the time") }
+      if unwilling.size == 1 { clauses.push("{names(unwilling)} isn't keen enough") }
+      if unwilling.size > 1 { clauses.push("{names(unwilling)} aren't keen enough") }
+      clauses.join(", and ")
+    }
+  }
+}
+
+fn prospect(tradition: Tradition, life: Life, round: Round) -> Text {
   plan = tradition.plan
   if tradition.last_kept == life.age() { return "Kept this year" }
   if life.crossroads() is not none { return "Waiting for your decision" }
 
-  if pencilled.first_where(gathering => gathering.plan == plan) is some(own) {
+  if round.held.first_where(gathering => gathering.plan == plan) is some(own) {
     absent = plan.invited.filter(person => not own.guests.has(person))
     cost = "Will take {evenings(own.evenings)}"
     return if absent.is_empty() { cost } else { "{cost}, without {names(absent)}" }
   }
 
-  is_covered = pencilled.any(gathering => repeat_of(gathering) == plan)
-  if is_covered { "Will be kept as part of another" } else { "Will be missed this year" }
+  is_covered = round.held.any(gathering => repeat_of(gathering) == plan)
+  if is_covered { return "Will be kept as part of another" }
+
+  // Only a save that was edited by hand has a tradition that anything else could stop.
+  shortfall = round.shortfalls.get(plan) else return "Will be missed this year"
+  "Will be missed this year: {reason(shortfall)}"
 }
 
 pub view Traditions(game: Game) {
-  live pencilled = game.life.pencilled_in()
+  live round = game.life.rehearse_traditions()
 
   if game.life.traditions.is_empty() { return }
   <section class="note traditions" tabindex="-1">
@@ -36,7 +54,7 @@ pub view Traditions(game: Game) {
         <li>
           <button class="plain entry" on.click={session.propose(tradition.plan)}>
             <Cameos game={game} people={tradition.plan.invited}/>
-            <span>{title} " " <small>{prospect(tradition, game.life, @pencilled)}</small></span>
+            <span>{title} " " <small>{prospect(tradition, game.life, @round)}</small></span>
           </button>
           <button
             class="ghost icon small"

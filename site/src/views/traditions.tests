@@ -36,8 +36,11 @@ test "a tradition says who will be missing, or that it will be missed" {
   var life = with_three_traditions()
   for _ in 0..4 { _ = life.gather(life.plan_with([:otto], :visit)) }
   tab = open_life(life)
-  expect tab.texts(css(".traditions small"))
-    == ["Will take 3 evenings, without Otto", "Will be missed this year", "Will take 5 evenings"]
+  expect tab.texts(css(".traditions small")) == [
+    "Will take 3 evenings, without Otto",
+    "Will be missed this year: Otto won't have the time",
+    "Will take 5 evenings",
+  ]
 }
 
 test "a tradition can be kept by hand, and then isn't kept again" {
@@ -192,3 +195,8 @@ test "one that nobody would come to isn't called missed, if a later one will kee
   expect tab.texts(css(".traditions small"))
     == ["Will be kept as part of another", "Will take 7 evenings, without Dev"]
 }
+
+expect reason(:guests([:ada], [:dev, :wen]))
+  == "Ada won't have the time, and Dev and Wen aren't keen enough"
+
+expect reason(:evenings(5, 0)) == "it needs 5 evenings, and 0 will be left"
