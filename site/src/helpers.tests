@@ -7,7 +7,7 @@ import ./rules/calendar { Gathering, PastYear }
 import ./rules/creases { Crease }
 import ./rules/friend { Friend }
 import ./rules/jokes { Joke }
-import ./rules/life { Life }
+import ./rules/life { Entry, Life }
 import ./rules/people { Person }
 import ./rules/plan { Plan }
 import ./rules/player { lived_until }
@@ -95,14 +95,16 @@ pub fn staged(
   friends: [Friend],
   traditions: [Tradition] = [],
   evenings_left: Int = 40,
+  chronicle: [Entry] = [],
 ) -> Life {
   alone = Gathering { plan: Plan { occasion: :visit, invited: [] }, guests: [], evenings: 1 }
   saved = json.fill(
-    `{"seed": 1, "friends": ?, "calendar": {"past": ?, "this_year": ?}, "traditions": ?}`,
+    `{"seed": 1, "friends": ?, "calendar": {"past": ?, "this_year": ?}, "traditions": ?, "chronicle": ?}`,
     friends.list(),
     List.filled(age - 20, PastYear { gatherings: 0, evenings: 0, laughs: 0 }),
     List.filled(40 - evenings_left, alone),
     traditions.list(),
+    chronicle.list(),
   )
   json.decode<Life>(saved) catch e { panic("{e}") }
 }

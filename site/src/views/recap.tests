@@ -1,5 +1,6 @@
 import test_tabs { css, wait }
-import ../helpers { open_life }
+import ../helpers { open_life, staged }
+import ../rules/friend { Friend }
 import ../rules/life { Life }
 
 with test_tabs
@@ -46,4 +47,27 @@ test "news is told in the year that it comes, and the diary keeps it under that 
   wait(1s)
   tab.click("End the year")
   expect tab.count(css(".recap .momentous")) == 0
+}
+
+fn quinn_at(age: Int, eases: Int, begins: Int) -> Life {
+  chronicle = [
+    Entry { age: eases, news: :work_eases(:quinn) },
+    Entry { age: begins, news: :gets_busy(:quinn) },
+  ]
+  staged(age, [Friend(:quinn, 55, :larkfield, 8, 50)], chronicle: chronicle)
+}
+
+test "work that eases and begins again in one year is only told as beginning" {
+  tab = open_life(quinn_at(55, 55, 55))
+  expect tab.texts(css(".news")) == ["Quinn is swallowed by work."]
+  tab.click("Diary")
+  expect tab.texts(css(".diary dd"))[0] == "Quinn is swallowed by work."
+}
+
+test "work that eases one year and begins the next has a line in each" {
+  tab = open_life(quinn_at(55, 54, 55))
+  tab.click("Diary")
+  expect tab.texts(css(".diary dt"))[..2] == ["55", "54"]
+  expect tab.texts(css(".diary dd"))[..2]
+    == ["Quinn is swallowed by work.", "Quinn comes up for air at work."]
 }
