@@ -1,7 +1,10 @@
 import test_tabs { css, wait }
 import ../helpers { open_life, staged }
+import ../rules/fate { News }
 import ../rules/friend { Friend }
 import ../rules/life { Life }
+import ../rules/people { Person }
+import ../rules/player { lived_until }
 
 with test_tabs
 
@@ -70,4 +73,52 @@ test "work that eases one year and begins the next has a line in each" {
   expect tab.texts(css(".diary dt"))[..2] == ["55", "54"]
   expect tab.texts(css(".diary dd"))[..2]
     == ["Quinn is swallowed by work.", "Quinn comes up for air at work."]
+}
+
+// What one of a friend's burdens does in a year.
+type Course = stays | ends | begins | ends_and_begins
+type FriendsYear { children: Course, work: Course }
+
+test "the recap and the diary tell how each burden came out of its year" (
+  courses: [[FriendsYear; 2]; 2],
+) {
+  set_time_limit(120s)
+  people: [Person; 2] = [:ada, :quinn]
+  var chronicle = List<Entry>(), owed = List.filled(2, List<Text>())
+  for year, friends in courses {
+    for i, person in people {
+      for (course, end, beginning) in [
+        (friends[i].children, News.children_grow(person), News.has_child(person)),
+        (friends[i].work, News.work_eases(person), News.gets_busy(person)),
+      ] {
+        age = 38 + year
+        if course is :ends | :ends_and_begins { chronicle.push(Entry { age, news: end }) }
+        if course is :begins | :ends_and_begins { chronicle.push(Entry { age, news: beginning }) }
+        if course != :stays {
+          owed[year].push(headline(if course == :ends { end } else { beginning }))
+        }
+      }
+    }
+  }
+
+  friends = people.map(person => Friend(person, 39, :larkfield, 8, 50))
+  tab = open_life(staged(39, friends, chronicle: chronicle))
+  expect tab.texts(css(".news")) == owed[1]
+  tab.click("Diary")
+  expect tab.texts(css(".diary dd:not(:last-child)"))
+    == owed.reversed().filter(lines => not lines.is_empty()).map(lines => lines.join(" "))
+}
+
+test "years that are drifted through don't tell of a relief that never came" {
+  (life, relief, burden) = each(
+    (lived_until(52, 1), "Otto comes up for air at work.", "Otto is swallowed by work."),
+    (
+      lived_until(34, 23),
+      "Ada no longer needs a babysitter.",
+      "Ada has a baby, and far fewer evenings.",
+    ),
+  )
+  tab = open_life(life)
+  tab.click("Drift on")
+  expect tab.texts(css(".news")).has(burden) and not tab.texts(css(".news")).has(relief)
 }
