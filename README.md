@@ -100,6 +100,8 @@ from the first release. Nothing tests that the faces look right.
   the time and who isn't keen enough. Time comes first if both are true.
 - Friends move, have children, get busy, retire, and from 67 may die. You're offered a job at 27, a
   child at 32, a promotion at 43 and a move at 67. You always reach ninety.
+- When a friend's heavy work, or small children, end and begin again in one year, the news only tells
+  of the beginning.
 - The nth crease comes at 12n² laughs, up to forty creases. A life spent alone leaves a smooth face.
 - Chance comes from the life's seed, so reloading changes nothing. There's no undo.
 - A double click or tap on "End the year" or "Drift on" counts once. The first press acts at once, and

@@ -1,7 +1,17 @@
 // The news, in words.
 import ./rules/fate { Meeting, News }
-import ./rules/life { Life }
+import ./rules/life { Entry, Life }
 import ./rules/people { Person }
+
+// The news to show. The chronicle has all that happened, but work or children that end and begin
+// again in one year are only told as beginning.
+pub fn worth_telling(chronicle: [Entry]) -> List<Entry> {
+  chronicle.filter(entry => match entry.news {
+    :work_eases(person) => not chronicle.has(Entry { age: entry.age, news: :gets_busy(person) })
+    :children_grow(person) => not chronicle.has(Entry { age: entry.age, news: :has_child(person) })
+    else => true
+  })
+}
 
 pub fn subject(news: News) -> Person {
   match news {

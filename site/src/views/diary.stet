@@ -1,16 +1,18 @@
 // This year's gatherings, and the news and laughs of all the years before.
 import ../game { Game }
-import ../news { headline }
+import ../news { headline, worth_telling }
 import ../rules/calendar { first_age }
 import ../session
 import ../wording { evenings, gathering_title, laughs }
 import ./cameo { Cameos }
 
 pub view Diary(game: Game) {
+  live news = worth_telling(game.life.chronicle)
+
   <dl class="diary">
     for age in reverse first_age..=game.life.age() {
       headlines =
-        game.life.chronicle.filter(entry => entry.age == age).map(entry => headline(entry.news))
+        @news.filter(entry => entry.age == age).map(entry => headline(entry.news))
       has_gatherings = age == game.life.age() and not game.life.calendar.this_year.is_empty()
       laughed = game.life.calendar.past.get(age - first_age)?.laughs else 0
       if headlines.is_empty() and laughed == 0 and not has_gatherings and age != first_age {

@@ -1,7 +1,7 @@
 // What happened while the years turned.
 import ../art/lines { feature_of }
 import ../game { Game }
-import ../news { aside, headline, subject }
+import ../news { aside, headline, subject, worth_telling }
 import ../rules/calendar { PastYear, first_age }
 import ../rules/life { Entry }
 import ../stories { story_of }
@@ -34,7 +34,7 @@ pub view Recap(game: Game, since: Int) {
     </h2>
     <p class="summary">{summary(@passed)}</p>
     <ul class="rows">
-      for i, entry in game.life.chronicle key i {
+      for i, entry in worth_telling(game.life.chronicle) key i {
         if entry.age > since { <NewsItem game={game} entry={entry}/> }
       }
       for i, joke in game.life.book.jokes key i {
