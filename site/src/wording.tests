@@ -1,5 +1,10 @@
-import ./helpers { bereaved }
+import test_tabs { css }
+import ./art/looks { Look }
+import ./game { Game }
+import ./helpers { bereaved, open_life }
+import ./keepsake { keepsake }
 import ./rules/creases { Crease }
+import ./rules/player { lived_until }
 
 test "a crease is in memory of its circle, if they had all died before it showed" {
   creases = [
@@ -17,4 +22,47 @@ test "a crease is in memory of its circle, if they had all died before it showed
     "Crow's feet, from Hugo and Ada, since you were 80.",
     "Dimples, in memory of Hugo and Ada, since you were 85.",
   ]
+}
+
+test "everywhere that a crease is announced or traced says whether it's in memory" with test_tabs {
+  set_time_limit(120s)
+
+  // The crease comes at 78. Whoever dies at 99 outlives you.
+  (hugo_dies, ada_dies) = (each(77, 78, 79), each(76, 78, 79, 99))
+  is_shared = each(false, true)
+  circle: List<Person> = if is_shared { [:hugo, :ada] } else { [:hugo] }
+  is_after = hugo_dies <= 78 and (ada_dies <= 78 or not is_shared)
+  source = "{if is_after { "in memory of" } else { "from" }} {names(circle)}"
+  traced = "Smile lines, {source}, since you were 78."
+  mark = if is_after { "Smile lines at 78, {source}" } else { "Smile lines at 78" }
+
+  (creases, deaths) =
+    ([Crease { circle, age: 78 }], [(Person.hugo, hugo_dies), (Person.ada, ada_dies)])
+  playing = open_life(bereaved(79, creases, deaths))
+  expect playing.texts(css(".wrinkle")) == ["Smile lines, {source}."]
+  expect playing.attribute(css(".mirror li button"), "data-tip") == mark
+  playing.hover(css(".crease"))
+  expect playing.texts(css(".mirror .tally .hint")) == [traced]
+  playing.close()
+
+  life = bereaved(90, creases, deaths)
+  ended = open_life(life)
+  ended.click(css(".crease"))
+  expect ended.texts(css(".caption")) == [traced] and ended.texts(css(".marks")) == [mark]
+  expect keepsake(Game { name: "Sam", look: Look {}, life }).contains("<title>{traced}</title>")
+}
+
+test "in a life that was really played, that goes by who was alive in the crease's year" {
+  set_time_limit(120s)
+  life = lived_until(90, 22)
+  var in_memory = 0
+  for i, crease in life.creases {
+    if crease.age < 60 { continue }
+    departed = lived_until(crease.age, 22).departed()
+    is_after = crease.circle.all(person => departed.has(person))
+    expect provenance(life, i).contains(", in memory of ") == is_after
+    if is_after { in_memory += 1 }
+  }
+
+  expect in_memory == 2
 }
