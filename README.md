@@ -16,11 +16,6 @@ the browser after every move, and the portrait can be saved as an SVG file.
 
 It's written in Stet, whose pages are experimental. It has only been tried in Chromium.
 
-## Open questions
-
-- **Should a crease only go to a circle that has just laughed?** It goes to the one with the most
-  laughter not yet shown, so now and then a crease is dated after all of its friends have died.
-
 ## The rules, and what's proved
 
 These are proved for every call that returns. Who comes, what it costs and what a joke pays are
@@ -103,6 +98,9 @@ from the first release. Nothing tests that the faces look right.
 - When a friend's heavy work, or small children, end and begin again in one year, the news only tells
   of the beginning.
 - The nth crease comes at 12n² laughs, up to forty creases. A life spent alone leaves a smooth face.
+- A crease goes to the circle with the most laughter not yet shown, even if they've died. If they had
+  all died before it showed, it's "in memory of" them wherever it's announced or traced. A death
+  comes at the start of the year that tells of it.
 - Chance comes from the life's seed, so reloading changes nothing. There's no undo.
 - A double click or tap on "End the year" or "Drift on" counts once. The first press acts at once, and
   a click on either is dropped if it comes within half a second of the last, or within 0.9 seconds

@@ -1,6 +1,6 @@
 // How the page puts people and numbers into words.
 import ./art/lines { feature_of }
-import ./rules/creases { Circle }
+import ./rules/creases { Circle, Crease }
 import ./rules/friend { Fondness }
 import ./rules/life { Life }
 import ./rules/people { Person }
@@ -40,13 +40,32 @@ pub fn gathering_title(occasion: Occasion, people: [Person]) -> Text {
   }
 }
 
+// Whether all of a crease's circle had died before it showed. A death is told as its year begins,
+// so it comes before any crease of that year.
+fn is_in_memory(life: Life, crease: Crease) -> Bool {
+  crease.circle.all(person => {
+    life.chronicle.any(entry => entry.news == :dies(person) and entry.age <= crease.age)
+  })
+}
+
+// Says whose a crease is, as in "from Ada and Dev".
+pub fn credit(life: Life, crease: Crease) -> Text {
+  "{if is_in_memory(life, crease) { "in memory of" } else { "from" }} {names(crease.circle)}"
+}
+
 // Lists one circle's creases, with the age at which each came.
 pub fn marks(life: Life, circle: Circle) -> Text {
-  circle.creases.map(i => "{feature_of(i).title} at {life.creases[i].age}").join(" · ")
+  each_mark = circle.creases.map(i => {
+    crease = life.creases[i]
+    mark = "{feature_of(i).title} at {crease.age}"
+    if is_in_memory(life, crease) { "{mark}, {credit(life, crease)}" } else { mark }
+  })
+
+  each_mark.join(" · ")
 }
 
 // Says where one crease came from.
 pub fn provenance(life: Life, position: Int) -> Text {
   crease = life.creases[position]
-  "{feature_of(position).title}, from {names(crease.circle)}, since you were {crease.age}."
+  "{feature_of(position).title}, {credit(life, crease)}, since you were {crease.age}."
 }

@@ -5,7 +5,7 @@ import ../news { aside, headline, subject, worth_telling }
 import ../rules/calendar { PastYear, first_age }
 import ../rules/life { Entry }
 import ../stories { story_of }
-import ../wording { evenings, laughs, names, years }
+import ../wording { credit, evenings, laughs, years }
 import ./cameo { Cameo }
 
 fn summary(passed: [PastYear]) -> Text {
@@ -47,7 +47,7 @@ pub view Recap(game: Game, since: Int) {
       for i, crease in game.life.creases key i {
         if not (since <= crease.age < game.life.age()) { continue }
         <li class="entry wrinkle">
-          <span>"{feature_of(i).title}, from {names(crease.circle)}."</span>
+          <span>"{feature_of(i).title}, {credit(game.life, crease)}."</span>
         </li>
       }
     </ul>
