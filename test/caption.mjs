@@ -1,0 +1,97 @@
+#!/usr/bin/env node
+// Saves portraits from the built site, and measures their captions in Chromium. It's a script
+// because a page test can't open a file that the page has saved.
+import assert from "node:assert/strict";
+import { spawn } from "node:child_process";
+import { once } from "node:events";
+import { mkdtemp, readFile, rm, writeFile } from "node:fs/promises";
+import { createServer } from "node:http";
+import { tmpdir } from "node:os";
+import { join } from "node:path";
+import { json } from "node:stream/consumers";
+
+// Root can't have Chromium's sandbox, and doing without it is up to whoever runs this.
+const isUnsandboxed = process.env.STET_NO_BROWSER_SANDBOX === "1";
+if (process.getuid?.() === 0 && !isUnsandboxed) {
+  await writeFile(process.env.SKIP_FILE, "as root, it needs --script-env STET_NO_BROWSER_SANDBOX");
+  process.exit(0);
+}
+
+const shortNames = ["Jo"];
+const longNames = ["MOHAMMAD WAHEED MAHMOOD", "W".repeat(24)];
+
+// This runs in the browser. It opens a finished life under this name, and presses Save.
+async function savePortrait(name) {
+  const past = Array(70).fill({ gatherings: 0, evenings: 0, laughs: 0 });
+  const life = { seed: 1, friends: [], calendar: { past } };
+  localStorage.setItem("laugh-lines", JSON.stringify({ game: { name, look: {}, life } }));
+
+  const frame = document.body.appendChild(document.createElement("iframe"));
+  frame.src = "/index.html";
+  const button = () => frame.contentDocument.querySelector(".wall button");
+  while (!button()) await new Promise(resolve => setTimeout(resolve, 10));
+
+  const file = await new Promise(resolve => {
+    frame.contentWindow.URL.createObjectURL = blob => (resolve(blob), "javascript:");
+    button().click();
+  });
+  const text = await file.text();
+  frame.remove();
+  return text;
+}
+
+// So does this.
+async function measure(name) {
+  const file = new DOMParser().parseFromString(await savePortrait(name), "image/svg+xml");
+  const svg = document.body.appendChild(file.documentElement);
+  svg.style.width = "1120px";
+  const caption = svg.querySelector("g > text");
+  const panel = svg.querySelector('rect[fill="#262a48"]').getBoundingClientRect();
+  const box = caption.getBoundingClientRect();
+  const margin = Math.min(box.left - panel.left, panel.right - box.right, panel.bottom - box.bottom);
+  svg.remove();
+  return { name, text: caption.textContent, size: caption.getAttribute("font-size"), margin };
+}
+
+const harness = `<!doctype html><meta charset="utf-8"><body><script type="module">
+  ${savePortrait} ${measure}
+  const captions = [];
+  for (const name of ${JSON.stringify([...shortNames, ...longNames])}) captions.push(await measure(name));
+  await fetch("/", { method: "POST", body: JSON.stringify(captions) });
+</script>`;
+
+const server = createServer(async (request, response) => {
+  if (request.method === "POST") {
+    server.emit("measured", await json(request));
+    return response.end();
+  }
+
+  const file = join(process.env.SITE, request.url);
+  const body = request.url === "/" ? harness : await readFile(file).catch(() => "");
+  response.setHeader("content-type", file.endsWith(".js") ? "text/javascript" : "text/html");
+  response.end(body);
+}).listen(process.env.PORT, "127.0.0.1");
+
+const profile = await mkdtemp(join(tmpdir(), "caption-"));
+const chromium = spawn(process.env.CHROME_PATH ?? "chromium", [
+  "--headless",
+  `--user-data-dir=${profile}`,
+  ...(isUnsandboxed ? ["--no-sandbox"] : []),
+  `http://127.0.0.1:${process.env.PORT}/`,
+], { stdio: "ignore" });
+const closed = once(chromium, "close");
+
+try {
+  const [captions] = await once(server, "measured", { signal: AbortSignal.timeout(120_000) });
+  assert.equal(captions.length, shortNames.length + longNames.length);
+  for (const { name, text, size, margin } of captions) {
+    assert.equal(text, `${name}, at ninety`);
+    assert(margin > 0, `the caption for ${name} is ${Math.ceil(-margin)} pixels over the edge`);
+    if (shortNames.includes(name)) assert.equal(size, "26", `the caption for ${name} has changed`);
+  }
+} finally {
+  chromium.kill();
+  server.close();
+  await closed;
+  await rm(profile, { recursive: true, force: true, maxRetries: 10 });
+}
