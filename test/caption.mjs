@@ -17,8 +17,15 @@ if (process.getuid?.() === 0 && !isUnsandboxed) {
   process.exit(0);
 }
 
-const shortNames = ["Jo"];
-const longNames = ["MOHAMMAD WAHEED MAHMOOD", "W".repeat(24)];
+const shortNames = ["Jo", "Alexandra Richardson", "Zoë Müller", "Анна Иванова", "山田 花子", "محمد وحيد", "Sam 🎈"];
+
+// The name's field takes 24 characters. These fill it with each ASCII one, and with wide ones from
+// other scripts.
+const ascii = Array.from({ length: 94 }, (_, i) => String.fromCharCode(33 + i));
+const longNames = [
+  "MOHAMMAD WAHEED MAHMOOD",
+  ...[..."æéŒǄжаЮѬωשسỪ‱山한😀﷽", ...ascii].map(letter => letter.repeat(24 / letter.length)),
+];
 
 // This runs in the browser. It opens a finished life under this name, and presses Save.
 async function savePortrait(name) {
@@ -47,8 +54,14 @@ async function measure(name) {
   svg.style.width = "1120px";
   const caption = svg.querySelector("g > text");
   const panel = svg.querySelector('rect[fill="#262a48"]').getBoundingClientRect();
-  const box = caption.getBoundingClientRect();
-  const margin = Math.min(box.left - panel.left, panel.right - box.right, panel.bottom - box.bottom);
+
+  // The file may be opened where there are other fonts, and DejaVu Serif is the widest that's usual.
+  const margin = Math.min(...["inherit", "DejaVu Serif"].map(font => {
+    caption.style.fontFamily = font;
+    const box = caption.getBoundingClientRect();
+    return Math.min(box.left - panel.left, panel.right - box.right, panel.bottom - box.bottom);
+  }));
+
   svg.remove();
   return { name, text: caption.textContent, size: caption.getAttribute("font-size"), margin };
 }
