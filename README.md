@@ -11,6 +11,8 @@ the browser after every move, and the portrait can be saved as an SVG file.
 
     stet run --watch    # serves it at http://127.0.0.1:8080
     stet test           # needs Node 22.15 or later, and Chromium for a few tests
+    stet test --scripts # also measures saved portraits in Chromium. As root, that's skipped
+                        # unless you add --script-env STET_NO_BROWSER_SANDBOX, and set it to 1
     stet prove
     stet release        # writes the site to site/dist
 
@@ -64,8 +66,9 @@ jokes dated in the future. That a friend only takes on children or work before g
 year's evenings is checked on each call.
 
 **Only tested** is everything else: what happens to friends, and the news of it; that feelings are
-mutual; the crossroads, traditions, suggestions and stories; and saving, with two tabs and with a life
-from the first release. Nothing tests that the faces look right.
+mutual; the crossroads, traditions, suggestions and stories; double clicks, and the price on a phone;
+which creases are in memory, and that a caption fits; and saving, with two tabs and with a life from
+the first release. Nothing tests that the faces look right.
 
 ## Where the brief was silent
 
@@ -101,6 +104,8 @@ from the first release. Nothing tests that the faces look right.
 - A crease goes to the circle with the most laughter not yet shown, even if they've died. If they had
   all died before it showed, it's "in memory of" them wherever it's announced or traced. A death
   comes at the start of the year that tells of it.
+- A long name is set smaller on the saved portrait, so that its caption stays on the dark panel. The
+  file may be opened anywhere, so that goes by a table of widths for the widest of the usual fonts.
 - Chance comes from the life's seed, so reloading changes nothing. There's no undo.
 - A double click or tap on "End the year" or "Drift on" counts once. The first press acts at once, and
   a click on either is dropped if it comes within half a second of the last, or within 0.9 seconds
@@ -117,7 +122,7 @@ from the first release. Nothing tests that the faces look right.
 | In site/src | |
 |-|-|
 | rules/ | The game, with no vars or views. Start at life.stet, or at rulebook.stet for the rules alone |
-| art/ | Faces, creases and the map's seating, as plain data |
+| art/ | Faces, creases, lettering and the map's seating, as plain data |
 | stories/ | What the jokes are about, one to a line |
 | session.stet | The saved game, and what's open on the page |
 | views/ | The screens, each with its styles and page tests |

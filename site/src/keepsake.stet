@@ -1,6 +1,7 @@
 // The portrait as an SVG file to keep, with a key to its colors.
 import markup
 import ./art/face { face }
+import ./art/lettering { size_to_fit }
 import ./art/lines { Line, color_of, lines_of }
 import ./art/shapes { Shape }
 import ./game { Game }
@@ -11,11 +12,16 @@ import ./wording { laughs, names, provenance }
 
 const row_height = 52
 
+// The dark panel is 487 wide at the caption's scale, and this leaves a margin.
+const caption_room = 470
+
 pub fn keepsake(game: Game) -> Text {
   life = game.life
   circles = life.circles()
   listed = marking(circles)
   height = max(720, 170 + listed.size * row_height)
+  caption = game.portrait_title()
+  caption_size = size_to_fit(caption, 26, caption_room)
   shapes = face(game.look, life.age(), :smiling).map(shape => shape_markup(shape))
   creases = lines_of(circles).map(line => crease_markup(line, life))
   rows =
@@ -32,7 +38,7 @@ pub fn keepsake(game: Game) -> Text {
     <g clip-path="url(#oval)" stroke-linecap="round" stroke-linejoin="round">{shapes}
     <g stroke="#fffaf0" stroke-opacity="0.55" stroke-width="1.4" paint-order="stroke">{creases}</g>
     </g>
-    <text y="536" text-anchor="middle" font-size="26" font-style="italic" fill="#f6ecd6">{game.portrait_title()}</text>
+    <text y="536" text-anchor="middle" font-size="{caption_size}" font-style="italic" fill="#f6ecd6">{caption}</text>
     </g>
     <text x="600" y="70" font-size="40" font-style="italic" fill="#33262a">Laugh Lines</text>
     <text x="600" y="102" font-size="18" fill="#6f5f57">{laughs(life.book.laughs())} in seventy years</text>

@@ -17,7 +17,7 @@ test "a name that was pasted with a control character still makes a file that op
 }
 
 // The size of the caption's letters, in the file's own units.
-fn caption_size(name: Str) -> F64 {
+fn lettering_for(name: Str) -> F64 {
   file = keepsake(Game { name, look: Look {}, life: two_circles_at(90) })
   rest = file.cut_text(`text-anchor="middle" font-size="`).1 else panic("there's no caption")
   1.15 * (rest.cut('"').0.to_float() else panic("its size isn't a number"))
@@ -26,11 +26,16 @@ fn caption_size(name: Str) -> F64 {
 test "a long name's caption is narrower than the dark panel" {
   // Chromium gave these widths, in ems, for the whole caption in DejaVu Serif.
   (name, width) = each(("MOHAMMAD WAHEED MAHMOOD", 23.7), ("W".repeat(24), 29.8))
-  expect 500.0 < caption_size(name) * width < 560.0
+  expect 500.0 < lettering_for(name) * width < 560.0
 }
 
 test "a short name's caption is as it always was" {
   expect keepsake(Game { name: "Jo", look: Look {}, life: two_circles_at(90) }).contains(
     `<text y="536" text-anchor="middle" font-size="26" font-style="italic" fill="#f6ecd6">Jo, at ninety</text>`
   )
+}
+
+test "so is that of an everyday name in any script" {
+  name = each("", "Alexandra Richardson", "Zoë Müller", "Анна Иванова", "山田 花子", "محمد وحيد")
+  expect lettering_for(name) == 1.15 * 26.0
 }
