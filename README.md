@@ -11,12 +11,12 @@ the browser after every move, and the portrait can be saved as an SVG file.
 
     stet run --watch    # serves it at http://127.0.0.1:8080
     stet test           # needs Node 22.15 or later, and Chromium for a few tests
-    stet test --scripts # also measures saved portraits in Chromium. As root, that's skipped
-                        # unless you add --script-env STET_NO_BROWSER_SANDBOX, and set it to 1
+    stet test --scripts # also measures saved portraits in Chromium
     stet prove
     stet release        # writes the site to site/dist
 
-It's written in Stet, whose pages are experimental. It has only been tried in Chromium.
+It's written in Stet, whose pages are experimental. It has only been tried in Chromium. As root, the
+script is skipped unless you set STET_NO_BROWSER_SANDBOX=1 and pass it on with `--script-env`.
 
 ## The rules, and what's proved
 
@@ -43,9 +43,10 @@ change one of those numbers, change it in both.
   can't afford it, it has strangers and isn't an introduction, or it's an introduction that has
   none. Then it changes nothing. Twelve evenings are enough to see any living friend alone, if they
   have two left. Which reason you're given for a refusal is only tested.
-- **The reason that a plan falls short is true.** If it's too dear, those are its price and the
-  evenings left. If nobody would come, those who lack the time are named for that, and the rest as
-  not keen enough. That a tradition's reason is taken at its turn, and its wording, are only tested.
+- **The reason that's worked out for a missed tradition is true.** One that's too dear gets its real
+  price, which is more than the evenings left. One that nobody would come to gets just the friends
+  who lack the time, and the rest as not keen enough. That this is worked out from how things stand
+  at the tradition's turn, and how it's worded, are only tested.
 - **Every crease can be traced to a circle of friends** with whom you share a joke. A crease comes
   when the laughs have earned it, never goes, and never changes hands. The portrait's circles have
   just their own creases, jokes and laughs, and each of their creases gets a line. No circle has more
@@ -130,4 +131,5 @@ the first release. Nothing tests that the faces look right.
 The page uses Stet's look, data table, tabs, dialog, tooltips and icons. It leaves out avatar, since
 friends have faces; toasts, since news should stay until it's read; extra/sortable, since traditions
 take turns by themselves; extra/zoomable, since the map fits whole and becomes a list on a phone; and
-extra/undo, since an evening is spent once.
+extra/undo, since an evening is spent once. The bar with a plan's price is neither a toast, whose
+words can't follow the picks, nor a dialog's sheet, which would block them.
