@@ -15,8 +15,7 @@ the browser after every move, and the portrait can be saved as an SVG file.
     stet prove
     stet release        # writes the site to site/dist
 
-It's written in Stet, whose pages are experimental. It has only been tried in Chromium. As root, the
-script is skipped unless you set STET_NO_BROWSER_SANDBOX=1 and pass it on with `--script-env`.
+It's written in Stet, whose pages are experimental. It has only been tried in Chromium.
 
 ## The rules, and what's proved
 

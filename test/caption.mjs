@@ -13,7 +13,7 @@ import { json } from "node:stream/consumers";
 // Root can't have Chromium's sandbox, and doing without it is up to whoever runs this.
 const isUnsandboxed = process.env.STET_NO_BROWSER_SANDBOX === "1";
 if (process.getuid?.() === 0 && !isUnsandboxed) {
-  await writeFile(process.env.SKIP_FILE, "as root, it needs --script-env STET_NO_BROWSER_SANDBOX");
+  await writeFile(process.env.SKIP_FILE, "as root, Chromium needs STET_NO_BROWSER_SANDBOX=1");
   process.exit(0);
 }
 
@@ -83,14 +83,15 @@ const server = createServer(async (request, response) => {
   const body = request.url === "/" ? harness : await readFile(file).catch(() => "");
   response.setHeader("content-type", file.endsWith(".js") ? "text/javascript" : "text/html");
   response.end(body);
-}).listen(process.env.PORT, "127.0.0.1");
+}).listen(0, "127.0.0.1");
+await once(server, "listening");
 
 const profile = await mkdtemp(join(tmpdir(), "caption-"));
 const chromium = spawn(process.env.CHROME_PATH ?? "chromium", [
   "--headless",
   `--user-data-dir=${profile}`,
   ...(isUnsandboxed ? ["--no-sandbox"] : []),
-  `http://127.0.0.1:${process.env.PORT}/`,
+  `http://127.0.0.1:${server.address().port}/`,
 ], { stdio: "ignore" });
 const closed = once(chromium, "close");
 
