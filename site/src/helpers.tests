@@ -109,7 +109,8 @@ pub fn staged(
   json.decode<Life>(saved) catch e { panic("{e}") }
 }
 
-// A life with just these creases, and a joke for each, in which friends died at these ages of yours.
+// A life with just these creases, and a joke for each, in which friends died at these ages of
+// yours.
 pub fn bereaved(age: Int, creases: [Crease], deaths: [(Person, Int)]) -> Life {
   var friends = [Person.hugo, Person.ada].map(person => Friend(person, age, :larkfield, 8, 50))
   passed = deaths.filter(death => death.1 <= age)
@@ -121,9 +122,19 @@ pub fn bereaved(age: Int, creases: [Crease], deaths: [(Person, Int)]) -> Life {
     `{"seed": 1, "friends": ?, "calendar": {"past": ?}, "book": {"jokes": ?}, "creases": ?, "chronicle": ?}`,
     friends,
     List.filled_by(age - 20, year => {
-      PastYear { gatherings: 1, evenings: 3, laughs: if year == 0 { 100 * creases.size } else { 0 } }
+      PastYear {
+        gatherings: 1,
+        evenings: 3,
+        laughs: if year == 0 { 100 * creases.size } else { 0 },
+      }
     }),
-    creases.map(crease => Joke { circle: crease.circle, occasion: :visit, born: 20, last_told: 20, laughs: 100 }),
+    creases.map(crease => Joke {
+      circle: crease.circle,
+      occasion: :visit,
+      born: 20,
+      last_told: 20,
+      laughs: 100,
+    }),
     creases.list(),
     passed.map(death => Entry { age: death.1, news: :dies(death.0) }),
   )

@@ -20,9 +20,11 @@ fn widest(letter: Char) -> Int {
     // The rest of ASCII, and Greek, Japanese, Chinese and Korean
     '!'..='~' | '\u{370}'..='\u{3ff}' | '\u{3040}'..='\u{9fff}' | '\u{ac00}'..='\u{d7a3}' => 105
     // The rest of Latin and Cyrillic, and the scripts from Armenian to Thai
-    '\u{80}'..='\u{17f}' | '\u{400}'..='\u{45f}' | '\u{530}'..='\u{e7f}' | '\u{1e00}'..='\u{1eff}' => 125
+    '\u{80}'..='\u{17f}' | '\u{400}'..='\u{45f}' | '\u{530}'..='\u{e7f}'
+      | '\u{1e00}'..='\u{1eff}' => 125
     // Long dashes, flourishes, ligatures of whole words, and cuneiform
-    '\u{2e3a}' | '\u{2e3b}' | '\u{a9c1}'..='\u{a9c5}' | '\u{fdf0}'..='\u{fdfd}' | '\u{12000}'..='\u{1254f}' => 1200
+    '\u{2e3a}' | '\u{2e3b}' | '\u{a9c1}'..='\u{a9c5}' | '\u{fdf0}'..='\u{fdfd}'
+      | '\u{12000}'..='\u{1254f}' => 1200
     else => 175
   }
 }

@@ -87,9 +87,10 @@ pub fn shortfall_of(you: You, friends: [Friend], evenings_left: Int, plan: Plan)
     some(:guests(busy, unwilling)) => guests.size == 0
       and unwilling == asked_and_free(friends, plan)
       and every person: Person {
-        busy.has(person) == (plan.invited.has(person) and any friend in friends {
-          friend.person == person and not is_free(friend, plan.occasion)
-        })
+        busy.has(person)
+          == (plan.invited.has(person) and any friend in friends {
+            friend.person == person and not is_free(friend, plan.occasion)
+          })
       }
     none => can_be_held(you, friends, evenings_left, plan)
       or plan.invited.size > 5
@@ -101,7 +102,9 @@ pub fn shortfall_of(you: You, friends: [Friend], evenings_left: Int, plan: Plan)
     :too_dear => :evenings(outlook.bill.total(), evenings_left)
     :nobody_can_come => {
       busy = friends
-        .filter(friend => plan.invited.has(friend.person) and not friend.has_time_for(plan.occasion))
+        .filter(
+          friend => plan.invited.has(friend.person) and not friend.has_time_for(plan.occasion)
+        )
         .map(friend => friend.person)
       :guests(busy, company(friends, plan))
     }

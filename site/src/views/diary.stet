@@ -11,8 +11,7 @@ pub view Diary(game: Game) {
 
   <dl class="diary">
     for age in reverse first_age..=game.life.age() {
-      headlines =
-        @news.filter(entry => entry.age == age).map(entry => headline(entry.news))
+      headlines = @news.filter(entry => entry.age == age).map(entry => headline(entry.news))
       has_gatherings = age == game.life.age() and not game.life.calendar.this_year.is_empty()
       laughed = game.life.calendar.past.get(age - first_age)?.laughs else 0
       if headlines.is_empty() and laughed == 0 and not has_gatherings and age != first_age {
