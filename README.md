@@ -70,6 +70,34 @@ mutual; the crossroads, traditions, suggestions and stories; double clicks, and 
 which creases are in memory, and that a caption fits; and saving, with two tabs and with a life from
 the first release. Nothing tests that the faces look right.
 
+## Invitations
+
+- They come with a year's news, and last only that year. None come at ninety, and a life that was
+  saved before there were any gets them from its next year on. "Drift on" stops at a year that
+  brings one. You go at most once, and only by your own choice.
+- Two friends in three marry, once, at an age from 25 to 45 that the seed decides. That's news even
+  if you aren't invited, unless it was before you met. Big birthdays are at 50, 60, 70 and 80. For
+  both, the host invites you if their fondness is at least 40 after the year's fading. You're asked
+  to the funeral of anyone with whom you share a joke.
+- The list is fixed as the invitation arrives, which is after the rest of the year's news. It has
+  the host, if they're alive, and up to four living friends whom the host has met and doesn't avoid.
+  Those they adore come first, then the fondest of you, then those you met earliest.
+- Who comes is settled when you go. It takes 2 of their evenings and a keenness of 25, even if
+  they're the only one. Strangers meet there. You can't go while a choice is waiting, or if a living
+  host has run out of time, but you can go to a funeral alone.
+- Going costs 4 evenings, plus the journey to the host's town, plus one each for your own small
+  children and heavy work. Guests add nothing.
+- Jokes, creases and fondness go as at a visit, except that a wedding always starts a joke and a
+  funeral never does. At a friend's funeral, a joke that they knew pays double, unless it has been
+  told already that year.
+- None can become a tradition, but each keeps a tradition of visiting just those who came.
+- If you don't go, even because you couldn't, the host loses a quarter of their fondness, with the
+  loss rounded down. For a funeral, everyone on its list does. That's as the year ends, after
+  traditions and before the fading, and once a year at most for each friend. The page gives the loss
+  as it will be after your traditions.
+- You're warned before any gathering that would put an invitation out of reach, which includes going
+  to another. One that's out of reach already brings no warning.
+
 ## Where the brief was silent
 
 - You always have forty evenings. Life makes reunions dearer by raising their price, and by taking
@@ -93,9 +121,10 @@ the first release. Nothing tests that the faces look right.
   at an introduction. Anyone who has the time will see you alone, so no friendship is lost for good.
 - An introduction always starts a joke, and so does a gathering that has none to retell. Otherwise
   the chance falls as old jokes pile up.
-- Traditions are kept as the year ends, the longest neglected first. One that will be missed says why,
-  as things will stand at its turn: its price and the evenings that will be left, or else who lacks
-  the time and who isn't keen enough. Time comes first if both are true.
+- Traditions are kept as the year ends, the longest neglected first. They're listed in that order,
+  with those already kept last. One that will be missed says why, as things will stand at its turn:
+  its price and the evenings that will be left, or else who lacks the time and who isn't keen
+  enough. Time comes first if both are true.
 - Friends move, have children, get busy, retire, and from 67 may die. You're offered a job at 27, a
   child at 32, a promotion at 43 and a move at 67. You always reach ninety.
 - When a friend's heavy work, or small children, end and begin again in one year, the news only tells
@@ -104,6 +133,10 @@ the first release. Nothing tests that the faces look right.
 - A crease goes to the circle with the most laughter not yet shown, even if they've died. If they had
   all died before it showed, it's "in memory of" them wherever it's announced or traced. A death
   comes at the start of the year that tells of it.
+- On the portrait you can pick any friend with whom you share a joke. That lights the creases of all
+  their circles, and adds up the laughs, including those of circles that drew no crease.
+- The saved portrait's key names each circle's creases, with the age at which each came. The page
+  grows as long as that needs.
 - A long name is set smaller on the saved portrait, so that its caption stays on the dark panel. The
   file may be opened anywhere, so that goes by a table of widths for the widest of the usual fonts.
 - Chance comes from the life's seed, so reloading changes nothing. There's no undo.
