@@ -22,12 +22,16 @@ pub fn mark_kept(edit traditions: [Tradition], gathering: Gathering, age: Int) {
   }
 }
 
-// Those that are still to be kept this year. The longest neglected comes first, so they take turns
-// when there aren't enough evenings for all of them.
+// The longest neglected comes first, so they take turns when there aren't enough evenings for all
+// of them. That leaves those already kept this year last.
+pub fn in_turn(traditions: [Tradition]) -> List<Tradition> {
+  traditions.sorted_by(tradition => tradition.last_kept)
+}
+
+// Those that are still to be kept this year.
 pub fn due(traditions: [Tradition], age: Int) -> List<Plan> {
-  traditions
+  in_turn(traditions)
     .filter(tradition => tradition.last_kept < age)
-    .sorted_by(tradition => tradition.last_kept)
     .map(tradition => tradition.plan)
 }
 

@@ -3,7 +3,7 @@ import icons { Icon }
 import ../game { Game }
 import ../rules/life { Life, Round }
 import ../rules/outlook { Shortfall }
-import ../rules/traditions { Tradition, repeat_of }
+import ../rules/traditions { Tradition, in_turn, repeat_of }
 import ../session
 import ../wording { evenings, gathering_title, names }
 import ./cameo { Cameos }
@@ -47,9 +47,11 @@ pub view Traditions(game: Game) {
   if game.life.traditions.is_empty() { return }
   <section class="note traditions" tabindex="-1">
     <h2>"Traditions"</h2>
-    <p class="hint">"These are kept for you as the year ends, if the evenings allow."</p>
+    <p class="hint">
+      "These are kept for you as the year ends, in this order, if the evenings allow."
+    </p>
     <ul class="rows">
-      for tradition in game.life.traditions key tradition.plan {
+      for tradition in in_turn(game.life.traditions) key tradition.plan {
         title = gathering_title(tradition.plan.occasion, tradition.plan.invited)
         <li>
           <button class="plain entry" on.click={session.propose(tradition.plan)}>

@@ -55,13 +55,37 @@ fn tradition(occasion: Occasion, invited: List<Person>, last_kept: Int) -> Tradi
   Tradition { plan: Plan { occasion, invited }, last_kept }
 }
 
+test "traditions are listed in the order of their turns, with those already kept last" {
+  friends =
+    [Person.ada, Person.dev, Person.wen].map(person => Friend(person, 35, :larkfield, 8, 50))
+  traditions = [
+    tradition(:visit, [:ada], 35),
+    tradition(:visit, [:dev], 34),
+    tradition(:visit, [:wen], 32),
+  ]
+  tab = open_life(staged(35, friends, traditions: traditions))
+  expect tab.texts(css(".traditions .entry")) == [
+    "A visit with Wen Will take 3 evenings",
+    "A visit with Dev Will take 3 evenings",
+    "A visit with Ada Kept this year",
+  ]
+
+  tab.click("Invite Wen")
+  tab.click("Spend 3 evenings")
+  expect tab.texts(css(".traditions .entry")) == [
+    "A visit with Dev Will take 3 evenings",
+    "A visit with Ada Kept this year",
+    "A visit with Wen Kept this year",
+  ]
+}
+
 test "a tradition that's too dear gives its price, and what those before it will leave" {
   friends = [Friend(:ada, 35, :port_lumen, 8, 50), Friend(:dev, 35, :larkfield, 8, 50)]
   traditions = [tradition(:visit, [:ada], 34), tradition(:visit, [:dev], 33)]
   tab = open_life(staged(35, friends, traditions: traditions, evenings_left: 10))
   expect tab.texts(css(".traditions small")) == [
-    "Will be missed this year: it needs 8 evenings, and only 7 will be left",
     "Will take 3 evenings",
+    "Will be missed this year: it needs 8 evenings, and only 7 will be left",
   ]
 }
 
@@ -151,7 +175,7 @@ fn expect_foretold(life: Life) {
   }
 
   var owed = List<Text>()
-  for listed in life.traditions {
+  for listed in life.traditions.sorted_by(other => other.last_kept) {
     owed.push(
       if is_kept(life, listed.plan) {
         "Kept this year"
