@@ -128,3 +128,23 @@ pub fn most_marking(circles: [Circle]) -> read Circle? {
   best = try circles.max_by(circle => (circle.creases.size, circle.laughs))
   if best.creases.is_empty() { none } else { best }
 }
+
+// All that one friend had a part in. `circles` are positions in the list of circles.
+pub data Part { circles: List<Int> = [], laughs: Int = 0, creases: Int = 0 }
+
+pub fn part_of(person: Person, circles: [Circle]) -> Part {
+  spec theirs = circles.filter(circle => circle.people.has(person))
+  claim every i, circle in circles { result.circles.has(i) == circle.people.has(person) }
+  claim result.laughs == theirs.sum(circle => circle.laughs)
+  claim result.creases == theirs.sum(circle => circle.creases.size)
+
+  var part = Part {}
+  for i, circle in circles {
+    if not circle.people.has(person) { continue }
+    part.circles.push(i)
+    part.laughs += circle.laughs
+    part.creases += circle.creases.size
+  }
+
+  part
+}

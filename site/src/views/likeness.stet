@@ -3,7 +3,7 @@ import ../art/lines { Line }
 import ../art/looks { Look }
 import ./drawing { Shapes }
 
-// Your face in an oval frame. The lines of the circle in the `spotlight` stand out from the rest.
+// Your face in an oval frame. The lines of the circles in the `spotlight` stand out from the rest.
 // The handlers are told which crease the pointer is on.
 pub view Likeness(
   look: Look,
@@ -11,7 +11,7 @@ pub view Likeness(
   lines: [Line],
   mood: Mood = :smiling,
   is_colored: Bool = false,
-  spotlight: Int? = none,
+  spotlight: [Int] = [],
   on.point: Int?,
   on.pick: Int,
 ) {
@@ -23,8 +23,8 @@ pub view Likeness(
     >
       <Shapes shapes={face(look, age, mood)}/>
       for line in lines {
-        is_lit = spotlight == line.circle
-        shows_color = is_lit or (is_colored and spotlight is none)
+        is_lit = spotlight.has(line.circle)
+        shows_color = is_lit or (is_colored and spotlight.is_empty())
         <g
           class="crease"
           role="presentation"

@@ -23,6 +23,7 @@ pub view Mirror(game: Game) {
   var crease: Int? = none
   var listed_circle: Int? = none
   live pointed = @lines.first_where(line => line.crease == @crease)
+  live lit_circle = if @pointed is some(line) { some(line.circle) } else { @listed_circle }
 
   fn point_at(circle: Int) { (@crease, @listed_circle) = (none, circle) }
 
@@ -32,7 +33,7 @@ pub view Mirror(game: Game) {
       age={game.life.age()}
       lines={@lines}
       mood={if session.scene is none { :smiling } else { :laughing }}
-      spotlight={if @pointed is some(line) { line.circle } else { @listed_circle }}
+      spotlight={if @lit_circle is some(circle) { [circle] } else { [] }}
       on.point={@crease = value}
       on.pick={@crease = value}
     />

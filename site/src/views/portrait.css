@@ -40,6 +40,7 @@
 .caption { min-height: 2.6em; margin: 0; text-align: center; font: 1.1rem/1.3 var(--font-heading) }
 .wall .row { justify-content: center; gap: 0.5rem 1.5rem }
 .wall label { color: inherit }
+.wall select { width: auto; background-color: var(--card); color: var(--foreground) }
 .wall button { background: var(--flame); color: var(--night); font-weight: 600 }
 
 .epitaph { margin: 0.5rem 0 0; font: italic 1.9rem/1.2 var(--font-heading) }

@@ -2,8 +2,9 @@
 import ../art/lines { lines_of }
 import ../game { Game }
 import ../keepsake { keepsake }
-import ../rules/creases { Circle, marking, most_marking }
+import ../rules/creases { Circle, marking, most_marking, part_of }
 import ../rules/life { Life }
+import ../rules/people { Person }
 import ../stories { story_of }
 import ../wording { laughs, marks, names, provenance }
 import ./books { Books }
@@ -22,24 +23,30 @@ pub view Portrait(game: Game) {
   var crease: Int? = none
   var listed_circle: Int? = none
   var opened: Int? = none
+  var friend: Person? = none
   live pointed = @lines.first_where(line => line.crease == @crease)
-  live spotlight = if @pointed is some(line) {
-    some(line.circle)
-  } else if @listed_circle is none {
-    @opened
-  } else {
-    @listed_circle
+  live spotlight: List<Int> = match (@pointed?.circle, @listed_circle, @opened, @friend) {
+    (some(circle), _, _, _) | (_, some(circle), _, _) | (_, _, some(circle), _) => [circle]
+    (_, _, _, some(person)) => part_of(person, @circles).circles
+    else => []
   }
 
   // A finger has already left a crease by the time that it clicks, so this points at it again.
   fn pick(position: Int) {
     @crease = position
     @opened = @lines[position].circle
+    @friend = none
   }
 
   fn toggle(circle: Int) {
     @crease = none
     @opened = if @opened == circle { none } else { circle }
+    @friend = none
+  }
+
+  fn pick_friend(person: Person?) {
+    (@crease, @listed_circle, @opened) = (none, none, none)
+    @friend = person
   }
 
   <main class="portrait">
@@ -54,16 +61,31 @@ pub view Portrait(game: Game) {
         on.pick={pick(value)}
       />
       <h1 class="plaque" tabindex="-1" autofocus>{game.portrait_title()}</h1>
-      if not @lines.is_empty() {
-        <p class="caption">
+      if not @circles.is_empty() {
+        <p class="caption" role="status">
           if @pointed is some(line) {
             {provenance(game.life, line.crease)}
-          } else {
+          } else if @friend is some(person) {
+            {totals(person, @circles)}
+          } else if not @lines.is_empty() {
             "Touch a crease to see whose it is."
           }
         </p>
       }
       <div class="row">
+        if not @circles.is_empty() {
+          <select
+            aria-label="Pick a friend"
+            value={@friend?.name else ""}
+            on.change={pick_friend(Person.from_name(value))}
+          >
+            <option value="">"Pick a friend"</option>
+            for person in Person.all.sorted_by(person => person.first_name) {
+              if not @circles.any(circle => circle.people.has(person)) { continue }
+              <option value={person.name}>{person.first_name}</option>
+            }
+          </select>
+        }
         if not @lines.is_empty() {
           <label>
             <input type="checkbox" role="switch" checked={edit @is_colored}/>"Color every circle"
@@ -94,6 +116,12 @@ pub view Portrait(game: Game) {
     </div>
   </main>
   <div class="shelf"><Books game={game}/></div>
+}
+
+fn totals(person: Person, circles: [Circle]) -> Text {
+  part = part_of(person, circles)
+  spread = part.circles.size.with_noun("circle", "circles")
+  "{person.first_name}: {laughs(part.laughs)} and {part.creases.with_noun("crease", "creases")}, in {spread}."
 }
 
 fn epitaph(circles: [Circle]) -> Text {

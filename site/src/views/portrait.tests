@@ -1,5 +1,5 @@
-import test_tabs { css, wait }
-import ../helpers { open_life, two_circles_at }
+import test_tabs { BrowserTab, css, wait }
+import ../helpers { ended_with, open_life, two_circles_at }
 import ../rules/player { lived_until }
 
 with test_tabs
@@ -89,4 +89,47 @@ test "the epitaph names the circle with the most creases, even if another laughe
   expect tab.texts(css(".account .words"))[..2]
     == ["Femi 1,440 laughs · 4 creases", "Greta 1,304 laughs · 5 creases"]
   expect tab.has_text(css(".epitaph"), "more of the damage than Greta.")
+}
+
+// Sami's creases are the first three and the last five.
+fn open_with_sami() -> BrowserTab {
+  open_life(ended_with([
+    ([:sami], 1303, 3),
+    ([:mateo], 500, 2),
+    ([:sami, :mateo], 2087, 5),
+    ([:sami, :dev], 40, 0),
+  ]))
+}
+
+fn lit_creases(tab: BrowserTab) -> List<Int> {
+  List.filled_by(10, i => i).filter(i => tab.count(css(".lit:nth-of-type({i + 2})")) == 1)
+}
+
+test "picking a friend lights all their circles' creases, and adds up their laughs" {
+  tab = open_with_sami()
+  expect tab.texts(css(".wall option")) == ["Pick a friend", "Dev", "Mateo", "Sami"]
+  if each(false, true) {
+    for _ in 0..3 { tab.press_in("Pick a friend", "down") }
+  } else {
+    tab.type("Pick a friend", "Sami")
+  }
+
+  expect lit_creases(tab) == [0, 1, 2, 5, 6, 7, 8, 9]
+  expect tab.texts(css(".caption")) == ["Sami: 3,430 laughs and 8 creases, in 3 circles."]
+
+  tab.type("Pick a friend", "Dev")
+  expect lit_creases(tab) == []
+  expect tab.texts(css(".caption")) == ["Dev: 40 laughs and 0 creases, in 1 circle."]
+  tab.type("Pick a friend", "Pick a friend")
+  expect tab.texts(css(".caption")) == ["Touch a crease to see whose it is."]
+}
+
+test "a friend takes the light from a circle or a crease, and gives it back" {
+  tab = open_with_sami()
+  mateo_alone = each(css(".account li:nth-child(3) button"), css(".crease:nth-of-type(5)"))
+  tab.click(mateo_alone)
+  tab.type("Pick a friend", "Sami")
+  expect lit_creases(tab) == [0, 1, 2, 5, 6, 7, 8, 9] and tab.count(css(".open")) == 0
+  tab.click(mateo_alone)
+  expect lit_creases(tab) == [3, 4] and tab.value("Pick a friend") == ""
 }
