@@ -1,16 +1,19 @@
-// The portrait as an SVG file to keep, with a key to its colors.
+// The portrait as an SVG file to keep, with a key to its creases.
 import markup
 import ./art/face { face }
-import ./art/lettering { size_to_fit }
+import ./art/lettering { size_to_fit, wrapped }
 import ./art/lines { Line, color_of, lines_of }
 import ./art/shapes { Shape }
 import ./game { Game }
 import ./rules/creases { Circle, marking }
 import ./rules/life { Life }
 import ./stories { story_of }
-import ./wording { laughs, names, provenance }
+import ./wording { laughs, marks, names, provenance }
 
-const row_height = 52
+const note_size = 15
+
+// The key's words begin 488 from the page's edge, and this leaves a margin.
+const note_room = 470
 
 // The dark panel is 487 wide at the caption's scale, and this leaves a margin.
 const caption_room = 470
@@ -18,14 +21,12 @@ const caption_room = 470
 pub fn keepsake(game: Game) -> Text {
   life = game.life
   circles = life.circles()
-  listed = marking(circles)
-  height = max(720, 170 + listed.size * row_height)
+  (rows, bottom) = key_markup(life, circles)
+  height = max(720, bottom + 20)
   caption = game.portrait_title()
   caption_size = size_to_fit(caption, 26, caption_room)
   shapes = face(game.look, life.age(), :smiling).map(shape => shape_markup(shape))
   creases = lines_of(circles).map(line => crease_markup(line, life))
-  rows =
-    List.filled_by(listed.size, row => key_row(life, circles, listed[row], 150 + row * row_height))
 
   picture: Html = """
     <svg xmlns="http://www.w3.org/2000/svg" viewBox="0 0 1120 {height}" font-family="Palatino, Georgia, serif">
@@ -61,14 +62,33 @@ fn crease_markup(line: Line, life: Life) -> Html {
   "<path class='crease' d='{line.path}' fill='{color}'><title>{provenance(life, line.crease)}</title></path>"
 }
 
-// One circle in the key, with the joke that paid it best.
-fn key_row(life: Life, circles: [Circle], position: Int, y: Int) -> Html {
-  circle = circles[position]
-  color = "{color_of(circle, circles)}"
+// What the key says under a circle's names: the joke that paid it best, and then its creases, so
+// that they can be traced without color.
+fn notes_on(life: Life, circle: Circle) -> List<Text> {
   best = circle.jokes.max_by(i => life.book.jokes[i].laughs) else panic("a circle has a joke")
-  """
-    <circle cx="609" cy="{y + 2}" r="9" fill="{color}"/>
-    <text x="632" y="{y}" font-size="19" fill="#33262a">{names(circle.people)}</text>
-    <text x="632" y="{y + 20}" font-size="15" font-style="italic" fill="#6f5f57">{laughs(circle.laughs)}, led by {story_of(life, best).title}</text>
-    """
+  tally = "{laughs(circle.laughs)}, led by {story_of(life, best).title}"
+  [tally, marks(life, circle)].flat_map(note => wrapped(note, " · ", note_size, note_room))
+}
+
+// Returns the key, and how far down the page it reaches.
+fn key_markup(life: Life, circles: [Circle]) -> (List<Html>, Int) {
+  var key = List<Html>(), y = 150
+  for position in marking(circles) {
+    circle = circles[position]
+    color = "{color_of(circle, circles)}"
+    key.push("""
+      <circle cx="609" cy="{y + 2}" r="9" fill="{color}"/>
+      <text x="632" y="{y}" font-size="19" fill="#33262a">{names(circle.people)}</text>
+      """)
+    for note in notes_on(life, circle) {
+      y += 20
+      key.push("""
+        <text x="632" y="{y}" font-size="{note_size}" font-style="italic" fill="#6f5f57">{note}</text>
+        """)
+    }
+
+    y += 32
+  }
+
+  (key, y)
 }

@@ -1,13 +1,41 @@
 import ./art/looks { Look }
-import ./helpers { two_circles_at }
+import ./art/lines { feature_of }
+import ./helpers { ended_with, fully_creased, two_circles_at }
 
 test "the file has every crease in its circle's color, a key, and a name that can't break it" {
   file = keepsake(Game { name: "<Sam & co>", look: Look {}, life: two_circles_at(90) })
   expect file.split_text("class='crease'").list().size - 1 == 4
   expect file.contains("fill='#1f77b4'><title>Crow&#39;s feet, from Jun, since you were 24.")
-  expect file.contains(`<circle cx="609" cy="204" r="9" fill="#1f77b4"/>`)
+  expect file.contains(`<circle cx="609" cy="244" r="9" fill="#1f77b4"/>`)
   expect file.contains(">Otto and Kofi</text>") and file.contains(">150 laughs, led by ")
   expect file.contains("&lt;Sam &amp; co&gt;, at ninety")
+}
+
+fn key_of(life: Life) -> List<Text> {
+  file = keepsake(Game { name: "Sam", look: Look {}, life })
+  file.split_text(`<text x="632"`).list()[1..].map(rest => {
+    (rest.cut('>').1 else panic("a tag isn't closed")).cut('<').0.replace("&#39;", "'")
+  })
+}
+
+test "the key names each circle's creases under it" {
+  key = key_of(ended_with([([:sami], 1303, 3), ([:sami, :mateo], 2087, 5), ([:sami, :dev], 40, 0)]))
+  expect key.map(line => Text(line.cut_text(", led by ").0)) == [
+    "Sami and Mateo",
+    "2,087 laughs",
+    "Crow's feet at 24 · Dimples at 25",
+    "A line across the forehead at 26 · Crow's feet at 27",
+    "Folds over the eyes at 28",
+    "Sami",
+    "1,303 laughs",
+    "Smile lines at 21 · Crow's feet at 22",
+    "Crinkles under the eyes at 23",
+  ]
+}
+
+test "the key names all forty creases of one circle, and cuts none in two" {
+  named = key_of(fully_creased())[2..].join(" · ")
+  expect named == List.filled_by(40, i => "{feature_of(i).title} at {21 + i}").join(" · ")
 }
 
 test "a name that was pasted with a control character still makes a file that opens" {

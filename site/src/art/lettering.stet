@@ -29,9 +29,35 @@ fn widest(letter: Char) -> Int {
   }
 }
 
-// The largest font size, up to the usual one, at which the text is no wider than the room.
-pub fn size_to_fit(text: Str, usual: Size, room: Size) -> Int {
+fn width_of(text: Str) -> Int {
   var width = 0
   for letter in text.chars { width += widest(letter) }
+  width
+}
+
+// The largest font size, up to the usual one, at which the text is no wider than the room.
+pub fn size_to_fit(text: Str, usual: Size, room: Size) -> Int {
+  width = width_of(text)
   if usual * width <= 100 * room { usual } else { 100 * room / width }
 }
+
+// Breaks text into lines that fit the room. It breaks at a separator if it can, and else at a
+// space.
+pub fn wrapped(text: Str, separator: Str, size: Size, room: Size) -> List<Text> {
+  broken_at(separator, text, size, room).flat_map(line => broken_at(" ", line, size, room))
+}
+
+fn broken_at(separator: Str, text: Str, size: Size, room: Size) -> List<Text> {
+  var lines = List<Text>()
+  for piece in text.split_text(separator) {
+    if lines.last() is some(line) and size * width_of("{line}{separator}{piece}") <= 100 * room {
+      lines[lines.size - 1].add("{separator}{piece}")
+    } else {
+      lines.push(piece)
+    }
+  }
+
+  lines
+}
+
+expect wrapped("a · b · one two three · c", " · ", 10, 50) == ["a · b", "one two", "three", "c"]

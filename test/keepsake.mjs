@@ -1,6 +1,6 @@
 #!/usr/bin/env node
-// Saves portraits from the built site, and measures their captions in Chromium. It's a script
-// because a page test can't open a file that the page has saved.
+// Saves portraits from the built site, and measures their captions and keys in Chromium. It's a
+// script because a page test can't open a file that the page has saved.
 import assert from "node:assert/strict";
 import { spawn } from "node:child_process";
 import { once } from "node:events";
@@ -27,10 +27,24 @@ const longNames = [
   ...[..."æéŒǄжаЮѬωשسỪ‱山한😀﷽", ...ascii].map(letter => letter.repeat(24 / letter.length)),
 ];
 
-// This runs in the browser. It opens a finished life under this name, and presses Save.
-async function savePortrait(name) {
-  const past = Array(70).fill({ gatherings: 0, evenings: 0, laughs: 0 });
-  const life = { seed: 1, friends: [], calendar: { past } };
+// The forty creases go to one friend, to five with wide names, or to forty different circles.
+const wide = ["bashir", "mateo", "quinn", "greta", "esme", "priya", "hugo"];
+const groups = Array.from({ length: 128 }, (_, bits) => wide.filter((_, i) => (bits >> i) & 1));
+const fortyCircles = groups.filter(group => group.length === 4 || group.length === 5).slice(-40);
+const keyed = [[["sami"]], [wide.slice(0, 5)], fortyCircles].flatMap(circles => [[circles, []], [circles, [...wide, "sami"]]]);
+
+// This runs in the browser. It opens a finished life under this name, and presses Save. Each circle
+// has a joke and a share of the creases, and the dead died before any of those showed.
+async function savePortrait(name, circles = [], dead = []) {
+  const jokes = circles.map(circle => ({ circle, occasion: "visit", born: 20, last_told: 89, laughs: 100_000 }));
+  const life = {
+    seed: 1,
+    friends: [],
+    calendar: { past: Array.from({ length: 70 }, (_, i) => ({ gatherings: 0, evenings: 0, laughs: jokes[i]?.laughs ?? 0 })) },
+    book: { jokes },
+    creases: circles.flatMap(circle => Array(40 / circles.length).fill({ circle, age: 88 })),
+    chronicle: dead.map(person => ({ age: 70, news: { dies: person } })),
+  };
   localStorage.setItem("laugh-lines", JSON.stringify({ game: { name, look: {}, life } }));
 
   const frame = document.body.appendChild(document.createElement("iframe"));
@@ -47,11 +61,29 @@ async function savePortrait(name) {
   return text;
 }
 
-// So does this.
-async function measure(name) {
-  const file = new DOMParser().parseFromString(await savePortrait(name), "image/svg+xml");
-  const svg = document.body.appendChild(file.documentElement);
+// So do these three.
+function show(text) {
+  const svg = document.body.appendChild(new DOMParser().parseFromString(text, "image/svg+xml").documentElement);
   svg.style.width = "1120px";
+  return svg;
+}
+
+async function measureKey(circles, dead) {
+  const svg = show(await savePortrait("Sam", circles, dead));
+  const lines = [...svg.querySelectorAll(":scope > text")];
+  const faults = [svg.getAttribute("font-family"), "DejaVu Serif"].flatMap(font => {
+    svg.style.fontFamily = font;
+    const page = svg.getBoundingClientRect();
+    const boxes = lines.map(line => line.getBoundingClientRect());
+    return lines.filter((_, i) => boxes[i].right >= page.right || boxes[i].bottom > (boxes[i + 1]?.top ?? page.bottom));
+  });
+
+  svg.remove();
+  return { words: lines.map(line => line.textContent).join(" "), faults: faults.map(line => line.textContent) };
+}
+
+async function measure(name) {
+  const svg = show(await savePortrait(name));
   const caption = svg.querySelector("g > text");
   const panel = svg.querySelector('rect[fill="#262a48"]').getBoundingClientRect();
 
@@ -67,10 +99,12 @@ async function measure(name) {
 }
 
 const harness = `<!doctype html><meta charset="utf-8"><body><script type="module">
-  ${savePortrait} ${measure}
+  ${savePortrait} ${show} ${measureKey} ${measure}
   const captions = [];
   for (const name of ${JSON.stringify([...shortNames, ...longNames])}) captions.push(await measure(name));
-  await fetch("/", { method: "POST", body: JSON.stringify(captions) });
+  const keys = [];
+  for (const [circles, dead] of ${JSON.stringify(keyed)}) keys.push(await measureKey(circles, dead));
+  await fetch("/", { method: "POST", body: JSON.stringify({ captions, keys }) });
 </script>`;
 
 const server = createServer(async (request, response) => {
@@ -86,7 +120,7 @@ const server = createServer(async (request, response) => {
 }).listen(0, "127.0.0.1");
 await once(server, "listening");
 
-const profile = await mkdtemp(join(tmpdir(), "caption-"));
+const profile = await mkdtemp(join(tmpdir(), "keepsake-"));
 const chromium = spawn(process.env.CHROME_PATH ?? "chromium", [
   "--headless",
   `--user-data-dir=${profile}`,
@@ -96,12 +130,18 @@ const chromium = spawn(process.env.CHROME_PATH ?? "chromium", [
 const closed = once(chromium, "close");
 
 try {
-  const [captions] = await once(server, "measured", { signal: AbortSignal.timeout(120_000) });
+  const [{ captions, keys }] = await once(server, "measured", { signal: AbortSignal.timeout(120_000) });
   assert.equal(captions.length, shortNames.length + longNames.length);
   for (const { name, text, size, margin } of captions) {
     assert.equal(text, `${name}, at ninety`);
     assert(margin > 0, `the caption for ${name} is ${Math.ceil(-margin)} pixels over the edge`);
     if (shortNames.includes(name)) assert.equal(size, "26", `the caption for ${name} has changed`);
+  }
+
+  for (const [i, [, dead]] of keyed.entries()) {
+    const { words, faults } = keys[i];
+    assert.equal(words.split(dead.length ? " at 88, in memory of " : " at 88").length - 1, 40);
+    assert.deepEqual(faults, [], "these lines of the key overlap the next, or run off the page");
   }
 } finally {
   chromium.kill();
