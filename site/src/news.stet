@@ -17,7 +17,7 @@ pub fn subject(news: News) -> Person {
   match news {
     :arrives(person, _) | :moves(person, _) => person
     :has_child(person) | :gets_busy(person) | :children_grow(person) | :work_eases(person) => person
-    :retires(person) | :dies(person) => person
+    :retires(person) | :dies(person) | :marries(person) => person
   }
 }
 
@@ -32,6 +32,7 @@ pub fn headline(news: News) -> Text {
     :work_eases(_) => "{name} comes up for air at work."
     :retires(_) => "{name} retires, with evenings to spare."
     :dies(_) => "{name} has died."
+    :marries(_) => "{name} is getting married."
   }
 }
 

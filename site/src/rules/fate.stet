@@ -20,6 +20,7 @@ pub type News =
   | work_eases(Person)
   | retires(Person)
   | dies(Person)
+  | marries(Person)
 
 pub News is Json
 
@@ -111,6 +112,12 @@ fn surprise(edit friend: Friend, edit rng: Rng) -> News? {
   }
 
   none
+}
+
+pub fn weddings(seed: Seed, friends: [Friend]) -> List<News> {
+  friends
+    .filter(friend => not friend.is_gone and luck.wedding_age(seed, friend.person) == friend.age)
+    .map(friend => News.marries(friend.person))
 }
 
 // Some people turn up in every life, so that nobody is left without anyone to see.

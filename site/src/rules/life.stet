@@ -470,6 +470,7 @@ fn Life.hear_news(edit self) {
   for news in fate.age_friends(edit @friends, edit rng) { @record(news) }
   if fate.meeting_at(@age(), @friends, edit rng) is some(meeting) { @welcome(meeting, edit rng) }
   if @age() == child_grown_at and @choices.get(:child) == true { @welcome(:grown_up, edit rng) }
+  for news in fate.weddings(@seed, @friends) { @record(news) }
   @traditions = without(@traditions, @departed())
 }
 

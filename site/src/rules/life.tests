@@ -1,5 +1,8 @@
+import codec
 import json
+import sha256
 import ./plan { Occasion }
+import ./player { live_a_year }
 
 // A plan for the friends at these positions. The first two know each other, and the fourth is too
 // new to come out in company.
@@ -233,4 +236,33 @@ test "a tradition isn't held again when an earlier one brought just its people t
 
   // Kofi has no time left, so Otto comes alone.
   expect life.pencilled_in().map(held => held.guests) == [[:otto]]
+}
+
+test "about two friends in three marry, once, from 25 to 45, and it's news however distant they are" {
+  set_time_limit(120s)
+  var ages = List<Int>()
+  for seed in 0..150 {
+    life = idle_until(50, u32(seed), says_yes: false)
+    for friend in life.friends[..4] {
+      told = life.chronicle.filter(entry => entry.news == :marries(friend.person))
+      expect told.size <= 1
+      ages.extend(told.map(entry => entry.age + friend.age - 50))
+    }
+  }
+
+  expect 370 <= ages.size <= 430
+  expect ages.min() == 25 and ages.max() == 45 and Set.of(ages).size == 21
+}
+
+// These digests were taken before there were any weddings, and cover all that was saved then.
+test "apart from its weddings, a life goes as it always has" {
+  set_time_limit(120s)
+  digests = [1, 2, 3, 4].map(seed => {
+    var life = Life(u32(seed)), rng = random.new(seed)
+    while life.age() < 90 { live_a_year(edit life, edit rng) }
+    life.chronicle.retain(entry => entry.news is not :marries(_))
+    codec.hex(sha256.sha256(json.encode(life))[..6])
+  })
+
+  expect digests == ["e831e10758a5", "507eced002c7", "18ec08d78c9d", "b031679dc25a"]
 }

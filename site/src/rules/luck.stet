@@ -12,6 +12,7 @@ pub type Question =
   | colleagues
   | gathering(age: Int, number: Int)
   | chemistry(Person, Person)
+  | wedding(Person)
 
 pub fn dice(seed: Seed, question: Question) -> Rng {
   index = match question {
@@ -20,6 +21,7 @@ pub fn dice(seed: Seed, question: Question) -> Rng {
     :year(age) => age
     :gathering(age, number) => 10_000 + age * 100 + number
     :chemistry(a, b) => 20_000 + min(Int(a), Int(b)) * 100 + max(Int(a), Int(b))
+    :wedding(person) => 30_000 + Int(person)
   }
 
   random.stream(seed, index)
@@ -33,4 +35,12 @@ pub fn chemistry(seed: Seed, a: Person, b: Person) -> Feeling {
     30..=84 => :likes
     else => :avoids
   }
+}
+
+// The age at which someone marries, if they ever do.
+pub fn wedding_age(seed: Seed, person: Person) -> Int? {
+  claim if result is some(age) { 25 <= age <= 45 }
+
+  var rng = dice(seed, :wedding(person))
+  if rng.below(3) < 2 { rng.between(25, 45) } else { none }
 }

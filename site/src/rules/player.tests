@@ -1,9 +1,6 @@
 // A sociable player, who lives whole lives for the other tests and shows that the game is in
 // balance.
-import codec
-import json
 import random { Rng }
-import sha256
 import ./life { Life }
 import ./luck { Seed }
 import ./plan { Occasion, Plan }
@@ -11,13 +8,14 @@ import ./plan { Occasion, Plan }
 // Tries a few gatherings at random each year, and makes traditions of the ones that go best.
 pub fn lived_until(age: Int, seed: Seed) -> Life {
   var life = Life(seed), rng = random.new(seed)
-  while life.age() < age {
-    if life.crossroads() is some(crossroads) { life.choose(crossroads, rng.chance(0.5)) }
-    for _ in 0..4 { try_something(edit life, edit rng) }
-    life.turn_year()
-  }
-
+  while life.age() < age { live_a_year(edit life, edit rng) }
   life
+}
+
+pub fn live_a_year(edit life: Life, edit rng: Rng) {
+  if life.crossroads() is some(crossroads) { life.choose(crossroads, rng.chance(0.5)) }
+  for _ in 0..4 { try_something(edit life, edit rng) }
+  life.turn_year()
 }
 
 fn try_something(edit life: Life, edit rng: Rng) {
@@ -36,14 +34,4 @@ test "a sociable life is wrinkled slowly, and its books add up" {
   expect life.creases.count(crease => crease.age < 30) <= 8
   expect life.creases.size >= 20
   expect life.creases.any(crease => crease.age >= 70)
-}
-
-// Nothing but a change to the rules may change these. They cover the whole of what's saved.
-test "the same seed and the same moves give the same life as they always have" {
-  set_time_limit(120s)
-  digests = [1, 2, 3, 4].map(seed => {
-    codec.hex(sha256.sha256(json.encode(lived_until(90, u32(seed))))[..6])
-  })
-
-  expect digests == ["e831e10758a5", "507eced002c7", "18ec08d78c9d", "b031679dc25a"]
 }

@@ -122,3 +122,11 @@ test "years that are drifted through don't tell of a relief that never came" {
   tab.click("Drift on")
   expect tab.texts(css(".news")).has(burden) and not tab.texts(css(".news")).has(relief)
 }
+
+test "a wedding is in the recap and the diary" {
+  friends = [Friend(:ada, 30, :larkfield, 8, 10)]
+  tab = open_life(staged(30, friends, chronicle: [Entry { age: 30, news: :marries(:ada) }]))
+  expect tab.texts(css(".news")) == ["Ada is getting married."]
+  tab.click("Diary")
+  expect tab.texts(css(".diary dd"))[0] == "Ada is getting married."
+}
