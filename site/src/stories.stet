@@ -1,5 +1,5 @@
 // What the jokes are about. Each line in stories/ has a title and a story, in which {a} and {b}
-// stand for two of the friends who were there.
+// stand for two of the friends who were there. At a wedding or a birthday, {a} is the host.
 import random
 import ./rules/jokes { Joke }
 import ./rules/life { Life }
@@ -18,15 +18,22 @@ fn parse(file: Str) -> List<Story> {
 const visits_file: Str = embed "stories/visits.txt"
 const introductions_file: Str = embed "stories/introductions.txt"
 const trips_file: Str = embed "stories/trips.txt"
+const weddings_file: Str = embed "stories/weddings.txt"
+const birthdays_file: Str = embed "stories/birthdays.txt"
 
 const visits = parse(visits_file)
 const introductions = parse(introductions_file)
 const trips = parse(trips_file)
+const weddings = parse(weddings_file)
+const birthdays = parse(birthdays_file)
 
 table stories_for(occasion: Occasion) -> [Story] {
   :visit        => visits
   :introduction => introductions
   :trip         => trips
+  :wedding      => weddings
+  :birthday     => birthdays
+  :funeral      => panic("no joke begins at a funeral")
 }
 
 // Whether two friends knew each other before the joke at this position began. The first two always

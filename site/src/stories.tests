@@ -1,10 +1,10 @@
 import ./rules/player { lived_until }
 
 test "no two stories share a title, and only an introduction's needs a second friend" {
-  all = visits + introductions + trips
+  all = visits + introductions + trips + weddings + birthdays
   expect Set.of(all.map(story => story.title)).size == all.size
   expect all.all(story => story.text.contains(`{a}`))
-  expect not (visits + trips).any(story => story.text.contains(`{b}`))
+  expect not (visits + trips + weddings + birthdays).any(story => story.text.contains(`{b}`))
 }
 
 test "each joke in a long life has its own title, and is about someone who was there" {

@@ -4,7 +4,7 @@ import ./rules/creases { Circle, Crease }
 import ./rules/friend { Fondness }
 import ./rules/life { Life }
 import ./rules/people { Person }
-import ./rules/plan { Occasion }
+import ./rules/plan { Plan }
 
 // Joins words as in "Ada, Dev and Wen".
 fn listed(words: [Text], conjunction: Str) -> Text {
@@ -32,11 +32,16 @@ pub table closeness(fondness: Fondness) -> Str {
   else    => "Dear"
 }
 
-pub fn gathering_title(occasion: Occasion, people: [Person]) -> Text {
-  match occasion {
-    :visit => "A visit with {names(people)}"
-    :introduction => "Introducing {names(people)}"
-    :trip => "A trip with {names(people)}"
+// Your own gatherings are named for these people, and a friend's day for its host.
+pub fn gathering_title(plan: Plan, people: [Person]) -> Text {
+  match (plan.occasion, plan.host) {
+    (:visit, _) => "A visit with {names(people)}"
+    (:introduction, _) => "Introducing {names(people)}"
+    (:trip, _) => "A trip with {names(people)}"
+    (:wedding, some(host)) => "{host.person.first_name}'s wedding"
+    (:birthday, some(host)) => "{host.person.first_name}'s {host.age}th birthday"
+    (:funeral, some(host)) => "{host.person.first_name}'s funeral"
+    (_, none) => panic("a friend's day has a host")
   }
 }
 

@@ -2,7 +2,7 @@
 import json { Json }
 import ./friend { Burdens, Friend }
 import ./plan { Occasion }
-import ./rulebook { distance, fares, price }
+import ./rulebook { distance, fares, price, price_of_going }
 import ./towns { Town, hometown, journey }
 
 pub data You is Json {
@@ -41,6 +41,7 @@ fn travel(you: You, occasion: Occasion, guests: [Friend]) -> Int {
 
 // Everyone who has small children or a heavy job, including you, adds an evening of arranging.
 pub fn bill_for(you: You, occasion: Occasion, guests: [Friend]) -> Bill {
+  require not occasion.has_host
   claim result.total() == price(you, occasion, guests)
 
   // No gathering is free, and distance, children and work always make it dearer.
@@ -56,5 +57,20 @@ pub fn bill_for(you: You, occasion: Occasion, guests: [Friend]) -> Bill {
     travel: travel(you, occasion, guests),
     children: burdens.count(burden => burden.has_children()),
     work: burdens.count(burden => burden.has_work()),
+  }
+}
+
+// A friend's day is theirs to arrange, so you only have to get yourself there.
+pub fn bill_for_going(you: You, occasion: Occasion, town: Town) -> Bill {
+  require occasion.has_host
+  claim result.total() == price_of_going(you, town)
+  claim (result.total() > 4)
+    == (town != you.town or you.burdens.children > 0 or you.burdens.work > 0)
+
+  Bill {
+    company: occasion.evenings,
+    travel: you.journey_to(town),
+    children: if you.burdens.has_children() { 1 } else { 0 },
+    work: if you.burdens.has_work() { 1 } else { 0 },
   }
 }

@@ -20,3 +20,11 @@ test "children and work add an evening each, whether they're yours or a guest's"
   you = You { burdens: Burdens { children: 1, work: 4 } }
   expect bill_for(you, :visit, [parent]) == Bill { company: 3, travel: 0, children: 2, work: 1 }
 }
+
+test "a friend's day costs four evenings, the journey, and your own children and work" {
+  occasion = each(Occasion.wedding, Occasion.birthday, Occasion.funeral)
+  expect bill_for_going(You {}, occasion, :larkfield).total() == 4
+  you = You { burdens: Burdens { children: 1, work: 4 }, is_well_off: true }
+  expect bill_for_going(you, occasion, :port_lumen)
+    == Bill { company: 4, travel: 4, children: 1, work: 1 }
+}

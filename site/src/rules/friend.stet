@@ -93,10 +93,9 @@ pub fn Friend.keenness(self, company: [Person]) -> Int {
 
 // Anyone will see you alone, so a friendship that has lapsed can always be picked up again.
 pub table keenness_needed(occasion: Occasion, is_alone: Bool) -> Int {
-  :visit        | true  => 0
-  :visit        | false => 25
-  :introduction | _     => 25
-  :trip         | _     => 55
+  :visit | true => 0
+  :trip  | _    => 55
+  _      | _    => 25
 }
 
 // `company` is everyone who is asked and has the time, which may include this friend.

@@ -57,3 +57,13 @@ test "a trip brings you closest, and any gathering ends the years unseen" {
   friend.grow_older()
   expect friend.years_unseen == 1
 }
+
+test "a friend's day takes two evenings and a keenness of 25, even of its only guest" {
+  occasion = each(Occasion.wedding, Occasion.birthday, Occasion.funeral)
+  expect ada(24).reply(occasion, [:ada]) == :not_close_enough
+  expect ada(25).reply(occasion, [:ada]) == :yes
+
+  var friend = ada(60)
+  friend.attend(occasion)
+  expect friend.evenings_left() == 6 and friend.fondness == 66
+}

@@ -6,7 +6,13 @@ import ./rulebook { is_known_to, lists_what_is_paid, pay }
 
 // The friends who are with you at some age, and those who have died by then. You are at every
 // reunion and know every joke, so you aren't listed here or in a joke's circle.
-pub data Reunion { age: Int, guests: List<Person>, departed: List<Person> = [] }
+pub data Reunion {
+  age: Int,
+  guests: List<Person>,
+  departed: List<Person> = [],
+  // Whose funeral it is, if it's one.
+  mourned: Person? = none,
+}
 
 pub data Joke is Json {
   // The friends who were there when it began.
@@ -38,7 +44,8 @@ pub fn Joke.ripeness(self, age: Int) -> Int {
 }
 
 // The laughs that this joke gets at a reunion, which are none if it doesn't come up. A joke that
-// has already been told this year only gets one.
+// has already been told this year only gets one. Otherwise it pays double at the funeral of
+// someone who knew it.
 pub fn Joke.laughs_at(self, reunion: Reunion) -> Int {
   spec present = 1 + @circle.count(person => reunion.guests.has(person))
   spec living = 1 + @circle.count(person => not reunion.departed.has(person))
@@ -48,7 +55,10 @@ pub fn Joke.laughs_at(self, reunion: Reunion) -> Int {
 
   listeners = @listeners(reunion)
   if listeners < @friends_needed(reunion.departed) { return 0 }
-  if @last_told == reunion.age { 1 } else { listeners * @ripeness(reunion.age) }
+  if @last_told == reunion.age { return 1 }
+
+  usual = listeners * @ripeness(reunion.age)
+  if reunion.mourned is some(person) and @circle.has(person) { 2 * usual } else { usual }
 }
 
 fn Joke.after(self, reunion: Reunion) -> Joke {
@@ -140,11 +150,10 @@ pub fn JokeBook.coin(edit self, occasion: Occasion, reunion: Reunion) -> Telling
 
 // The percentage chance of a new joke. People with many old ones mostly fall back on those.
 pub fn new_joke_chance(occasion: Occasion, jokes_retold: Size) -> Int {
-  if jokes_retold == 0 { return 100 }
-
   match occasion {
-    :visit => 50 / (jokes_retold + 1)
-    :introduction => 100
+    :visit | :birthday => if jokes_retold == 0 { 100 } else { 50 / (jokes_retold + 1) }
+    :introduction | :wedding => 100
     :trip => min(250 / (jokes_retold + 1), 100)
+    :funeral => 0
   }
 }

@@ -31,6 +31,21 @@ test "a joke ripens every ten years, and one from a trip pays double" {
   expect joke_of([:ada, :cleo], occasion: :trip).laughs_at(at(45, [:ada, :cleo])) == 12
 }
 
+test "a funeral doubles the jokes that its friend knew, unless they've been told this year" {
+  funeral = Reunion { age: 78, guests: [:ada, :dev], departed: [:hugo, :wen], mourned: :hugo }
+  expect joke_of([:hugo, :ada]).laughs_at(funeral) == 12
+  expect joke_of([:hugo, :ada], occasion: :trip).laughs_at(funeral) == 24
+  expect joke_of([:wen, :ada]).laughs_at(funeral) == 6
+  expect joke_of([:hugo]).laughs_at(funeral) == 0
+  expect Joke { ..joke_of([:hugo, :ada]), last_told: 78 }.laughs_at(funeral) == 1
+}
+
+test "a wedding always starts a joke, a birthday as often as a visit, and a funeral never" {
+  retold = each(0, 1, 4, 60)
+  expect new_joke_chance(:wedding, retold) == 100 and new_joke_chance(:funeral, retold) == 0
+  expect new_joke_chance(:birthday, retold) == new_joke_chance(:visit, retold)
+}
+
 test "the book pays what it promised, and a second telling in a year gets one laugh" {
   var book = JokeBook()
   _ = book.coin(:visit, at(20, [:ada]))

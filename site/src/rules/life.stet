@@ -16,7 +16,7 @@ import ./people { Person }
 import ./plan { Occasion, Plan }
 import ./rulebook {
   accepting, accepts, asked_and_free, can_be_held, free_time, is_free, is_known_to, laughs_lived,
-  lists_what_is_paid, pay, price, time_at, time_for,
+  lists_what_is_paid, pay, price, price_of, time_at, time_for,
 }
 import ./traditions { Tradition, due, mark_kept, repeat_of, without }
 
@@ -191,9 +191,10 @@ pub fn Life.reply(self, friend: Friend, plan: Plan) -> Reply {
 pub fn Life.outlook(self, plan: Plan) -> Outlook {
   // The planner is told the truth, even about a plan that can't be held.
   claim result.guests == accepting(@friends, plan).map(friend => friend.person)
-  claim result.bill.total() == price(@you, plan.occasion, accepting(@friends, plan))
+  claim result.bill.total() == price_of(@you, @friends, plan)
 
   var outlook = outlook_for(@you, @friends, @calendar.evenings_left(), plan)
+  if plan.host is not none { outlook.obstacle = :not_invited }
   if @pause() is some(reason) { outlook.obstacle = reason }
   outlook
 }
@@ -225,9 +226,7 @@ pub fn Life.gather(edit self, plan: Plan) -> Gathering fails Obstacle {
       and can_be_held(old @you, old @friends, old @calendar.evenings_left(), plan))
 
   claim if fails { identical(self, old self) }
-  claim if succeeds {
-    result.evenings == price(old @you, plan.occasion, accepting(old @friends, plan))
-  }
+  claim if succeeds { result.evenings == price_of(old @you, old @friends, plan) }
 
   claim if succeeds { 1 <= result.guests.size <= 5 }
   claim if succeeds {

@@ -261,7 +261,8 @@ test "apart from its weddings, a life goes as it always has" {
     var life = Life(u32(seed)), rng = random.new(seed)
     while life.age() < 90 { live_a_year(edit life, edit rng) }
     life.chronicle.retain(entry => entry.news is not :marries(_))
-    codec.hex(sha256.sha256(json.encode(life))[..6])
+    saved = json.encode(life).replace(`,"host":null`, "")
+    codec.hex(sha256.sha256(saved)[..6])
   })
 
   expect digests == ["e831e10758a5", "507eced002c7", "18ec08d78c9d", "b031679dc25a"]

@@ -1,16 +1,18 @@
 // What would happen if a plan's invitations were sent. The planner shows this, and a life acts on
 // it.
-import ./bill { Bill, You, bill_for }
+import ./bill { Bill, You, bill_for, bill_for_going }
 import ./friend { Friend }
 import ./people { Person }
 import ./plan { Plan, max_guests }
-import ./rulebook { accepting, asked_and_free, can_be_held, has_strangers, is_free, price }
+import ./rulebook { accepting, asked_and_free, can_be_held, has_strangers, is_free, price, price_of }
 
 pub type Obstacle =
   | nobody_can_come
   | too_many
   | strangers(Person, Person)
   | nobody_to_introduce
+  | host_cannot_come(Person)
+  | not_invited
   | too_dear
   | undecided
   | life_is_over
@@ -40,9 +42,15 @@ pub fn strangers_among(friends: [Friend]) -> (Person, Person)? {
   none
 }
 
-// Strangers can only be brought together by an introduction, and an introduction needs strangers.
+// You can only bring strangers together by an introduction, and an introduction needs strangers. A
+// friend's day needs nobody but a living host.
 fn obstacle_among(guests: [Friend], plan: Plan) -> Obstacle? {
   if plan.invited.size > max_guests { return :too_many }
+  if plan.host is some(host) {
+    can_go_ahead = plan.occasion == :funeral or guests.any(guest => guest.person == host.person)
+    return if can_go_ahead { none } else { :host_cannot_come(host.person) }
+  }
+
   if guests.is_empty() { return :nobody_can_come }
 
   is_introduction = plan.occasion == :introduction
@@ -56,15 +64,19 @@ pub data Outlook { guests: List<Person>, bill: Bill, obstacle: Obstacle? }
 
 pub fn outlook_for(you: You, friends: [Friend], evenings_left: Int, plan: Plan) -> Outlook {
   claim result.guests == accepting(friends, plan).map(friend => friend.person)
-  claim result.bill.total() == price(you, plan.occasion, accepting(friends, plan))
+  claim result.bill.total() == price_of(you, friends, plan)
   claim (result.obstacle is none) == can_be_held(you, friends, evenings_left, plan)
   claim if result.obstacle is none {
-    not result.guests.is_empty() and 0 < result.bill.total() <= evenings_left
+    (plan.occasion == :funeral or not result.guests.is_empty()) and 0 < result.bill.total() <= evenings_left
   }
 
   others = company(friends, plan)
   guests = friends.filter(friend => is_coming(friend, plan, others))
-  bill = bill_for(you, plan.occasion, guests)
+  bill = match plan.host {
+    some(host) => bill_for_going(you, plan.occasion, host.town)
+    none => bill_for(you, plan.occasion, guests)
+  }
+
   var obstacle = obstacle_among(guests, plan)
   if obstacle is none and bill.total() > evenings_left { obstacle = :too_dear }
   Outlook { guests: guests.map(guest => guest.person), bill, obstacle }
@@ -77,6 +89,8 @@ pub type Shortfall =
 
 // This is none unless the plan is too dear, or nobody would come.
 pub fn shortfall_of(you: You, friends: [Friend], evenings_left: Int, plan: Plan) -> Shortfall? {
+  require plan.host is none
+
   spec guests = accepting(friends, plan)
   claim match result {
     some(:evenings(needed, left)) => guests.size > 0

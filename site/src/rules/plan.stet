@@ -1,17 +1,28 @@
 import json { Json }
 import ./people { Person }
+import ./towns { Town }
 
 // `evenings` is what an occasion costs you before anyone is counted, and `guest_evenings` is what
-// it costs each guest. `warmth` is the percentage of the distance between you that it closes.
-pub table Occasion | evenings: Int | guest_evenings: Int | warmth: Int {
-  visit            | 2             | 2                   | 16
-  introduction     | 3             | 2                   | 12
-  trip             | 6             | 5                   | 35
+// it costs each guest. `warmth` is the percentage of the distance between you that it closes. One
+// that has a host is a friend's day, which you can't hold yourself.
+pub table Occasion | evenings: Int | guest_evenings: Int | warmth: Int | has_host: Bool {
+  visit            | 2             | 2                   | 16          | false
+  introduction     | 3             | 2                   | 12          | false
+  trip             | 6             | 5                   | 35          | false
+  wedding          | 4             | 2                   | 16          | true
+  birthday         | 4             | 2                   | 16          | true
+  funeral          | 4             | 2                   | 16          | true
 }
 
 pub Occasion is Json
 
+pub const your_occasions = Occasion.all.filter(occasion => not occasion.has_host)
+
 // The table seats six, and one of them is you.
 pub const max_guests = 5
 
-pub data Plan is Json { occasion: Occasion, invited: List<Person> }
+// The friend whose day it is, with their age and their town in its year.
+pub data Host is Json { person: Person, age: Int, town: Town }
+
+pub data Plan is Json { occasion: Occasion, invited: List<Person>, host: Host? = none }
+  where occasion.has_host == (host is not none)

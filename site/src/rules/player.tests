@@ -3,7 +3,7 @@
 import random { Rng }
 import ./life { Life }
 import ./luck { Seed }
-import ./plan { Occasion, Plan }
+import ./plan { Plan, your_occasions }
 
 // Tries a few gatherings at random each year, and makes traditions of the ones that go best.
 pub fn lived_until(age: Int, seed: Seed) -> Life {
@@ -21,7 +21,7 @@ pub fn live_a_year(edit life: Life, edit rng: Rng) {
 fn try_something(edit life: Life, edit rng: Rng) {
   asked = rng.sample(life.friends.map(friend => friend.person), rng.between(1, 4))
   invited = life.friends.map(friend => friend.person).filter(person => asked.has(person))
-  occasion = rng.choice(Occasion.all) else return
+  occasion = rng.choice(your_occasions) else return
   gathering = life.gather(Plan { occasion, invited }) catch _ { return }
   if gathering.guests.size > 1 and life.traditions.size < 6 { life.start_tradition(gathering) }
 }

@@ -73,11 +73,12 @@ spec fn arranging(burdens: Burdens) -> Int {
   (if burdens.children > 0 { 1 } else { 0 }) + (if burdens.work > 0 { 1 } else { 0 })
 }
 
+// What one of your own gatherings costs.
 pub spec fn price(you: You, occasion: Occasion, guests: [Friend]) -> Int {
   base = match occasion {
-    :visit => 2
-    :introduction => 3
     :trip => 6
+    :introduction => 3
+    else => 2
   }
 
   base
@@ -85,6 +86,18 @@ pub spec fn price(you: You, occasion: Occasion, guests: [Friend]) -> Int {
     + fares(you, occasion, guests)
     + arranging(you.burdens)
     + guests.sum(guest => arranging(guest.burdens))
+}
+
+// What a friend's wedding, birthday or funeral costs, whoever comes.
+pub spec fn price_of_going(you: You, town: Town) -> Int {
+  4 + distance(you, town) + arranging(you.burdens)
+}
+
+pub spec fn price_of(you: You, friends: [Friend], plan: Plan) -> Int {
+  match plan.host {
+    some(host) => price_of_going(you, host.town)
+    none => price(you, plan.occasion, accepting(friends, plan))
+  }
 }
 
 pub spec fn has_strangers(guests: [Friend]) -> Bool {
@@ -95,10 +108,12 @@ pub spec fn has_strangers(guests: [Friend]) -> Bool {
 
 pub spec fn can_be_held(you: You, friends: [Friend], evenings_left: Int, plan: Plan) -> Bool {
   guests = accepting(friends, plan)
-  plan.invited.size <= 5
-    and guests.size > 0
-    and has_strangers(guests) == (plan.occasion == :introduction)
-    and price(you, plan.occasion, guests) <= evenings_left
+  has_its_people = match plan.host {
+    some(host) => plan.occasion == :funeral or any guest in guests { guest.person == host.person }
+    none => guests.size > 0 and has_strangers(guests) == (plan.occasion == :introduction)
+  }
+
+  plan.invited.size <= 5 and has_its_people and price_of(you, friends, plan) <= evenings_left
 }
 
 // Whether a friend who knows the joke is among the guests. With you, that makes two.
@@ -115,7 +130,9 @@ pub spec fn pay(joke: Joke, reunion: Reunion) -> Int {
   if joke.last_told == reunion.age { return 1 }
 
   decades = max(reunion.age - joke.born, 0) / 10
-  listeners * (1 + decades) * if joke.occasion == :trip { 2 } else { 1 }
+  usual = listeners * (1 + decades) * if joke.occasion == :trip { 2 } else { 1 }
+  is_in_tribute = any person in joke.circle { reunion.mourned == person }
+  if is_in_tribute { 2 * usual } else { usual }
 }
 
 // Whether the tellings list each joke that the reunion pays, once, with its pay, and no other.

@@ -4,7 +4,8 @@ import ./calendar { Gathering }
 import ./people { Person }
 import ./plan { Plan }
 
-pub data Tradition is Json { plan: Plan, last_kept: Int }
+// A friend's day can't be a tradition, so nothing but your own choice takes you to one.
+pub data Tradition is Json { plan: Plan, last_kept: Int } where plan.host is none
 
 // The plan that would hold a gathering again. People are only introduced once, and visit after
 // that.

@@ -37,7 +37,7 @@ view ThisYear(game: Game) {
         <button class="plain entry" on.click={session.look_back(gathering)}>
           <Cameos game={game} people={gathering.guests}/>
           <span>
-            "{gathering_title(gathering.plan.occasion, gathering.guests)} "
+            "{gathering_title(gathering.plan, gathering.guests)} "
             <small>"{evenings(gathering.evenings)} · {laughs(gathering.laughs())}"</small>
           </span>
         </button>

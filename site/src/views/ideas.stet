@@ -33,7 +33,7 @@ pub view Ideas(game: Game) {
           <button class="plain entry" on.click={session.propose(idea.plan)}>
             <Cameos game={game} people={idea.plan.invited}/>
             <span>
-              "{gathering_title(idea.plan.occasion, idea.plan.invited)} "
+              "{gathering_title(idea.plan, idea.plan.invited)} "
               <small>
                 "{why(idea, game.life)} · {evenings(game.life.outlook(idea.plan).bill.total())}"
               </small>

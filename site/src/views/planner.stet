@@ -5,7 +5,7 @@ import ../rules/friend { Friend, Reply, keenness_needed }
 import ../rules/jokes { new_joke_chance }
 import ../rules/life { Life }
 import ../rules/outlook { Obstacle, Outlook }
-import ../rules/plan { Occasion, Plan, max_guests }
+import ../rules/plan { Occasion, Plan, max_guests, your_occasions }
 import ../session
 import ../wording { evenings, gathering_title }
 import ./cameo { Cameo }
@@ -15,7 +15,7 @@ pub view Planner(game: Game, plan: Plan) {
   live outlook = game.life.outlook(plan)
 
   <article class="note planner" id="planner" tabindex="-1">
-    <h2>{gathering_title(plan.occasion, plan.invited)}</h2>
+    <h2>{gathering_title(plan, plan.invited)}</h2>
     <Occasions chosen={plan.occasion}/>
     <ul class="guests">
       for friend in game.life.friends key friend.person {
@@ -72,18 +72,20 @@ table label(occasion: Occasion) -> Str {
   :visit        => "Visit"
   :introduction => "Introduction"
   :trip         => "Trip"
+  else          => panic("only your own occasions are planned")
 }
 
 table advice(occasion: Occasion) -> Str {
   :visit        => "The cheapest way to keep a friend, and a joke, going."
   :introduction => "Some of them have never met. That always starts a joke."
   :trip         => "For close friends. A joke born on a trip pays double for life."
+  else          => panic("only your own occasions are planned")
 }
 
 // Whether it's an introduction follows from who is asked, so only the other two can be chosen.
 view Occasions(chosen: Occasion) {
   <div class="segmented" role="group" aria-label="Occasion">
-    for occasion in Occasion.all {
+    for occasion in your_occasions {
       <button
         aria-pressed={occasion == chosen}
         disabled={(occasion == :introduction) != (chosen == :introduction)}
@@ -116,6 +118,8 @@ fn explain(obstacle: Obstacle, life: Life, bill: Bill) -> Text {
     :too_many => "There's only room for {max_guests} guests."
     :strangers(a, b) => "{a.first_name} and {b.first_name} have to be introduced first."
     :nobody_to_introduce => "Among those who'd come, there's nobody to introduce."
+    :host_cannot_come(host) => "{host.first_name} has run out of time this year."
+    :not_invited => "That invitation isn't open."
     :too_dear =>
       "That takes {evenings(bill.total())}, and you have {life.calendar.evenings_left()} left."
     :undecided => "You have something to decide first."

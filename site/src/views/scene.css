@@ -9,6 +9,9 @@
 .picture-visit { background: #c9785a }
 .picture-introduction { background: linear-gradient(#35325e, #7a5a7e) }
 .picture-trip { background: linear-gradient(#f0a27c, #fbe0a6 70%) }
+.picture-wedding { background: linear-gradient(#bfe0ea, #fdf0dc) }
+.picture-birthday { background: #2f6d72 }
+.picture-funeral { background: linear-gradient(#aab4c2, #e6e4de 70%) }
 
 .window { fill: #2d3156; stroke: #f6e3c4; stroke-width: 3 }
 .moon, .bulb { fill: #ffe29a }
@@ -19,7 +22,13 @@
 .sun { fill: #fff4cf }
 .far-hills { fill: #a1809b }
 .lake { fill: #7fb0b8 }
+.arch { fill: none; stroke: #6f9a62; stroke-width: 13 }
+.blossom { fill: none; stroke: #fbd3dc; stroke-width: 10; stroke-linecap: round; stroke-dasharray: 0 19 }
+.lawn { fill: #a3b0a0 }
+.cypress { fill: #5d7268 }
 .ledge { fill: #7a4e34 }
+.picture-wedding .ledge { fill: #e3b9b4 }
+.picture-funeral .ledge { fill: #8a8d8c }
 .picture-trip .ledge { fill: #6f8f55 }
 .cup { fill: #fff6e2 }
 

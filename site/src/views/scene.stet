@@ -17,7 +17,7 @@ pub view Scene(game: Game, gathering: Gathering) {
 
   <article class="note scene">
     <Picture game={game} occasion={gathering.plan.occasion} guests={gathering.guests}/>
-    <h2>{gathering_title(gathering.plan.occasion, gathering.guests)}</h2>
+    <h2>{gathering_title(gathering.plan, gathering.guests)}</h2>
     if gathering.new_joke is some(telling) {
       story = story_of(game.life, telling.joke)
       <div class="new-joke">
@@ -109,6 +109,22 @@ view Backdrop(occasion: Occasion) {
       <circle class="sun" cx="120" cy="62" r="30"/>
       <path class="far-hills" d="M-180 90l55-58 42 40 40-26 70 48 60-20 93 18v58h-360z"/>
       <path class="lake" d="M-180 100h360v50h-360z"/>
+    }
+    :wedding => {
+      path = "M-165 150V90C-165 0-90 14 0 14S165 0 165 90v60"
+      <path class="arch" d={path}/>
+      <path class="blossom" d={path}/>
+    }
+    :birthday => {
+      for i in 0..9 {
+        (x, y) = (i * 40 - 160, 18 + i * 7 % 3 * 7)
+        <path class="string" d="M{x} {y}q-6 40 0 80"/>
+        <ellipse cx={x} cy={y} rx="11" ry="14" fill="hsl({i * 130} 80% 72%)"/>
+      }
+    }
+    :funeral => {
+      <path class="lawn" d="M-180 108q90-26 180-8t180-12v62h-360z"/>
+      <path class="cypress" d="M-158 112q-20-40 0-96q20 56 0 96zM158 100q-18-36 0-80q18 44 0 80z"/>
     }
   }
 }

@@ -52,7 +52,7 @@ pub view Traditions(game: Game) {
     </p>
     <ul class="rows">
       for tradition in in_turn(game.life.traditions) key tradition.plan {
-        title = gathering_title(tradition.plan.occasion, tradition.plan.invited)
+        title = gathering_title(tradition.plan, tradition.plan.invited)
         <li>
           <button class="plain entry" on.click={session.propose(tradition.plan)}>
             <Cameos game={game} people={tradition.plan.invited}/>
