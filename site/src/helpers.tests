@@ -3,9 +3,11 @@ import json { Json }
 import test_tabs { BrowserTab, open_blank_tab }
 import ./art/looks { Look }
 import ./game { Game }
+import ./rules/bill { You }
 import ./rules/calendar { Gathering, PastYear }
 import ./rules/creases { Crease }
 import ./rules/friend { Friend }
+import ./rules/invitations { Invitation }
 import ./rules/jokes { Joke }
 import ./rules/life { Entry, Life }
 import ./rules/people { Person }
@@ -114,15 +116,23 @@ pub fn staged(
   traditions: [Tradition] = [],
   evenings_left: Int = 40,
   chronicle: [Entry] = [],
+  jokes: [Joke] = [],
+  invitations: [Invitation] = [],
+  you: You = You {},
 ) -> Life {
   alone = Gathering { plan: Plan { occasion: :visit, invited: [] }, guests: [], evenings: 1 }
   saved = json.fill(
-    `{"seed": 1, "friends": ?, "calendar": {"past": ?, "this_year": ?}, "traditions": ?, "chronicle": ?}`,
+    `{"seed": 1, "friends": ?, "calendar": {"past": ?, "this_year": ?}, "traditions": ?, "chronicle": ?, "book": {"jokes": ?}, "invitations": ?, "you": ?}`,
     friends.list(),
-    List.filled(age - 20, PastYear { gatherings: 0, evenings: 0, laughs: 0 }),
+    List.filled_by(age - 20, year => {
+      PastYear { gatherings: 0, evenings: 0, laughs: jokes.get(year)?.laughs else 0 }
+    }),
     List.filled(40 - evenings_left, alone),
     traditions.list(),
     chronicle.list(),
+    jokes.list(),
+    invitations.list(),
+    you,
   )
   json.decode<Life>(saved) catch e { panic("{e}") }
 }

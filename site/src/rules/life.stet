@@ -7,6 +7,7 @@ import ./creases { Circle, Crease, circles, etch, is_true_to, max_creases }
 import ./crossroads { Crossroads, child_grown_at, say_yes }
 import ./fate { Meeting, News }
 import ./friend { Friend, Reply }
+import ./invitations { Invitation, invitations_for }
 import ./jokes { JokeBook, Reunion, Telling, new_joke_chance }
 import ./luck { Seed }
 import ./outlook {
@@ -33,6 +34,8 @@ pub type Life {
   pub readonly chronicle: List<Entry> = [],
   // Whether you said yes, at each crossroads that you have passed.
   pub readonly choices: Map<Crossroads, Bool> = Map(),
+  // All that you've ever had.
+  pub readonly invitations: List<Invitation> = [],
 }
   // Every crease can be traced to a circle of friends with whom you share a joke.
   // allow(slow-guard): There are at most forty creases.
@@ -153,6 +156,10 @@ pub fn Life.crossroads(self) -> Crossroads? {
   Crossroads.all.first_where(
     crossroads => crossroads.age == @age() and not @choices.has(crossroads)
   )
+}
+
+pub fn Life.open_invitations(self) -> List<Invitation> {
+  @invitations.filter(invitation => invitation.age == @age())
 }
 
 // Why no evening can be spent and no year can end just now.
@@ -458,6 +465,7 @@ pub fn Life.drift(edit self, years: Int) {
   for _ in 0..years {
     @turn_year() catch _ { return }
     if @chronicle.any(entry => entry.age == @age() and entry.news.is_momentous()) { return }
+    if not @open_invitations().is_empty() { return }
   }
 }
 
@@ -471,6 +479,9 @@ fn Life.hear_news(edit self) {
   if @age() == child_grown_at and @choices.get(:child) == true { @welcome(:grown_up, edit rng) }
   for news in fate.weddings(@seed, @friends) { @record(news) }
   @traditions = without(@traditions, @departed())
+
+  heard = @chronicle.filter(entry => entry.age == @age()).map(entry => entry.news)
+  @invitations += invitations_for(@age(), @friends, heard, @book.jokes)
 }
 
 fn Life.welcome(edit self, meeting: Meeting, edit rng: Rng) {

@@ -254,14 +254,15 @@ test "about two friends in three marry, once, from 25 to 45, and it's news howev
   expect ages.min() == 25 and ages.max() == 45 and Set.of(ages).size == 21
 }
 
-// These digests were taken before there were any weddings, and cover all that was saved then.
-test "apart from its weddings, a life goes as it always has" {
+// These digests were taken before there were any of those, and cover all that was saved then.
+test "apart from its weddings and invitations, a life goes as it always has" {
   set_time_limit(120s)
   digests = [1, 2, 3, 4].map(seed => {
     var life = Life(u32(seed)), rng = random.new(seed)
     while life.age() < 90 { live_a_year(edit life, edit rng) }
     life.chronicle.retain(entry => entry.news is not :marries(_))
-    saved = json.encode(life).replace(`,"host":null`, "")
+    life.invitations = []
+    saved = json.encode(life).replace(`,"host":null`, "").replace(`,"invitations":[]`, "")
     codec.hex(sha256.sha256(saved)[..6])
   })
 

@@ -2,6 +2,7 @@
 // code that it judges, or borrows its numbers, so a slip in one isn't repeated in the other.
 import ./bill { You }
 import ./calendar { Calendar, Gathering }
+import ./fate { News }
 import ./friend { Burdens, Friend }
 import ./jokes { Joke, Reunion, Telling }
 import ./people { Person }
@@ -167,4 +168,47 @@ pub spec fn laughs_shown(gathering: Gathering) -> Int {
 pub spec fn laughs_lived(calendar: Calendar) -> Int {
   calendar.past.sum(year => year.laughs)
     + calendar.this_year.sum(gathering => laughs_shown(gathering))
+}
+
+// Whether you're asked to this friend's day, in a year that has this news.
+pub spec fn invites_you(host: Friend, occasion: Occasion, news: [News], jokes: [Joke]) -> Bool {
+  is_fond = not host.is_gone and host.fondness >= 40
+  match occasion {
+    :wedding => is_fond and news.has(:marries(host.person))
+    :birthday => is_fond and 50 <= host.age <= 80 and host.age % 10 == 0
+    :funeral => host.is_gone
+      and news.has(:dies(host.person))
+      and any joke in jokes { joke.circle.has(host.person) }
+    else => false
+  }
+}
+
+spec fn is_welcome(friend: Friend, host: Friend) -> Bool {
+  not friend.is_gone and host.feelings.has(friend.person) and host.feelings.get(friend.person) != :avoids
+}
+
+// Whether the host would ask the friend at one position before the friend at another.
+spec fn is_preferred(i: Int, j: Int, host: Friend, friends: [Friend]) -> Bool {
+  if not (0 <= i < friends.size and 0 <= j < friends.size) { return false }
+
+  (a, b) = (friends[i], friends[j])
+  is_adored = host.feelings.get(a.person) == :adores
+  if is_adored != (host.feelings.get(b.person) == :adores) { return is_adored }
+  if a.fondness != b.fondness { a.fondness > b.fondness } else { i < j }
+}
+
+// Whether the friends at these positions are just those whom the host asks, in order.
+pub spec fn is_guest_list(positions: [Int], host: Friend, friends: [Friend]) -> Bool {
+  are_welcome = every i in positions { 0 <= i < friends.size and is_welcome(friends[i], host) }
+  is_in_order = every later in 0..positions.size {
+    every earlier in 0..later { is_preferred(positions[earlier], positions[later], host, friends) }
+  }
+
+  nobody_is_passed_over = every j, friend in friends {
+    if is_welcome(friend, host) and not positions.has(j) {
+      positions.size == 4 and every i in positions { is_preferred(i, j, host, friends) }
+    }
+  }
+
+  positions.size <= 4 and are_welcome and is_in_order and nobody_is_passed_over
 }

@@ -50,14 +50,14 @@ fn press_repeatedly(tab: BrowserTab, button: Str, hand: Hand, gaps: [Duration]) 
 // second.
 test "a double press leaves the same life as one press, and the same account of it" {
   set_time_limit(120s)
-  (life, turn, hand) = (lived_until(each(26, 55, 89), 1), each(Turn.all), each(Hand.all))
+  (life, turn, hand) = (lived_until(each(26, 51, 89), 1), each(Turn.all), each(Hand.all))
   tab = open_life(life)
   if hand == :finger { tab.resize(390, 800) }
   press_repeatedly(tab, turn.button, hand, [150ms])
 
   expected = after(turn, life)
   expect saved_life(tab) == expected and tab.count(css(".planner")) == 0
-  if expected.age() == 60 { expect tab.is_visible("5 years go by") }
+  if expected.age() == 55 { expect tab.is_visible("4 years go by") }
 }
 
 test "a slow double press counts once, and so does a triple one" {

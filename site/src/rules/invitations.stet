@@ -1,0 +1,82 @@
+// The days that your friends ask you to: weddings, big birthdays and funerals.
+import json { Json }
+import ./fate { News }
+import ./friend { Friend }
+import ./jokes { Joke }
+import ./people { Person }
+import ./plan { Host, Occasion, Plan }
+import ./rulebook { invites_you, is_guest_list }
+
+const fondness_to_invite = 40
+const max_other_guests = 4
+
+pub data Invitation is Json {
+  // Your age in the one year that it lasts.
+  age: Int,
+  occasion: Occasion,
+  host: Host,
+  // The guest list, which begins with the host if they're alive.
+  listed: List<Person>,
+} where occasion.has_host
+
+pub fn Invitation.plan(self) -> Plan { Plan { occasion: @occasion, invited: @listed, host: @host } }
+
+// The invitations that come with a year's news.
+pub fn invitations_for(
+  age: Int,
+  friends: [Friend],
+  news: [News],
+  jokes: [Joke],
+) -> List<Invitation> {
+  claim every invitation in result {
+    invitation.age == age and any host in friends {
+      invitation.host == Host { person: host.person, age: host.age, town: host.town }
+        and invites_you(host, invitation.occasion, news, jokes)
+    }
+  }
+
+  claim every host in friends {
+    every occasion: Occasion {
+      not invites_you(host, occasion, news, jokes)
+        or any invitation in result { invitation.host.person == host.person }
+    }
+  }
+
+  friends.filter_map(host => Invitation {
+    age,
+    occasion: try occasion_of(host, news, jokes),
+    host: Host { person: host.person, age: host.age, town: host.town },
+    listed: guest_list(host, friends),
+  })
+}
+
+// What this friend asks you to, if anything.
+fn occasion_of(host: Friend, news: [News], jokes: [Joke]) -> Occasion? {
+  if host.is_gone {
+    is_asked = news.has(:dies(host.person)) and jokes.any(joke => joke.circle.has(host.person))
+    return if is_asked { :funeral } else { none }
+  }
+
+  if host.fondness < fondness_to_invite { return none }
+  if news.has(:marries(host.person)) { return :wedding }
+  if host.age is 50 | 60 | 70 | 80 { :birthday } else { none }
+}
+
+fn guest_list(host: Friend, friends: [Friend]) -> List<Person> {
+  var listed = other_guests(host, friends).map(i => friends[i].person)
+  if not host.is_gone { listed.insert(0, host.person) }
+  listed
+}
+
+// These are positions among your friends, who are kept in the order that you met them.
+fn other_guests(host: Friend, friends: [Friend]) -> List<Int> {
+  claim is_guest_list(result, host, friends)
+
+  List
+    .filled_by(friends.size, i => i)
+    .filter(
+      i => not friends[i].is_gone and host.feelings.get(friends[i].person) is some(:adores | :likes)
+    )
+    .sorted_by(i => (host.feelings.get(friends[i].person) != :adores, -friends[i].fondness, i))
+    .first_items(max_other_guests)
+}
