@@ -38,11 +38,22 @@ table stories_for(occasion: Occasion) -> [Story] {
 
 // Whether two friends knew each other before the joke at this position began. The first two always
 // have, and so has anyone with the friend who brought them. Everyone else meets at an introduction,
-// which always starts a joke.
+// which always starts a joke, or on a friend's day, which may not.
 fn had_met(life: Life, position: Int, earlier: Person, later: Person) -> Bool {
   (earlier, later) == (life.friends[0].person, life.friends[1].person)
     or life.chronicle.any(entry => entry.news == :arrives(later, :through(earlier)))
     or life.book.jokes[..position].any(joke => joke.circle.has(earlier) and joke.circle.has(later))
+    or life.invitations.any(invitation => {
+      day = invitation.attendance else return false
+      day.jokes_before <= position and day.guests.has(earlier) and day.guests.has(later)
+    })
+}
+
+// The friend on whose day the joke at this position began, if it was anyone's.
+fn host_of(life: Life, position: Int) -> Person? {
+  life.invitations.first_where(invitation => {
+    invitation.attendance is some(day) and day.started_a_joke and day.jokes_before == position
+  })?.host.person
 }
 
 // Who a joke's story is about. For an introduction it's two who were strangers, beginning with
@@ -50,7 +61,7 @@ fn had_met(life: Life, position: Int, earlier: Person, later: Person) -> Bool {
 fn cast_of(life: Life, position: Int) -> (Person, Person) {
   Joke { circle, occasion, .. } = life.book.jokes[position]
   if occasion != :introduction {
-    friend = circle[position % circle.size]
+    friend = host_of(life, position) else circle[position % circle.size]
     return (friend, friend)
   }
 

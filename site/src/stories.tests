@@ -1,3 +1,6 @@
+import ./days { adas_wedding, invitation_to }
+import ./helpers { staged }
+import ./rules/friend { Friend }
 import ./rules/player { lived_until }
 
 test "no two stories share a title, and only an introduction's needs a second friend" {
@@ -45,4 +48,25 @@ test "whoever is introduced, the story names two who had never met" (seed: u8) {
     expect named.size == 2 and not named[0].has_met(named[1].person)
     expect named.all(friend => gathering.guests.has(friend.person))
   }
+}
+
+test "a wedding's story is one of its own, and is about the host" {
+  var life = adas_wedding()
+  _ = life.gather(life.invitations[0].plan())
+  told = story_of(life, 0)
+  expect weddings.any(story => story.text.replace(`{a}`, "Ada") == told.text)
+}
+
+test "an introduction's story goes by who had met at a funeral before it, and not after" {
+  var friends = [Person.ada, Person.dev, Person.wen, Person.hugo].map(
+    person => Friend(person, 78, :larkfield, 8, 100)
+  )
+  friends[3].pass_away()
+  funeral = invitation_to(:funeral, friends[3], [:ada, :wen])
+  var life = staged(78, friends, invitations: [funeral])
+  var plans = [life.plan_with([:ada, :dev, :wen], :visit), funeral.plan()]
+  is_funeral_first = each(false, true)
+  if is_funeral_first { plans.reverse() }
+  for plan in plans { _ = life.gather(plan) }
+  expect cast_of(life, 0) == (:wen, if is_funeral_first { :dev } else { :ada })
 }

@@ -10,6 +10,9 @@ import ./rulebook { invites_you, is_guest_list }
 const fondness_to_invite = 40
 const max_other_guests = 4
 
+// Who came, on a day that you went to. `jokes_before` is how many jokes you had until then.
+pub data Attendance is Json { guests: List<Person>, jokes_before: Int, started_a_joke: Bool }
+
 pub data Invitation is Json {
   // Your age in the one year that it lasts.
   age: Int,
@@ -17,9 +20,23 @@ pub data Invitation is Json {
   host: Host,
   // The guest list, which begins with the host if they're alive.
   listed: List<Person>,
+  attendance: Attendance? = none,
 } where occasion.has_host
 
 pub fn Invitation.plan(self) -> Plan { Plan { occasion: @occasion, invited: @listed, host: @host } }
+
+pub fn Invitation.is_open(self, your_age: Int) -> Bool {
+  claim result == (@age == your_age and @attendance is none)
+
+  @age == your_age and @attendance is none
+}
+
+// Closes the invitation that this plan answers, if there is one.
+pub fn mark_attended(edit invitations: [Invitation], plan: Plan, age: Int, attendance: Attendance) {
+  for edit invitation in invitations {
+    if invitation.is_open(age) and invitation.plan() == plan { invitation.attendance = attendance }
+  }
+}
 
 // The invitations that come with a year's news.
 pub fn invitations_for(
@@ -29,7 +46,7 @@ pub fn invitations_for(
   jokes: [Joke],
 ) -> List<Invitation> {
   claim every invitation in result {
-    invitation.age == age and any host in friends {
+    invitation.is_open(age) and any host in friends {
       invitation.host == Host { person: host.person, age: host.age, town: host.town }
         and invites_you(host, invitation.occasion, news, jokes)
     }

@@ -1,8 +1,12 @@
 import random
+import ../days { adas_birthday, adas_party, adas_wedding, hugos_funeral }
 import ../helpers { staged }
+import ./calendar { Gathering }
 import ./friend { Feeling, Fondness }
+import ./jokes { Telling }
 import ./life { Life }
 import ./luck { wedding_age }
+import ./outlook { Obstacle }
 import ./player { live_a_year }
 
 // Ada is 49, and knows all of your other friends but Wen.
@@ -95,4 +99,85 @@ test "each year brings just the invitations that its friends owe, and drifting s
   }
 
   expect Set.of(life.invitations.map(it => it.occasion)).size == 3
+}
+
+fn go(edit life: Life) -> Gathering { life.gather(life.invitations[0].plan()) }
+
+test "a wedding costs only your own way there, brings strangers together, and starts a joke" {
+  var life = adas_wedding()
+  day = go(edit life)
+  expect day.evenings == 10 and life.calendar.evenings_left() == 30
+  expect life.friends.all(friend => friend.evenings_given == 2 and friend.fondness == 66)
+  expect life.friends[0].has_met(:esme) and life.friends[2].has_met(:dev)
+  expect day.new_joke == Telling { joke: 0, laughs: 3 }
+
+  // Its circle is the same as a visit's would be, though the host led the list.
+  expect life.book.jokes[0].circle == life.plan_with([:ada, :dev, :esme], :visit).invited
+  expect go(edit life) fails Obstacle.not_invited
+}
+
+test "you can't go without the evenings, or before a choice is answered" {
+  var life = adas_wedding(evenings_left: 9)
+  expect go(edit life) fails Obstacle.too_dear
+  expect life == adas_wedding(evenings_left: 9)
+
+  life = adas_wedding(evenings_left: 10, age: 43)
+  expect go(edit life) fails Obstacle.undecided
+
+  // A promotion adds an evening for work, and takes one off the journey.
+  life.choose(:promotion, true)
+  expect go(edit life).evenings == 10
+}
+
+test "you can't go in a later year, or change whose day it is or who is asked" {
+  var life = adas_wedding()
+  plan = life.invitations[0].plan()
+  expect life.gather(Plan { ..plan, invited: [:ada] }) fails Obstacle.not_invited
+  expect life.gather(Plan { ..plan, occasion: :funeral }) fails Obstacle.not_invited
+  life.turn_year()
+  expect go(edit life) fails Obstacle.not_invited
+}
+
+test "a day keeps the tradition of just those who came, and can't become one" {
+  var life = adas_party()
+  day = go(edit life)
+  expect day.guests == [:kofi, :ada]
+  expect life.traditions.map(tradition => tradition.last_kept) == [50, 20]
+
+  life.end_tradition(life.plan_with(day.guests, :visit))
+  life.start_tradition(day)
+  expect life.traditions.size == 1
+}
+
+test "you can't go once the host has run out of time, though others could come" {
+  var life = adas_party()
+  for _ in 0..4 { _ = life.gather(life.plan_with([:ada], :visit)) }
+  expect go(edit life) fails Obstacle.host_cannot_come(:ada)
+}
+
+test "a funeral pays double for its friend's jokes, draws creases, and starts no joke" {
+  var life = hugos_funeral()
+  day = go(edit life)
+  expect day.evenings == 6 and day.guests == [:ada, :dev] and day.new_joke is none
+  expect day.retold == [Telling { joke: 0, laughs: 24 }, Telling { joke: 1, laughs: 4 }]
+  expect life.creases.map(crease => crease.circle) == [[:hugo, :ada]]
+}
+
+test "jokes that were told earlier in the year pay one at a funeral" {
+  var life = hugos_funeral()
+  expect life.gather(life.plan_with([:ada], :visit)).new_joke?.joke == 3
+  expect go(edit life).retold == [0, 1, 3].map(joke => Telling { joke, laughs: 1 })
+}
+
+test "you can go to a funeral alone" {
+  var life = hugos_funeral(listed: [])
+  day = go(edit life)
+  expect day.guests == [] and day.evenings == 6 and day.laughs() == 0
+  expect life.book == hugos_funeral().book and json.decode<Life>(json.encode(life)) == life
+}
+
+test "going to one invitation leaves another open" {
+  var life = adas_birthday(is_in_mourning: true)
+  _ = go(edit life)
+  expect life.open_invitations().map(it => it.occasion) == [:funeral]
 }

@@ -7,7 +7,7 @@ import ./creases { Circle, Crease, circles, etch, is_true_to, max_creases }
 import ./crossroads { Crossroads, child_grown_at, say_yes }
 import ./fate { Meeting, News }
 import ./friend { Friend, Reply }
-import ./invitations { Invitation, invitations_for }
+import ./invitations { Attendance, Invitation, invitations_for, mark_attended }
 import ./jokes { JokeBook, Reunion, Telling, new_joke_chance }
 import ./luck { Seed }
 import ./outlook {
@@ -16,8 +16,8 @@ import ./outlook {
 import ./people { Person }
 import ./plan { Occasion, Plan }
 import ./rulebook {
-  accepting, accepts, asked_and_free, can_be_held, free_time, is_free, is_known_to, laughs_lived,
-  lists_what_is_paid, pay, price, price_of, time_at, time_for,
+  accepting, accepts, asked_and_free, can_be_held, free_time, is_answered_by, is_free, is_known_to,
+  laughs_lived, lists_what_is_paid, pay, price, price_of, time_at, time_for,
 }
 import ./traditions { Tradition, due, mark_kept, repeat_of, without }
 
@@ -104,6 +104,30 @@ pub type Life {
     @calendar.past.size >= old @calendar.past.size
       and every i, year in old @calendar.past { @calendar.past[i] == year }
   }
+  // An invitation never changes, except that you may go to it once, in its own year.
+  claim every method {
+    @invitations.size >= old @invitations.size and every i, was in old @invitations {
+      @invitations[i].age == was.age
+        and @invitations[i].plan() == was.plan()
+        and (@invitations[i].attendance == was.attendance or was.is_open(old @age()))
+    }
+  }
+  // Nothing goes to one for you, such as a tradition or a year that you drift through.
+  claim every method except [gather] {
+    every i, invitation in @invitations {
+      if i < old @invitations.size {
+        invitation == old @invitations[i]
+      } else {
+        invitation.attendance is none
+      }
+    }
+  }
+  // One only comes as a year begins, and never at ninety.
+  claim every pub method {
+    every i in old @invitations.size..@invitations.size {
+      old @age() < @invitations[i].age <= min(@age(), 89)
+    }
+  }
   // An evening that's spent stays spent.
   claim every method {
     @age() > old @age()
@@ -159,7 +183,16 @@ pub fn Life.crossroads(self) -> Crossroads? {
 }
 
 pub fn Life.open_invitations(self) -> List<Invitation> {
-  @invitations.filter(invitation => invitation.age == @age())
+  @invitations.filter(invitation => invitation.is_open(@age()))
+}
+
+// You can plan what you like of your own, but a friend's day takes its open invitation.
+fn Life.is_entitled_to(self, plan: Plan) -> Bool {
+  claim result
+    == (plan.host is none
+      or any invitation in @invitations { is_answered_by(invitation, plan, @age()) })
+
+  plan.host is none or @open_invitations().any(invitation => invitation.plan() == plan)
 }
 
 // Why no evening can be spent and no year can end just now.
@@ -201,41 +234,47 @@ pub fn Life.outlook(self, plan: Plan) -> Outlook {
   claim result.bill.total() == price_of(@you, @friends, plan)
 
   var outlook = outlook_for(@you, @friends, @calendar.evenings_left(), plan)
-  if plan.host is not none { outlook.obstacle = :not_invited }
+  if not @is_entitled_to(plan) { outlook.obstacle = :not_invited }
   if @pause() is some(reason) { outlook.obstacle = reason }
   outlook
 }
 
-fn Life.reunion(self, guests: [Person]) -> Reunion {
-  claim result.age == @age() and result.guests == guests
+fn Life.reunion(self, guests: [Person], mourned: Person?) -> Reunion {
+  claim result.age == @age() and result.guests == guests and result.mourned == mourned
   claim every person: Person {
     result.departed.has(person)
       == any friend in @friends { friend.person == person and friend.is_gone }
   }
 
-  Reunion { age: @age(), guests, departed: @departed() }
+  Reunion { age: @age(), guests, departed: @departed(), mourned }
 }
 
-// The jokes that would come up with these guests, with the best first.
-pub fn Life.tellings(self, guests: [Person]) -> List<Telling> {
-  claim lists_what_is_paid(result, @book.jokes, @reunion(guests))
+// The jokes that would come up with these guests, with the best first. `mourned` is whose funeral
+// it is.
+pub fn Life.tellings(self, guests: [Person], mourned: Person? = none) -> List<Telling> {
+  claim lists_what_is_paid(result, @book.jokes, @reunion(guests, mourned))
 
-  @book.tellings(@reunion(guests))
+  @book.tellings(@reunion(guests, mourned))
 }
 
-// Sends the invitations, and spends the evenings with whoever accepts.
+// Spends the evenings with whoever accepts. To go to a friend's day, pass its invitation's plan.
 pub fn Life.gather(edit self, plan: Plan) -> Gathering fails Obstacle {
   spec outlook = old @outlook(plan)
+  spec together = old @reunion(outlook.guests, plan.mourned())
   claim succeeds == (outlook.obstacle is none)
   claim succeeds
     == (old @age() < 90
       and old @crossroads() is none
+      and old @is_entitled_to(plan)
       and can_be_held(old @you, old @friends, old @calendar.evenings_left(), plan))
 
   claim if fails { identical(self, old self) }
   claim if succeeds { result.evenings == price_of(old @you, old @friends, plan) }
 
-  claim if succeeds { 1 <= result.guests.size <= 5 }
+  claim if succeeds {
+    result.guests.size <= 5 and (result.guests.size >= 1 or plan.occasion == :funeral)
+  }
+
   claim if succeeds {
     result.guests == outlook.guests and result.evenings == outlook.bill.total()
   }
@@ -266,15 +305,11 @@ pub fn Life.gather(edit self, plan: Plan) -> Gathering fails Obstacle {
 
   // Every joke that enough of its people are there for is paid.
   claim if succeeds {
-    every i, joke in old @book.jokes {
-      @book.jokes[i].laughs == joke.laughs + pay(joke, old @reunion(outlook.guests))
-    }
+    every i, joke in old @book.jokes { @book.jokes[i].laughs == joke.laughs + pay(joke, together) }
   }
 
   // The player is shown just the jokes that were retold, and the one that began, if any did.
-  claim if succeeds {
-    lists_what_is_paid(result.retold, old @book.jokes, old @reunion(outlook.guests))
-  }
+  claim if succeeds { lists_what_is_paid(result.retold, old @book.jokes, together) }
 
   claim if succeeds {
     match result.new_joke {
@@ -285,12 +320,21 @@ pub fn Life.gather(edit self, plan: Plan) -> Gathering fails Obstacle {
     }
   }
 
+  claim if succeeds and plan.occasion == :wedding { result.new_joke is not none }
+  claim if succeeds and plan.occasion == :funeral { result.new_joke is none }
+
+  // Going uses up that invitation, and no other.
+  claim if succeeds and plan.host is not none { not @is_entitled_to(plan) }
+  claim every i, invitation in old @invitations {
+    @invitations[i] == invitation or is_answered_by(invitation, plan, @age())
+  }
+
   // The book records when and how a joke really began, and when it was last told.
   claim if succeeds {
     every i, joke in @book.jokes {
       if i >= old @book.jokes.size {
         joke.occasion == plan.occasion and joke.born == @age() and joke.last_told == @age()
-      } else if pay(old @book.jokes[i], old @reunion(outlook.guests)) > 0 {
+      } else if pay(old @book.jokes[i], together) > 0 {
         joke.last_told == @age()
       } else {
         joke.last_told == old @book.jokes[i].last_told
@@ -330,9 +374,11 @@ pub fn Life.gather(edit self, plan: Plan) -> Gathering fails Obstacle {
 
   proof no_more_come_than_are_asked(@friends, plan)
 
-  reunion = @reunion(guests)
-  var gathering = Gathering { plan, guests, evenings: bill.total(), retold: @tellings(guests) }
+  reunion = @reunion(guests, plan.mourned())
+  retold = @tellings(guests, mourned: plan.mourned())
+  var gathering = Gathering { plan, guests, evenings: bill.total(), retold }
   is_inspired = @is_inspired(gathering)
+  attendance = Attendance { guests, jokes_before: @book.jokes.size, started_a_joke: is_inspired }
 
   @book.retell(reunion)
   if is_inspired { gathering.new_joke = @book.coin(plan.occasion, reunion) }
@@ -351,6 +397,7 @@ pub fn Life.gather(edit self, plan: Plan) -> Gathering fails Obstacle {
   }
 
   mark_kept(edit @traditions, gathering, reunion.age)
+  mark_attended(edit @invitations, plan, reunion.age, attendance)
   @calendar.spend(gathering)
   gathering
 }
@@ -399,8 +446,11 @@ pub fn Life.has_tradition(self, plan: Plan) -> Bool {
   @traditions.any(tradition => tradition.plan == plan)
 }
 
-// Makes a tradition of one of this year's gatherings.
+// Makes a tradition of one of this year's gatherings, unless it was a friend's day.
 pub fn Life.start_tradition(edit self, gathering: Gathering) {
+  claim if gathering.plan.occasion is :wedding | :birthday | :funeral { identical(self, old self) }
+
+  if gathering.plan.occasion.has_host { return }
   plan = repeat_of(gathering)
   if @has_tradition(plan) or not @calendar.this_year.has(gathering) { return }
   @traditions.push(Tradition { plan, last_kept: @age() })
@@ -461,6 +511,9 @@ pub fn Life.turn_year(edit self) fails Obstacle {
 // Turns up to this many years, but stops at one that deserves your attention.
 pub fn Life.drift(edit self, years: Int) {
   claim @age() <= old @age() + max(years, 0)
+
+  // You never drift past an invitation that you haven't seen.
+  claim every i in old @invitations.size..@invitations.size { @invitations[i].is_open(@age()) }
 
   for _ in 0..years {
     @turn_year() catch _ { return }

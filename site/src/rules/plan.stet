@@ -26,3 +26,12 @@ pub data Host is Json { person: Person, age: Int, town: Town }
 
 pub data Plan is Json { occasion: Occasion, invited: List<Person>, host: Host? = none }
   where occasion.has_host == (host is not none)
+
+// Whose funeral it is, if it's one.
+pub fn Plan.mourned(self) -> Person? {
+  claim every person: Person {
+    (result == person) == (@occasion == :funeral and @host?.person == person)
+  }
+
+  if @occasion == :funeral { @host?.person } else { none }
+}

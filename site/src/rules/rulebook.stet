@@ -4,6 +4,7 @@ import ./bill { You }
 import ./calendar { Calendar, Gathering }
 import ./fate { News }
 import ./friend { Burdens, Friend }
+import ./invitations { Invitation }
 import ./jokes { Joke, Reunion, Telling }
 import ./people { Person }
 import ./plan { Occasion, Plan }
@@ -211,4 +212,13 @@ pub spec fn is_guest_list(positions: [Int], host: Friend, friends: [Friend]) -> 
   }
 
   positions.size <= 4 and are_welcome and is_in_order and nobody_is_passed_over
+}
+
+// Whether this is the plan of going to an invitation that's still open at this age.
+pub spec fn is_answered_by(invitation: Invitation, plan: Plan, age: Int) -> Bool {
+  invitation.age == age
+    and invitation.attendance is none
+    and plan.occasion == invitation.occasion
+    and plan.host == invitation.host
+    and plan.invited == invitation.listed
 }

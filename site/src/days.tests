@@ -1,0 +1,96 @@
+// Lives that have an open invitation, which the rules' tests and the page's both start from.
+import ./helpers { staged }
+import ./rules/bill { You }
+import ./rules/friend { Burdens, Friend }
+import ./rules/invitations { Invitation }
+import ./rules/jokes { Joke }
+import ./rules/life { Entry, Life }
+import ./rules/people { Person }
+import ./rules/plan { Host, Occasion, Plan }
+import ./rules/traditions { Tradition }
+
+// The host is as old as you are.
+pub fn invitation_to(occasion: Occasion, friend: Friend, listed: List<Person>) -> Invitation {
+  host = Host { person: friend.person, age: friend.age, town: friend.town }
+  Invitation { age: friend.age, occasion, host, listed }
+}
+
+pub fn visiting(invited: List<Person>) -> Tradition {
+  Tradition { plan: Plan { occasion: :visit, invited }, last_kept: 20 }
+}
+
+// You have small children, and Ada marries overseas. Dev and Esme haven't met.
+pub fn adas_wedding(evenings_left: Int = 40, age: Int = 35) -> Life {
+  var ada = Friend(:ada, age, :port_lumen, 8, 60)
+  var dev = Friend(:dev, age, :saltby, 8, 60), esme = Friend(:esme, age, :kingsbridge, 8, 60)
+  dev.take_on(Burdens { work: 3 })
+  for person in [Person.dev, Person.esme] { ada.meet(person, :likes) }
+  dev.meet(:ada, :likes)
+  esme.meet(:ada, :likes)
+  staged(
+    age,
+    [dev, ada, esme],
+    evenings_left: evenings_left,
+    invitations: [invitation_to(:wedding, ada, [:ada, :dev, :esme])],
+    you: You { burdens: Burdens { children: 9 } },
+  )
+}
+
+// Dev has one evening left, and Esme and Kofi avoid each other. Two traditions are due.
+pub fn adas_party() -> Life {
+  var friends = [
+    Friend(:kofi, 50, :larkfield, 8, 70),
+    Friend(:ada, 50, :larkfield, 8, 80),
+    Friend(:esme, 50, :larkfield, 8, 60),
+    Friend(:dev, 50, :larkfield, 6, 50),
+  ]
+  friends[0].meet(:esme, :avoids)
+  friends[2].meet(:kofi, :avoids)
+  friends[3].attend(:trip)
+  listed: List<Person> = [:ada, :kofi, :esme, :dev]
+  for edit friend in friends {
+    for other in listed { friend.meet(other, :likes) }
+  }
+
+  staged(
+    50,
+    friends,
+    traditions: [visiting([:kofi, :ada]), visiting([:ada])],
+    invitations: [invitation_to(:birthday, friends[1], listed)],
+  )
+}
+
+// Ada has six evenings, and has asked only you to her birthday.
+pub fn adas_birthday(evenings_left: Int = 40, traditions: [Tradition] = [], is_in_mourning: Bool = false) -> Life {
+  ada = Friend(:ada, 50, :larkfield, 6, 80)
+  var hugo = Friend(:hugo, 50, :larkfield, 8, 80)
+  hugo.pass_away()
+  var invitations: List<Invitation> = [invitation_to(:birthday, ada, [:ada])]
+  if is_in_mourning { invitations.push(invitation_to(:funeral, hugo, [:ada])) }
+  staged(
+    50,
+    [ada, Friend(:dev, 50, :larkfield, 8, 80), hugo],
+    traditions: traditions,
+    evenings_left: evenings_left,
+    invitations: invitations,
+  )
+}
+
+// You're 78, and Hugo has died in Saltby.
+pub fn hugos_funeral(listed: List<Person> = [:ada, :dev]) -> Life {
+  var hugo = Friend(:hugo, 78, :saltby, 8, 80)
+  hugo.pass_away()
+  living: List<Person> = [:ada, :dev, :esme, :kofi]
+  jokes = [
+    Joke { circle: [:hugo, :ada], occasion: :trip, born: 25, last_told: 77, laughs: 1 },
+    Joke { circle: [:ada, :dev], occasion: :visit, born: 60, last_told: 77, laughs: 1 },
+    Joke { circle: [:hugo, :ada, :esme, :kofi], occasion: :visit, born: 60, last_told: 77, laughs: 1 },
+  ]
+  staged(
+    78,
+    living.map(person => Friend(person, 78, :larkfield, 8, 60)) + [hugo],
+    chronicle: [Entry { age: 78, news: :dies(:hugo) }],
+    jokes: jokes,
+    invitations: [invitation_to(:funeral, hugo, listed)],
+  )
+}
