@@ -52,16 +52,17 @@ pub fn adas_party() -> Life {
     for other in listed { friend.meet(other, :likes) }
   }
 
-  staged(
-    50,
-    friends,
-    traditions: [visiting([:kofi, :ada]), visiting([:ada])],
-    invitations: [invitation_to(:birthday, friends[1], listed)],
-  )
+  staged(50, friends, traditions: [visiting([:kofi, :ada]), visiting([:ada])], invitations: [
+    invitation_to(:birthday, friends[1], listed),
+  ])
 }
 
 // Ada has six evenings, and has asked only you to her birthday.
-pub fn adas_birthday(evenings_left: Int = 40, traditions: [Tradition] = [], is_in_mourning: Bool = false) -> Life {
+pub fn adas_birthday(
+  evenings_left: Int = 40,
+  traditions: [Tradition] = [],
+  is_in_mourning: Bool = false,
+) -> Life {
   ada = Friend(:ada, 50, :larkfield, 6, 80)
   var hugo = Friend(:hugo, 50, :larkfield, 8, 80)
   hugo.pass_away()
@@ -84,7 +85,13 @@ pub fn hugos_funeral(listed: List<Person> = [:ada, :dev]) -> Life {
   jokes = [
     Joke { circle: [:hugo, :ada], occasion: :trip, born: 25, last_told: 77, laughs: 1 },
     Joke { circle: [:ada, :dev], occasion: :visit, born: 60, last_told: 77, laughs: 1 },
-    Joke { circle: [:hugo, :ada, :esme, :kofi], occasion: :visit, born: 60, last_told: 77, laughs: 1 },
+    Joke {
+      circle: [:hugo, :ada, :esme, :kofi],
+      occasion: :visit,
+      born: 60,
+      last_told: 77,
+      laughs: 1,
+    },
   ]
   staged(
     78,

@@ -117,4 +117,9 @@ pub fn pass_years(years: Int) {
   @passed_from = @current.map(game => game.life.age())
   _ = change_life(life => life.drift(years))
   clear_desk()
+
+  // A year can be ended from far down the page.
+  if @current is some(game) and not game.life.open_invitations().is_empty() {
+    Window.scroll_to("invitations")
+  }
 }

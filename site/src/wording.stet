@@ -2,18 +2,19 @@
 import ./art/lines { feature_of }
 import ./rules/creases { Circle, Crease }
 import ./rules/friend { Fondness }
+import ./rules/invitations { Invitation }
 import ./rules/life { Life }
 import ./rules/people { Person }
 import ./rules/plan { Plan }
 
 // Joins words as in "Ada, Dev and Wen".
-fn listed(words: [Text], conjunction: Str) -> Text {
+pub fn listed(words: [Text], conjunction: Str = "and") -> Text {
   last = words.last() else return ""
   if words.size == 1 { last } else { "{words[..words.size - 1].join(", ")} {conjunction} {last}" }
 }
 
 pub fn names(people: [Person], conjunction: Str = "and") -> Text {
-  listed(people.map(person => Text(person.first_name)), conjunction)
+  listed(people.map(person => Text(person.first_name)), conjunction: conjunction)
 }
 
 expect names([]) == ""
@@ -43,6 +44,10 @@ pub fn gathering_title(plan: Plan, people: [Person]) -> Text {
     (:funeral, some(host)) => "{host.person.first_name}'s funeral"
     (_, none) => panic("a friend's day has a host")
   }
+}
+
+pub fn invitation_title(invitation: Invitation) -> Text {
+  gathering_title(invitation.plan(), invitation.listed)
 }
 
 // Whether all of a crease's circle had died before it showed. A death is told as its year begins,

@@ -5,7 +5,7 @@ import ./hair
 import ./looks { Look }
 import ./shapes { Shape, line, mix, oval, patch, rgb }
 
-pub type Mood = smiling | laughing
+pub type Mood = smiling | laughing | quiet
 
 const ink = rgb(0x33222a)
 const white = rgb(0xfffaf2)
@@ -87,6 +87,10 @@ fn mouth(look: Look, mood: Mood) -> List<Shape> {
       patch("M-36 292Q0 298 36 292L33 301Q0 310-33 301z", white),
       patch("M-17 318Q0 308 17 318Q0 328-17 318z", rose),
     ]
+    :quiet => [
+      patch("M-32 301Q-14 293-6 294L0 296L6 294Q14 293 32 301Q0 322-32 301z", lips),
+      line("M-31 301Q0 305 31 301", shadow_of(look, 50), 2.5),
+    ]
   }
 }
 
@@ -101,6 +105,7 @@ fn eye(side: Int, mood: Mood) -> List<Shape> {
       line("M{x - 19} 208q19-23 38 0", ink, 3.6),
     ]
     :laughing => [line("M{x - 19} 209q19-21 38 0", ink, 5.5)]
+    :quiet => [line("M{x - 19} 204q19 13 38 0", ink, 4.5)]
   }
 }
 

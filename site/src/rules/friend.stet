@@ -132,6 +132,11 @@ pub fn Friend.attend(edit self, occasion: Occasion) {
   @years_unseen = 0
 }
 
+// The fondness that they'd lose if you missed a day that mattered to them.
+pub fn Friend.disappointment(self) -> Int { @fondness / 4 }
+
+pub fn Friend.be_disappointed(edit self) { @fondness -= @disappointment() }
+
 // Fondness fades a little every year, whether or not you met.
 pub fn Friend.grow_older(edit self) {
   @evenings_given = 0

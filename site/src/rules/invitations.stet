@@ -5,7 +5,7 @@ import ./friend { Friend }
 import ./jokes { Joke }
 import ./people { Person }
 import ./plan { Host, Occasion, Plan }
-import ./rulebook { invites_you, is_guest_list }
+import ./rulebook { invites_you, is_guest_list, minds_your_absence }
 
 const fondness_to_invite = 40
 const max_other_guests = 4
@@ -35,6 +35,25 @@ pub fn Invitation.is_open(self, your_age: Int) -> Bool {
 pub fn mark_attended(edit invitations: [Invitation], plan: Plan, age: Int, attendance: Attendance) {
   for edit invitation in invitations {
     if invitation.is_open(age) and invitation.plan() == plan { invitation.attendance = attendance }
+  }
+}
+
+// Those who mind if you don't go.
+pub fn Invitation.expecting_you(self) -> List<Person> {
+  if @occasion == :funeral { @listed } else { [@host.person] }
+}
+
+// However many of their days you missed, a friend is only disappointed once.
+pub fn disappoint(edit friends: [Friend], missed: [Invitation]) {
+  claim every i, friend in old friends {
+    is_let_down = any invitation in missed { minds_your_absence(friend.person, invitation) }
+    friends[i].fondness == friend.fondness - if is_let_down { friend.fondness / 4 } else { 0 }
+  }
+
+  for edit friend in friends {
+    if missed.any(invitation => invitation.expecting_you().has(friend.person)) {
+      friend.be_disappointed()
+    }
   }
 }
 

@@ -1,5 +1,5 @@
 import random
-import ../days { adas_birthday, adas_party, adas_wedding, hugos_funeral }
+import ../days { adas_birthday, adas_party, adas_wedding, hugos_funeral, visiting }
 import ../helpers { staged }
 import ./calendar { Gathering }
 import ./friend { Feeling, Fondness }
@@ -180,4 +180,34 @@ test "going to one invitation leaves another open" {
   var life = adas_birthday(is_in_mourning: true)
   _ = go(edit life)
   expect life.open_invitations().map(it => it.occasion) == [:funeral]
+}
+
+test "missing days costs a friend a quarter, once, after traditions and before the fading" {
+  (was, fondness) = each(
+    (adas_birthday(), 55),
+    (adas_birthday(is_in_mourning: true), 55),
+    (adas_birthday(traditions: [visiting([:ada])]), 58),
+  )
+  var life = copy was
+  life.turn_year()
+  expect life.friends.map(friend => friend.fondness) == [fondness, 74, 80]
+  expect life.open_invitations() == [] and life.invitations == was.invitations
+}
+
+test "a missed wedding is only minded by its host, and a missed funeral by all on its list" {
+  var wedding = adas_wedding(), funeral = hugos_funeral()
+  expect wedding.cost_of_missing(wedding.invitations[0]) == [(:ada, 15)]
+  expect funeral.cost_of_missing(funeral.invitations[0]) == [(:ada, 15), (:dev, 15)]
+  wedding.turn_year()
+  funeral.turn_year()
+  expect wedding.friends.map(friend => friend.fondness) == [55, 42, 55]
+  expect funeral.friends.map(friend => friend.fondness) == [42, 42, 55, 55, 80]
+}
+
+test "a day that you went to costs no fondness, and one that you missed only costs it that year" {
+  var went = adas_birthday(), missed = adas_birthday()
+  _ = go(edit went)
+  went.turn_year()
+  for _ in 0..2 { missed.turn_year() }
+  expect went.friends[0].fondness == 77 and missed.friends[0].fondness == 51
 }

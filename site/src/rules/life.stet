@@ -7,7 +7,7 @@ import ./creases { Circle, Crease, circles, etch, is_true_to, max_creases }
 import ./crossroads { Crossroads, child_grown_at, say_yes }
 import ./fate { Meeting, News }
 import ./friend { Friend, Reply }
-import ./invitations { Attendance, Invitation, invitations_for, mark_attended }
+import ./invitations { Attendance, Invitation, disappoint, invitations_for, mark_attended }
 import ./jokes { JokeBook, Reunion, Telling, new_joke_chance }
 import ./luck { Seed }
 import ./outlook {
@@ -490,7 +490,16 @@ pub fn Life.rehearse_traditions(self) -> Round {
 // The gatherings that they would hold.
 pub fn Life.pencilled_in(self) -> List<Gathering> { @rehearse_traditions().held }
 
-// Keeps your traditions with the evenings that are left, and begins the next year.
+// The fondness that each friend would lose over this invitation, if the year ended now.
+pub fn Life.cost_of_missing(self, invitation: Invitation) -> List<(Person, Int)> {
+  var rehearsal = copy self
+  _ = rehearsal.keep_traditions()
+  invitation.expecting_you()
+    .filter_map(person => (person, try rehearsal.friend(person)?.disappointment()))
+}
+
+// Keeps your traditions with the evenings that are left, misses any invitations that are still
+// open, and begins the next year.
 pub fn Life.turn_year(edit self) fails Obstacle {
   claim fails == (old @age() == 90 or old @crossroads() is not none)
   claim if fails { identical(self, old self) }
@@ -503,6 +512,8 @@ pub fn Life.turn_year(edit self) fails Obstacle {
 
   if @pause() is some(reason) { fail reason }
   _ = @keep_traditions()
+  missed = @open_invitations()
+  disappoint(edit @friends, missed)
   @calendar.turn()
   @you.burdens = @you.burdens.a_year_later()
   if not @calendar.is_over() { @hear_news() }

@@ -259,9 +259,12 @@ test "apart from its weddings and invitations, a life goes as it always has" {
   set_time_limit(120s)
   digests = [1, 2, 3, 4].map(seed => {
     var life = Life(u32(seed)), rng = random.new(seed)
-    while life.age() < 90 { live_a_year(edit life, edit rng) }
+    while life.age() < 90 {
+      live_a_year(edit life, edit rng)
+      life.invitations = []
+    }
+
     life.chronicle.retain(entry => entry.news is not :marries(_))
-    life.invitations = []
     saved = json.encode(life).replace(`,"host":null`, "").replace(`,"invitations":[]`, "")
     codec.hex(sha256.sha256(saved)[..6])
   })

@@ -1,6 +1,7 @@
 // Generated moves, for the rules that have no proof.
 import json
 import ./ideas { ideas_for }
+import ./invitations { Invitation }
 import ./life { Life }
 import ./plan { Occasion }
 import ./player { lived_until }
@@ -12,6 +13,7 @@ type Move =
   | invite(List<Position>, Occasion, is_tradition: Bool)
   | follow_idea(Position)
   | end_tradition(Position)
+  | go(Position)
   | answer(Bool)
   | end_year
 
@@ -30,9 +32,36 @@ fn make(edit life: Life, move: Move) {
     :end_tradition(i) => if life.traditions.get(i) is some(tradition) {
       life.end_tradition(tradition.plan)
     }
+    :go(i) => if life.invitations.reversed().get(i % 3) is some(invitation) {
+      go(edit life, invitation)
+    }
     :answer(is_yes) => if life.crossroads() is some(asked) { life.choose(asked, is_yes) }
     :end_year => end_year(edit life)
   }
+}
+
+// The invitation may be over. If it isn't, the day goes just as it was shown.
+fn go(edit life: Life, invitation: Invitation) {
+  (was, plan) = (copy life, invitation.plan())
+  host = was.friend(invitation.host.person) else panic("a host is a friend")
+  price = 4
+    + was.you.journey_to(host.town)
+    + [was.you.burdens.children, was.you.burdens.work].count(years => years > 0)
+  can_go = invitation.age == was.age()
+    and not was.calendar.this_year.any(gathering => gathering.plan.host == invitation.host)
+    and was.crossroads() is none
+    and price <= was.calendar.evenings_left()
+    and (host.is_gone or host.evenings_left() >= 2)
+
+  day = life.gather(plan) catch _ {
+    expect not can_go and life == was
+    return
+  }
+
+  expect can_go and day.evenings == price and day.guests == was.outlook(plan).guests
+  expect day.retold == was.tellings(day.guests, mourned: plan.mourned())
+  life.start_tradition(day)
+  expect life.traditions.size == was.traditions.size
 }
 
 // The year's record has what was spent by hand, and what the traditions said they would take.
@@ -67,7 +96,7 @@ fn expect_sound(life: Life) {
 
 test "whatever the moves, a life can be saved, and does what it said" (moves: Moves, seed: u8) {
   set_time_limit(120s)
-  var life = lived_until(each(20, 26, 49, 87), seed)
+  var life = lived_until(each(20, 26, 49, 79, 87), seed)
   expect_sound(life)
   for move in moves {
     make(edit life, move)

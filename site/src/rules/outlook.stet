@@ -4,7 +4,9 @@ import ./bill { Bill, You, bill_for, bill_for_going }
 import ./friend { Friend }
 import ./people { Person }
 import ./plan { Plan, max_guests }
-import ./rulebook { accepting, asked_and_free, can_be_held, has_strangers, is_free, price, price_of }
+import ./rulebook {
+  accepting, asked_and_free, can_be_held, has_strangers, is_free, price, price_of,
+}
 
 pub type Obstacle =
   | nobody_can_come
@@ -67,7 +69,8 @@ pub fn outlook_for(you: You, friends: [Friend], evenings_left: Int, plan: Plan) 
   claim result.bill.total() == price_of(you, friends, plan)
   claim (result.obstacle is none) == can_be_held(you, friends, evenings_left, plan)
   claim if result.obstacle is none {
-    (plan.occasion == :funeral or not result.guests.is_empty()) and 0 < result.bill.total() <= evenings_left
+    (plan.occasion == :funeral or not result.guests.is_empty())
+      and 0 < result.bill.total() <= evenings_left
   }
 
   others = company(friends, plan)

@@ -5,7 +5,8 @@ import ./life { Life }
 import ./luck { Seed }
 import ./plan { Plan, your_occasions }
 
-// Tries a few gatherings at random each year, and makes traditions of the ones that go best.
+// Goes to most invitations, tries a few gatherings at random each year, and makes traditions of the
+// ones that go best.
 pub fn lived_until(age: Int, seed: Seed) -> Life {
   var life = Life(seed), rng = random.new(seed)
   while life.age() < age { live_a_year(edit life, edit rng) }
@@ -14,6 +15,12 @@ pub fn lived_until(age: Int, seed: Seed) -> Life {
 
 pub fn live_a_year(edit life: Life, edit rng: Rng) {
   if life.crossroads() is some(crossroads) { life.choose(crossroads, rng.chance(0.5)) }
+  for invitation in life.open_invitations() {
+    if rng.chance(0.7) {
+      _ = life.gather(invitation.plan()) catch _ { continue }
+    }
+  }
+
   for _ in 0..4 { try_something(edit life, edit rng) }
   life.turn_year()
 }

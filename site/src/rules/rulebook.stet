@@ -185,7 +185,9 @@ pub spec fn invites_you(host: Friend, occasion: Occasion, news: [News], jokes: [
 }
 
 spec fn is_welcome(friend: Friend, host: Friend) -> Bool {
-  not friend.is_gone and host.feelings.has(friend.person) and host.feelings.get(friend.person) != :avoids
+  not friend.is_gone
+    and host.feelings.has(friend.person)
+    and host.feelings.get(friend.person) != :avoids
 }
 
 // Whether the host would ask the friend at one position before the friend at another.
@@ -202,7 +204,9 @@ spec fn is_preferred(i: Int, j: Int, host: Friend, friends: [Friend]) -> Bool {
 pub spec fn is_guest_list(positions: [Int], host: Friend, friends: [Friend]) -> Bool {
   are_welcome = every i in positions { 0 <= i < friends.size and is_welcome(friends[i], host) }
   is_in_order = every later in 0..positions.size {
-    every earlier in 0..later { is_preferred(positions[earlier], positions[later], host, friends) }
+    every earlier in 0..later {
+      is_preferred(positions[earlier], positions[later], host, friends)
+    }
   }
 
   nobody_is_passed_over = every j, friend in friends {
@@ -221,4 +225,12 @@ pub spec fn is_answered_by(invitation: Invitation, plan: Plan, age: Int) -> Bool
     and plan.occasion == invitation.occasion
     and plan.host == invitation.host
     and plan.invited == invitation.listed
+}
+
+pub spec fn minds_your_absence(person: Person, invitation: Invitation) -> Bool {
+  if invitation.occasion == :funeral {
+    invitation.listed.has(person)
+  } else {
+    invitation.host.person == person
+  }
 }

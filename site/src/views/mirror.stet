@@ -7,6 +7,7 @@ import ../session
 import ../wording { laughs, marks, provenance }
 import ./circles { CircleLabel }
 import ./likeness { Likeness }
+import ./scene { mood_at }
 
 fn outlook(life: Life) -> Text {
   count = life.creases.size
@@ -32,7 +33,7 @@ pub view Mirror(game: Game) {
       look={game.look}
       age={game.life.age()}
       lines={@lines}
-      mood={if session.scene is none { :smiling } else { :laughing }}
+      mood={if session.scene is some(held) { mood_at(held.plan.occasion) } else { :smiling }}
       spotlight={if @lit_circle is some(circle) { [circle] } else { [] }}
       on.point={@crease = value}
       on.pick={@crease = value}

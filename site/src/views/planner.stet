@@ -17,22 +17,11 @@ pub view Planner(game: Game, plan: Plan) {
   <article class="note planner" id="planner" tabindex="-1">
     <h2>{gathering_title(plan, plan.invited)}</h2>
     <Occasions chosen={plan.occasion}/>
-    <ul class="guests">
-      for friend in game.life.friends key friend.person {
-        if not plan.invited.has(friend.person) { continue }
-        reply = game.life.reply(friend, plan)
-        <li class.declines={reply != :yes}>
-          <Cameo game={game} person={friend.person}/>
-          <p><b>{friend.person.first_name}</b>" {answer(friend, reply, plan)}"</p>
-        </li>
-      }
-    </ul>
+    <Guests game={game} plan={plan}/>
     if @outlook.obstacle is none | some(:too_dear) {
       <Prospects life={game.life} plan={plan} outlook={@outlook}/>
     }
-    if @outlook.obstacle is some(obstacle) {
-      <p class="obstacle" role="status">{explain(obstacle, game.life, @outlook.bill)}</p>
-    }
+    <Hitch life={game.life} outlook={@outlook}/>
     <footer>
       <button
         class="primary"
@@ -48,6 +37,27 @@ pub view Planner(game: Game, plan: Plan) {
       <button class="ghost" on.click={session.clear_desk()}>"Never mind"</button>
     </footer>
   </article>
+}
+
+// Who would come, and why the others wouldn't.
+pub view Guests(game: Game, plan: Plan) {
+  <ul class="guests">
+    for person in plan.invited {
+      friend = game.life.friend(person) else continue
+      reply = game.life.reply(friend, plan)
+      <li class.declines={reply != :yes}>
+        <Cameo game={game} person={person}/>
+        <p><b>{person.first_name}</b>" {answer(friend, reply, plan)}"</p>
+      </li>
+    }
+  </ul>
+}
+
+// Why a plan can't be held.
+pub view Hitch(life: Life, outlook: Outlook) {
+  if outlook.obstacle is some(obstacle) {
+    <p class="obstacle" role="status">{explain(obstacle, life, outlook.bill)}</p>
+  }
 }
 
 fn show_planner() {
@@ -100,7 +110,7 @@ view Occasions(chosen: Occasion) {
 
 fn answer(friend: Friend, reply: Reply, plan: Plan) -> Text {
   match reply {
-    :yes => if friend.fondness >= keenness_needed(:trip, true) {
+    :yes => if friend.fondness >= keenness_needed(:trip, true) and plan.occasion != :funeral {
       "would love to."
     } else {
       "will come."
@@ -138,15 +148,21 @@ fn itemized(bill: Bill) -> Text {
   parts.filter(part => part.0 > 0).map(part => "{part.0} {part.1}").join(" + ")
 }
 
-view Prospects(life: Life, plan: Plan, outlook: Outlook) {
-  live tellings = life.tellings(outlook.guests)
+pub view Prospects(life: Life, plan: Plan, outlook: Outlook) {
+  live tellings = life.tellings(outlook.guests, mourned: plan.mourned())
   live chance = new_joke_chance(plan.occasion, @tellings.size)
 
   <Tellings life={life} tellings={@tellings} heading="Sure to come up"/>
   <dl class="terms">
     <dt>"New joke"</dt>
     <dd class="chance">
-      if @chance == 100 { "Certain" } else { "{@chance}% chance" }
+      if @chance == 100 {
+        "Certain"
+      } else if plan.occasion == :funeral {
+        "None"
+      } else {
+        "{@chance}% chance"
+      }
     </dd>
     <dt>"Evenings"</dt>
     <dd class="bill">{itemized(outlook.bill)}</dd>

@@ -3,6 +3,7 @@ import ../game { Game }
 import ../session
 import ./books { Books }
 import ./desk { Desk }
+import ./invitations { Invitations }
 import ./map { FriendMap }
 import ./mirror { Mirror }
 import ./planner { PlanBar }
@@ -10,8 +11,9 @@ import ./traditions { Traditions }
 import ./year { YearBar }
 
 pub view Play(game: Game) {
-  <main class="play">
+  <main class="play" class.has-post={not game.life.open_invitations().is_empty()}>
     <YearBar life={game.life}/>
+    <Invitations game={game}/>
     <div class="you">
       <Mirror game={game}/>
     </div>

@@ -71,7 +71,7 @@ test "coloring every circle gives each crease its circle's color" {
 
 test "every crease of a whole life can be touched, and names the circle that drew it" {
   set_time_limit(120s)
-  life = lived_until(90, 1)
+  life = lived_until(90, 2)
   tab = open_life(life)
   expect tab.count(css(".crease")) == life.creases.size
   for i, crease in life.creases {
@@ -85,10 +85,10 @@ test "every crease of a whole life can be touched, and names the circle that dre
 }
 
 test "the epitaph names the circle with the most creases, even if another laughed more" {
-  tab = open_life(lived_until(90, 4))
+  tab = open_life(lived_until(90, 21))
   expect tab.texts(css(".account .words"))[..2]
-    == ["Femi 1,440 laughs · 4 creases", "Greta 1,304 laughs · 5 creases"]
-  expect tab.has_text(css(".epitaph"), "more of the damage than Greta.")
+    == ["Quinn 1,875 laughs · 5 creases", "Otto 1,594 laughs · 6 creases"]
+  expect tab.has_text(css(".epitaph"), "more of the damage than Otto.")
 }
 
 // Sami's creases are the first three and the last five.

@@ -30,7 +30,7 @@
 .picture-wedding .ledge { fill: #e3b9b4 }
 .picture-funeral .ledge { fill: #8a8d8c }
 .picture-trip .ledge { fill: #6f8f55 }
-.cup { fill: #fff6e2 }
+.cup, .lily { fill: #fff6e2 }
 
 .laugher { transform-origin: 0 480px; animation: laugh 0.34s 8 alternate ease-in-out }
 @keyframes laugh { to { transform: translateY(22px) rotate(3deg) } }

@@ -1,5 +1,5 @@
 // How a gathering went.
-import ../art/face { face }
+import ../art/face { Mood, face }
 import ../art/looks { Look, look_of }
 import ../game { Game }
 import ../rules/calendar { Gathering }
@@ -18,6 +18,9 @@ pub view Scene(game: Game, gathering: Gathering) {
   <article class="note scene">
     <Picture game={game} occasion={gathering.plan.occasion} guests={gathering.guests}/>
     <h2>{gathering_title(gathering.plan, gathering.guests)}</h2>
+    if gathering.plan.mourned() is some(person) {
+      <p class="story farewell">{farewell(person, gathering)}</p>
+    }
     if gathering.new_joke is some(telling) {
       story = story_of(game.life, telling.joke)
       <div class="new-joke">
@@ -28,21 +31,38 @@ pub view Scene(game: Game, gathering: Gathering) {
       </div>
     }
     <Tellings life={game.life} tellings={gathering.retold} heading="Told again"/>
-    if gathering.plan.occasion == :introduction {
+    if gathering.plan.occasion is :introduction | :wedding | :birthday {
       <Impressions game={game} guests={gathering.guests}/>
     }
     <footer>
-      <label>
-        <input
-          type="checkbox"
-          checked={@is_tradition}
-          on.change={session.set_tradition(gathering, checked)}
-        />
-        if gathering.plan.occasion == :trip { "Go every year" } else { "Meet every year" }
-      </label>
+      if not gathering.plan.occasion.has_host {
+        <label>
+          <input
+            type="checkbox"
+            checked={@is_tradition}
+            on.change={session.set_tradition(gathering, checked)}
+          />
+          if gathering.plan.occasion == :trip { "Go every year" } else { "Meet every year" }
+        </label>
+      }
       <button on.click={session.clear_desk()}>"Good night"</button>
     </footer>
   </article>
+}
+
+fn farewell(person: Person, funeral: Gathering) -> Text {
+  name = person.first_name
+  if funeral.guests.is_empty() {
+    return "You go by yourself, and stay a while after the others have left, thinking of {name}."
+  }
+
+  standing = "You stand with {names(funeral.guests)}, and say goodbye to {name}."
+  if funeral.retold.is_empty() { return "{standing} Nothing more needs saying." }
+  "{standing} On the slow walk back, somebody says, “Do you remember…”"
+}
+
+pub fn mood_at(occasion: Occasion) -> Mood {
+  if occasion == :funeral { :quiet } else { :laughing }
 }
 
 // Says which of the guests get on especially well or badly.
@@ -65,24 +85,37 @@ fn seat_x(seat: Int, guests: Size) -> Int {
 }
 
 view Picture(game: Game, occasion: Occasion, guests: [Person]) {
+  mood = mood_at(occasion)
+
   <svg class="picture picture-{occasion.name}" viewBox="-180 0 360 150" aria-hidden="true">
     <Backdrop occasion={occasion}/>
-    <Laugher look={game.look} age={game.life.age()} seat={0} guests={guests.size}/>
+    <Figure look={game.look} age={game.life.age()} mood={mood} seat={0} guests={guests.size}/>
     for i, guest in guests key guest {
       friend = game.life.friend(guest) else continue
-      <Laugher look={look_of(guest, game.look)} age={friend.age} seat={i + 1} guests={guests.size}/>
+      <Figure
+        look={look_of(guest, game.look)}
+        age={friend.age}
+        mood={mood}
+        seat={i + 1}
+        guests={guests.size}
+      />
     }
     <rect class="ledge" x="-180" y="130" width="360" height="20"/>
     for seat in 0..=guests.size {
-      <path class="cup" d="M{seat_x(seat, guests.size) + 14} 122h11l-2 16h-7z"/>
+      x = seat_x(seat, guests.size) + 14
+      if occasion == :funeral {
+        <path class="lily" d="M{x} 140l-22 2l22-4q6-9 12-6l-3 5l4 5q-7 3-13-2z"/>
+      } else {
+        <path class="cup" d="M{x} 122h11l-2 16h-7z"/>
+      }
     }
   </svg>
 }
 
-view Laugher(look: Look, age: Int, seat: Int, guests: Size) {
+view Figure(look: Look, age: Int, mood: Mood, seat: Int, guests: Size) {
   <g transform="translate({seat_x(seat, guests)} 38) scale(0.205)">
-    <g class="laugher" style.animation-delay="{seat * 130}ms">
-      <Shapes shapes={face(look, age, :laughing)}/>
+    <g class.laugher={mood == :laughing} style.animation-delay="{seat * 130}ms">
+      <Shapes shapes={face(look, age, mood)}/>
     </g>
   </g>
 }

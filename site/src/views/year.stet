@@ -27,20 +27,20 @@ fn is_repeat(click_count: Int, gap: F64) -> Bool {
   gap < if click_count > 1 { 900.0 } else { 500.0 }
 }
 
-// When either button was last clicked or tapped, whether or not that counted.
+// When a button that asks `counts` was last clicked or tapped, whether or not that counted.
 var last_clicked: F64? = none
 
-// Years can't be had back, so a double click passes them once. A key makes a click whose count
-// is 0.
-fn press(click: PointerEvent, years: Int) {
-  if click.click_count > 0 {
-    previous = copy @last_clicked
-    @last_clicked = click.time_stamp
-    if previous is some(time) and is_repeat(click.click_count, click.time_stamp - time) { return }
-  }
+// Years and evenings can't be had back, so a double click counts once. A key makes a click whose
+// count is 0.
+pub fn counts(click: PointerEvent) -> Bool {
+  if click.click_count == 0 { return true }
 
-  session.pass_years(years)
+  previous = copy @last_clicked
+  @last_clicked = click.time_stamp
+  not (previous is some(time) and is_repeat(click.click_count, click.time_stamp - time))
 }
+
+fn press(click: PointerEvent, years: Int) { if counts(click) { session.pass_years(years) } }
 
 pub view YearBar(life: Life) {
   live left = life.calendar.evenings_left()

@@ -1,0 +1,120 @@
+import test_tabs { css, wait }
+import ../days { adas_birthday, adas_party, adas_wedding, hugos_funeral, visiting }
+import ../helpers { open_life, saved_life, staged }
+import ../rules/friend { Friend }
+
+with test_tabs
+
+test "a wedding goes as its invitation says, once, and can't be made a tradition" {
+  tab = open_life(adas_wedding())
+  expect tab.texts(css(".invitation h2")) == ["Ada's wedding"]
+  expect tab.is_visible("You're invited to Port Lumen, this year only.")
+  expect tab.texts(css(".invitation .guests b")) == ["Ada", "Dev", "Esme"]
+  expect tab.texts(css(".invitation dd"))
+    == ["Certain", "4 together + 5 for travel + 1 for children"]
+  expect tab.is_visible("Missing it costs a quarter of their fondness: 15 with Ada.")
+
+  tab.double_click("Go, for 10 evenings")
+  expect tab.is_visible("30 evenings left") and tab.count(css(".invitation")) == 0
+  expect tab.texts(css(".scene h2, .scene h3")) == ["Ada's wedding", "A new running joke 3 laughs"]
+  expect tab.count(css(".laugher")) == 4 and tab.count(css(".scene input")) == 0
+  tab.reload()
+  expect tab.is_visible("30 evenings left") and tab.count(css(".invitation")) == 0
+}
+
+test "an invitation that you can't take up still gives its price, and says why" {
+  (life, reason) = each(
+    (adas_wedding(evenings_left: 9), "That takes 10 evenings, and you have 9 left."),
+    (adas_wedding(age: 43), "You have something to decide first."),
+  )
+  tab = open_life(life)
+  expect tab.is_disabled("Go, for 10 evenings") and tab.texts(css(".obstacle")) == [reason]
+}
+
+test "an invitation says why the others wouldn't come, and going keeps one tradition" {
+  tab = open_life(adas_party())
+  expect tab.texts(css(".invitation .guests li")) == [
+    "Ada would love to.",
+    "Kofi would love to.",
+    "Esme would rather not, if Kofi is asked.",
+    "Dev has 1 evening free this year, and would need 2.",
+  ]
+
+  tab.click("Go, for 4 evenings")
+  expect tab.texts(css(".scene h2")) == ["Ada's 50th birthday"]
+  expect tab.has_text(css(".story"), "Ada") and tab.is_visible("It's yours, with Kofi and Ada.")
+  expect tab.texts(css(".traditions .entry"))
+    == ["A visit with Ada Will take 3 evenings", "A visit with Kofi and Ada Kept this year"]
+}
+
+test "a funeral retells the jokes that it promised, in a quiet scene" {
+  tab = open_life(hugos_funeral())
+  promised = tab.texts(css(".invitation .tellings li"))
+  expect promised.map(row => Text(row.cut_last('+').1 else "")) == ["24", "4"]
+  expect tab.texts(css(".invitation .guests li")) == ["Ada will come.", "Dev will come."]
+  expect tab.texts(css(".invitation dd")) == ["None", "4 together + 2 for travel"]
+  expect tab.is_visible(
+    "Missing it costs a quarter of their fondness: 15 with Ada and 15 with Dev."
+  )
+
+  tab.click("Go, for 6 evenings")
+  expect tab.texts(css(".scene .tellings li")) == promised
+  expect tab.has_text(css(".farewell"), "You stand with Ada and Dev, and say goodbye to Hugo.")
+  expect tab.count(css(".laugher, .new-joke, .scene input")) == 0
+}
+
+test "a funeral that no friend comes to can still be gone to" {
+  tab = open_life(hugos_funeral(listed: []))
+  expect tab.is_visible("You'd be going alone.")
+  expect tab.is_visible("If you don't go, nobody will hold it against you.")
+  tab.click("Go, for 6 evenings")
+  expect tab.is_visible("34 evenings left") and tab.count(css(".tellings")) == 0
+  expect tab.has_text(css(".farewell"), "You go by yourself")
+}
+
+test "the cost of missing it is what it will be after your traditions, and is only paid once" {
+  // Ada's one visit takes her from 80 to 83, and a second to 85.
+  expect if_missed(adas_party(), adas_party().invitations[0]).ends_with(": 21 with Ada.")
+  life = adas_birthday(traditions: [visiting([:ada])], is_in_mourning: true)
+  expect if_missed(life, life.invitations[each(0, 1)])
+    .ends_with(": 20 with Ada. Nobody loses that twice in a year.")
+}
+
+test "a double press on one invitation doesn't go to the next, which takes its place" {
+  set_time_limit(120s)
+  tab = open_life(adas_birthday(is_in_mourning: true))
+  is_finger = each(false, true)
+  tab.resize(if is_finger { 390 } else { 1400 }, 2000)
+  wait(1s)
+  spot = tab.bounding_box(css(".invitation:first-child button"))
+  (x, y) = (spot.x + 20.0, spot.y + spot.height / 2.0)
+  gap = each(100ms, 450ms)
+  for _ in 0..2 {
+    if is_finger {
+      tab.finger_down(css("html"), x, y)
+      tab.finger_up()
+    } else {
+      tab.point_at(css("html"), x, y)
+      tab.pointer_down()
+      tab.pointer_up()
+    }
+
+    wait(gap)
+  }
+
+  expect saved_life(tab)?.calendar.this_year.size == 1
+  expect tab.texts(css(".invitation h2, .scene h2")) == ["Hugo's funeral", "Ada's 50th birthday"]
+}
+
+test "an invitation arrives in full view, on any screen, however far down you were" {
+  set_time_limit(120s)
+  tab = open_life(staged(49, [Friend(:ada, 49, :larkfield, 8, 80)]))
+  tab.resize(each(320, 390, 900, 1400), 640)
+  tab.scroll_by(css(".year"), 0.0, each(0.0, 5000.0))
+  wait(1s)
+  tab.click("End the year")
+  wait(2s)
+  (card, year) = (tab.bounding_box(css(".invitation")), tab.bounding_box(css(".year")))
+  expect year.y + year.height <= card.y and card.y + card.height <= 640.0
+  expect card.width == year.width and not tab.overflows_horizontally(css("html"))
+}
