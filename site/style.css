@@ -28,6 +28,7 @@
 
 /* Whatever is scrolled to has to clear the year's candles, which stick to the top. */
 html { scroll-padding-top: 8rem }
+html:has(.reminder) { scroll-padding-top: 10.5rem }
 
 /* On a narrow screen it has to clear a plan's price too, which sticks to the foot. */
 @media (max-width: 860px) {

@@ -490,6 +490,18 @@ pub fn Life.rehearse_traditions(self) -> Round {
 // The gatherings that they would hold.
 pub fn Life.pencilled_in(self) -> List<Gathering> { @rehearse_traditions().held }
 
+// The invitations that you could go to now, but couldn't after this plan.
+pub fn Life.put_out_of_reach_by(self, plan: Plan) -> List<Invitation> {
+  in_reach = @open_invitations().filter(it => it.plan() != plan and @can_go_to(it))
+  if in_reach.is_empty() { return [] }
+
+  var rehearsal = copy self
+  _ = rehearsal.gather(plan) catch _ { return [] }
+  in_reach.filter(invitation => not rehearsal.can_go_to(invitation))
+}
+
+fn Life.can_go_to(self, invitation: Invitation) -> Bool { @outlook(invitation.plan()).obstacle is none }
+
 // The fondness that each friend would lose over this invitation, if the year ended now.
 pub fn Life.cost_of_missing(self, invitation: Invitation) -> List<(Person, Int)> {
   var rehearsal = copy self

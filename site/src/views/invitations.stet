@@ -5,7 +5,7 @@ import ../rules/life { Life }
 import ../session
 import ../wording { evenings, invitation_title, listed }
 import ./cameo { Cameo }
-import ./planner { Guests, Hitch, Prospects }
+import ./planner { Clash, Guests, Hitch, Prospects }
 import ./year
 
 pub view Invitations(game: Game) {
@@ -63,6 +63,7 @@ view Card(game: Game, invitation: Invitation) {
     <div class="reply">
       <p class="if-missed">{if_missed(game.life, invitation)}</p>
       <Hitch life={game.life} outlook={@outlook}/>
+      <Clash life={game.life} plan={@plan}/>
       // The next invitation's button may take this one's place in the middle of a double click.
       <button
         disabled={@outlook.obstacle is not none}

@@ -118,3 +118,46 @@ test "an invitation arrives in full view, on any screen, however far down you we
   expect year.y + year.height <= card.y and card.y + card.height <= 640.0
   expect card.width == year.width and not tab.overflows_horizontally(css("html"))
 }
+
+const birthday_warning =
+  "You'd miss Ada's 50th birthday. After this, there wouldn't be the evenings."
+
+test "a trip that would use up the host's time brings a warning, and can be taken anyway" {
+  tab = open_life(adas_birthday())
+  tab.click("Invite Ada")
+  expect tab.count(css(".clash")) == 0
+  tab.click("Trip")
+  expect tab.texts(css(".planner .clash")) == [birthday_warning]
+
+  tab.click("Spend 7 evenings")
+  expect tab.is_disabled("Go, for 4 evenings")
+  expect tab.texts(css(".obstacle")) == ["Ada has run out of time this year."]
+  tab.click("Invite Dev")
+  expect tab.count(css(".clash")) == 0
+}
+
+test "so does a visit that would leave you too few evenings, but not one that leaves enough" {
+  (left, is_warned) = each((7, false), (6, true), (4, true), (3, false))
+  tab = open_life(adas_birthday(evenings_left: left))
+  tab.click("Invite Dev")
+  expect tab.is_visible(birthday_warning) == is_warned
+}
+
+test "so does going to another invitation" {
+  tab = open_life(adas_birthday(evenings_left: 7, is_in_mourning: true))
+  expect tab.texts(css(".invitation .clash"))
+    == [birthday_warning.replace("Ada's 50th birthday", "Hugo's funeral"), birthday_warning]
+}
+
+test "open invitations are mentioned beside End the year, which still works" {
+  life = adas_birthday(evenings_left: 8, is_in_mourning: true)
+  tab = open_life(life)
+  expect tab.texts(css(".turn + .reminder"))
+    == ["Still open: Ada's 50th birthday and Hugo's funeral"]
+  expect tab.count(css(".clash")) == 0
+  tab.click(css(".invitation:first-child button"))
+  expect tab.texts(css(".reminder")) == ["Still open: Hugo's funeral"]
+  wait(1s)
+  tab.click("End the year")
+  expect tab.texts(css(".age")) == ["Age 51"] and tab.count(css(".reminder, .invitation")) == 0
+}

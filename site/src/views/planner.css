@@ -7,6 +7,18 @@
 .declines :global(svg) { opacity: 0.5 }
 .obstacle { padding: 0.5rem 0.75rem; border-radius: 8px; background: #f9e4d8; color: #7d2c1a }
 
+.clash {
+  display: flex;
+  align-items: center;
+  gap: 0.6rem;
+  padding: 0.5rem 0.75rem;
+  border-radius: 8px;
+  background: #fdefc8;
+  box-shadow: 0 0 0 1px #e5b04a;
+  font-weight: 600;
+  line-height: 1.3;
+}
+
 .terms {
   display: grid;
   grid-template-columns: auto 1fr;

@@ -1,4 +1,5 @@
 // The invitation that's being written: who would come, what it would cost, and what you'd laugh at.
+import icons { Icon }
 import ../game { Game }
 import ../rules/bill { Bill }
 import ../rules/friend { Friend, Reply, keenness_needed }
@@ -7,7 +8,7 @@ import ../rules/life { Life }
 import ../rules/outlook { Obstacle, Outlook }
 import ../rules/plan { Occasion, Plan, max_guests, your_occasions }
 import ../session
-import ../wording { evenings, gathering_title }
+import ../wording { evenings, gathering_title, invitation_title, listed }
 import ./cameo { Cameo }
 import ./tellings { Tellings }
 
@@ -22,6 +23,7 @@ pub view Planner(game: Game, plan: Plan) {
       <Prospects life={game.life} plan={plan} outlook={@outlook}/>
     }
     <Hitch life={game.life} outlook={@outlook}/>
+    <Clash life={game.life} plan={plan}/>
     <footer>
       <button
         class="primary"
@@ -58,6 +60,17 @@ pub view Hitch(life: Life, outlook: Outlook) {
   if outlook.obstacle is some(obstacle) {
     <p class="obstacle" role="status">{explain(obstacle, life, outlook.bill)}</p>
   }
+}
+
+// Warns of the invitations that a plan would put out of reach.
+pub view Clash(life: Life, plan: Plan) {
+  live lost = life.put_out_of_reach_by(plan)
+
+  if @lost.is_empty() { return }
+  <p class="clash" role="status">
+    <Icon name={icons.triangle_alert}/>
+    "You'd miss {listed(@lost.map(invitation_title))}. After this, there wouldn't be the evenings."
+  </p>
 }
 
 fn show_planner() {

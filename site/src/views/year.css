@@ -43,6 +43,15 @@
 .turn .next { background: var(--flame); color: var(--night); font-weight: 600 }
 .turn .next:hover { background: #ffda8a }
 
+.reminder {
+  grid-column: 1 / -1;
+  margin: -0.3rem 0 0;
+  text-align: end;
+  font-size: 0.87rem;
+  line-height: 1.25;
+  color: #ffc2ad;
+}
+
 @media (max-width: 800px) {
   .year { grid-template-columns: auto 1fr; padding: 0.5rem 0.8rem; column-gap: 0.5rem }
   .age { font-size: 2rem }

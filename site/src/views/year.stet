@@ -1,9 +1,10 @@
 // This year's forty evenings, drawn as candles, and the buttons that end the year.
 import ../rules/calendar { evenings_a_year }
+import ../rules/invitations { Invitation }
 import ../rules/life { Life }
 import ../rules/plan { Plan }
 import ../session
-import ../wording { evenings }
+import ../wording { evenings, invitation_title, listed }
 
 type Candle = spent | planned | free | pencilled
 
@@ -40,13 +41,22 @@ pub fn counts(click: PointerEvent) -> Bool {
   not (previous is some(time) and is_repeat(click.click_count, click.time_stamp - time))
 }
 
-fn press(click: PointerEvent, years: Int) { if counts(click) { session.pass_years(years) } }
+fn press(click: PointerEvent, years: Int) {
+  if counts(click) { session.pass_years(years) }
+}
+
+// The bar stays on the screen, so this has to be short.
+fn reminder(open: [Invitation]) -> Text {
+  titles = open.map(invitation_title)
+  if titles.size > 2 { "{titles[0]} and {titles.size - 1} more" } else { listed(titles) }
+}
 
 pub view YearBar(life: Life) {
   live left = life.calendar.evenings_left()
   live planned = evenings_planned(life, session.draft)
   live pencilled = life.pencilled_in().sum(gathering => gathering.evenings)
   live is_waiting = life.crossroads() is not none
+  live open = life.open_invitations()
 
   <section class="year" aria-label="This year">
     <h2 class="age"><small>"Age "</small>"{life.age()}"</h2>
@@ -84,5 +94,8 @@ pub view YearBar(life: Life) {
         "Drift on"
       </button>
     </div>
+    if not @open.is_empty() {
+      <p class="reminder" role="status">"Still open: {reminder(@open)}"</p>
+    }
   </section>
 }

@@ -1,4 +1,5 @@
 import test_tabs { BrowserTab, css, wait }
+import ../days { adas_birthday, adas_wedding }
 import ../helpers { open_life, save_elsewhere, saved_life, two_circles_at }
 import ../rules/player { lived_until }
 
@@ -102,3 +103,6 @@ test "keys count however quickly they're pressed" {
 
 // Someone whose double clicks are set to be slow can still end a year every second.
 expect is_repeat(2, 800.0) and not is_repeat(1, 800.0) and not is_repeat(2, 1000.0)
+
+expect reminder(adas_wedding().invitations + adas_birthday(is_in_mourning: true).invitations)
+  == "Ada's wedding and 2 more"
