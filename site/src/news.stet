@@ -1,7 +1,9 @@
 // The news, in words.
 import ./rules/fate { Meeting, News }
+import ./rules/invitations { Invitation }
 import ./rules/life { Entry, Life }
 import ./rules/people { Person }
+import ./wording { invitation_title }
 
 // The news to show. The chronicle has all that happened, but work or children that end and begin
 // again in one year are only told as beginning.
@@ -45,6 +47,13 @@ fn arrival(name: Str, meeting: Meeting) -> Text {
     :on_a_bench => "You keep sharing a park bench with {name}."
     :grown_up => "Your child {name} is grown, and might like to be asked round."
   }
+}
+
+// What has become of an invitation, by the time that you're this old.
+pub fn outcome(invitation: Invitation, age: Int) -> Text {
+  day = invitation_title(invitation)
+  if invitation.is_open(age) { return "You're asked to {day}." }
+  if invitation.attendance is none { "You missed {day}." } else { "You went to {day}." }
 }
 
 // A second line for the news that matters most.

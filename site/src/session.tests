@@ -1,4 +1,5 @@
 import test_tabs { BrowserTab, css, open_tab, wait }
+import ./days { adas_wedding }
 import ./helpers { open_life, save_elsewhere, saved_life, two_circles_at }
 
 with test_tabs
@@ -118,4 +119,13 @@ test "no move changes a life that the tab hasn't shown, and the tab catches up" 
   expect tab.texts(css(".age")) == ["Age {newest.age()}"]
     and tab.count(css(".planner, .scene")) == 0
   expect tab.texts(css(".year b")) == ["{newest.calendar.evenings_left()} evenings left"]
+}
+
+test "two tabs go to one invitation once, and not after the other has ended its year" {
+  var life = adas_wedding()
+  tab = open_life(life)
+  if each(false, true) { life.turn_year() } else { _ = life.gather(life.invitations[0].plan()) }
+  save_elsewhere(tab, life, is_heard: false)
+  tab.click("Go, for 10 evenings")
+  expect saved_life(tab) == life and tab.count(css(".invitation")) == 0
 }

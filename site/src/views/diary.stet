@@ -1,6 +1,6 @@
 // This year's gatherings, and the news and laughs of all the years before.
 import ../game { Game }
-import ../news { headline, worth_telling }
+import ../news { headline, outcome, worth_telling }
 import ../rules/calendar { first_age }
 import ../session
 import ../wording { evenings, gathering_title, laughs }
@@ -12,6 +12,9 @@ pub view Diary(game: Game) {
   <dl class="diary">
     for age in reverse first_age..=game.life.age() {
       headlines = @news.filter(entry => entry.age == age).map(entry => headline(entry.news))
+        + game.life.invitations
+          .filter(invitation => invitation.age == age)
+          .map(invitation => outcome(invitation, game.life.age()))
       has_gatherings = age == game.life.age() and not game.life.calendar.this_year.is_empty()
       laughed = game.life.calendar.past.get(age - first_age)?.laughs else 0
       if headlines.is_empty() and laughed == 0 and not has_gatherings and age != first_age {

@@ -30,7 +30,7 @@ test "a life is only given up once you've said so" {
 test "the instructions open and close" {
   tab = open_life(Life(1))
   tab.click("How to play")
-  expect tab.is_visible("Your face")
+  expect tab.is_visible("Your face") and tab.is_visible("Invitations")
   tab.click("Back to it")
   expect not tab.is_visible("Your face")
 }

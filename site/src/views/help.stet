@@ -30,6 +30,26 @@ pub view Help(on.close) {
       "After a good evening, tick “Meet every year”. Traditions are kept for you as each year ends, "
       "the longest neglected first. “Drift on” lets up to five years pass that way."
     </p>
+    <h3>"Invitations"</h3>
+    <p>
+      "A friend whose fondness is at least 40 asks you to their wedding, and when they turn 50, 60, "
+      "70 and 80. You're asked to the funeral of anyone with whom you share a joke. An invitation "
+      "lasts only its year, and “Drift on” stops for it."
+    </p>
+    <p>
+      "Going costs 4 evenings, plus the journey, plus one each for your own small children and heavy "
+      "work. The host picks the guests, who cost you nothing, and strangers meet there. You can't go "
+      "once a living host has run out of time, so you're warned before a plan puts a day out of reach."
+    </p>
+    <p>
+      "The day goes like a visit, and keeps a tradition of visiting just those who came. A wedding "
+      "always starts a joke. A funeral never does, but the jokes that your friend knew pay double, "
+      "unless they've been told already that year."
+    </p>
+    <p>
+      "If you don't go, the host loses a quarter of their fondness as the year ends. For a funeral, "
+      "everyone on its list does. Nobody loses that twice in a year."
+    </p>
     <h3>"Your face"</h3>
     <p>
       "Age only turns your hair white. Every crease is laughter, and belongs to one circle of friends."

@@ -1,7 +1,7 @@
 // What happened while the years turned.
 import ../art/lines { feature_of }
 import ../game { Game }
-import ../news { aside, headline, subject, worth_telling }
+import ../news { aside, headline, outcome, subject, worth_telling }
 import ../rules/calendar { PastYear, first_age }
 import ../rules/life { Entry }
 import ../stories { story_of }
@@ -34,6 +34,13 @@ pub view Recap(game: Game, since: Int) {
     </h2>
     <p class="summary">{summary(@passed)}</p>
     <ul class="rows">
+      for i, invitation in game.life.invitations key i {
+        if not (since <= invitation.age < game.life.age()) { continue }
+        <li class="entry outcome">
+          <Cameo game={game} person={invitation.host.person}/>
+          <span>{outcome(invitation, game.life.age())}</span>
+        </li>
+      }
       for i, entry in worth_telling(game.life.chronicle) key i {
         if entry.age > since { <NewsItem game={game} entry={entry}/> }
       }

@@ -1,5 +1,6 @@
-import test_tabs { css, wait }
-import ../helpers { open_life, staged }
+import test_tabs { BrowserTab, css, wait }
+import ../days { adas_birthday }
+import ../helpers { open_life, saved_life, staged }
 import ../rules/fate { News }
 import ../rules/friend { Friend }
 import ../rules/life { Life }
@@ -129,4 +130,47 @@ test "a wedding is in the recap and the diary" {
   expect tab.texts(css(".news")) == ["Ada is getting married."]
   tab.click("Diary")
   expect tab.texts(css(".diary dd"))[0] == "Ada is getting married."
+}
+
+test "the recap and the diary say which invitations you went to, and which you missed" {
+  tab = open_life(adas_birthday(is_in_mourning: true))
+  tab.click("Diary")
+  tab.click(css(".invitation:last-child button"))
+  expect tab.texts(css(".diary p"))[0]
+    == "You're asked to Ada's 50th birthday. You went to Hugo's funeral."
+  expect tab.texts(css(".diary button")) == ["Hugo's funeral 4 evenings · 0 laughs"]
+
+  told: List<Text> = ["You missed Ada's 50th birthday.", "You went to Hugo's funeral."]
+  tab.press_in("End the year", "enter")
+  expect tab.texts(css(".outcome")) == told
+  tab.press_in("End the year", "enter")
+  expect tab.count(css(".outcome")) == 0
+  expect tab.texts(css(".diary > *")).join(": ").contains("50: {told.join(" ")}: 20")
+}
+
+// Opens a life that was saved before there were invitations.
+fn open_old_save(age: Int, adas_age: Int) -> BrowserTab {
+  tab = open_life(staged(age, [Friend(:ada, adas_age, :larkfield, 8, 80)]))
+  saved = tab.stored(:local, "laugh-lines") else panic("nothing was saved")
+  expect saved.contains(`,"invitations":[]`)
+  tab.store(:local, "laugh-lines", saved.replace(`,"invitations":[]`, ""))
+  tab.reload()
+  tab
+}
+
+test "an old save drifts up to a birthday, and drifting again misses it" {
+  tab = open_old_save(47, 48)
+  tab.press_in("Drift on", "enter")
+  expect tab.texts(css(".age")) == ["Age 49"] and tab.is_visible("40 evenings left")
+  expect tab.texts(css(".invitation h2")) == ["Ada's 50th birthday"]
+  tab.press("enter")
+  expect tab.texts(css(".age")) == ["Age 54"] and tab.count(css(".invitation")) == 0
+  expect tab.texts(css(".outcome")) == ["You missed Ada's 50th birthday."]
+}
+
+test "an old save has no invitation in its own year, and loses nothing for it" {
+  tab = open_old_save(49, 50)
+  expect tab.count(css(".invitation")) == 0
+  tab.click("End the year")
+  expect saved_life(tab)?.friend(:ada)?.fondness == 74 and tab.count(css(".outcome")) == 0
 }
