@@ -58,6 +58,7 @@ pub fn Calendar.spend(edit self, take gathering: Gathering) {
   proved require 0 < gathering.evenings <= @evenings_left()
   claim @evenings_left() == old @evenings_left() - gathering.evenings
   claim @this_year == old @this_year + [gathering] and @age() == old @age()
+  claim laughs_lived(self) == laughs_lived(old self) + laughs_shown(gathering)
 
   @this_year.push(gathering)
 }

@@ -5,7 +5,7 @@ import ./friend { Friend }
 import ./jokes { Joke }
 import ./people { Person }
 import ./plan { Host, Occasion, Plan }
-import ./rulebook { invites_you, is_guest_list, minds_your_absence }
+import ./rulebook { invites_you, is_answered_by, is_guest_list, minds_your_absence }
 
 const fondness_to_invite = 40
 const max_other_guests = 4
@@ -26,13 +26,15 @@ pub data Invitation is Json {
 pub fn Invitation.plan(self) -> Plan { Plan { occasion: @occasion, invited: @listed, host: @host } }
 
 pub fn Invitation.is_open(self, your_age: Int) -> Bool {
-  claim result == (@age == your_age and @attendance is none)
-
   @age == your_age and @attendance is none
 }
 
 // Closes the invitation that this plan answers, if there is one.
 pub fn mark_attended(edit invitations: [Invitation], plan: Plan, age: Int, attendance: Attendance) {
+  claim every i, was in old invitations {
+    invitations[i] == if is_answered_by(was, plan, age) { Invitation { ..was, attendance } } else { was }
+  }
+
   for edit invitation in invitations {
     if invitation.is_open(age) and invitation.plan() == plan { invitation.attendance = attendance }
   }

@@ -17,7 +17,7 @@ import ./people { Person }
 import ./plan { Occasion, Plan }
 import ./rulebook {
   accepting, accepts, asked_and_free, can_be_held, free_time, is_answered_by, is_free, is_known_to,
-  laughs_lived, lists_what_is_paid, pay, price, price_of, time_at, time_for,
+  laughs_lived, laughs_shown, lists_what_is_paid, pay, price, price_of, time_at, time_for,
 }
 import ./traditions { Tradition, due, mark_kept, repeat_of, without }
 
@@ -382,6 +382,7 @@ pub fn Life.gather(edit self, plan: Plan) -> Gathering fails Obstacle {
 
   @book.retell(reunion)
   if is_inspired { gathering.new_joke = @book.coin(plan.occasion, reunion) }
+  prove @book.jokes.sum(joke => joke.laughs) == laughs_lived(@calendar) + laughs_shown(gathering)
   etch(edit @creases, @book.jokes, reunion.age)
   host(edit @friends, plan, guests, @seed)
 
@@ -539,6 +540,8 @@ pub fn Life.drift(edit self, years: Int) {
   claim every i in old @invitations.size..@invitations.size { @invitations[i].is_open(@age()) }
 
   for _ in 0..years {
+    invariant @invitations.size == old @invitations.size
+
     @turn_year() catch _ { return }
     if @chronicle.any(entry => entry.age == @age() and entry.news.is_momentous()) { return }
     if not @open_invitations().is_empty() { return }
