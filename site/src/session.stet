@@ -111,15 +111,20 @@ pub fn end_tradition(plan: Plan) { _ = change_life(life => life.end_tradition(pl
 pub fn choose(crossroads: Crossroads, is_yes: Bool) {
   _ = change_life(life => life.choose(crossroads, is_yes))
   Window.focus("desk")
+  show_invitations()
 }
 
 pub fn pass_years(years: Int) {
   @passed_from = @current.map(game => game.life.age())
   _ = change_life(life => life.drift(years))
   clear_desk()
+  show_invitations()
+}
 
-  // A year can be ended from far down the page.
-  if @current is some(game) and not game.life.open_invitations().is_empty() {
+// A year can be ended from far down the page. A choice that's waiting has to be seen first.
+fn show_invitations() {
+  life = @current?.life else return
+  if life.crossroads() is none and not life.open_invitations().is_empty() {
     Window.scroll_to("invitations")
   }
 }

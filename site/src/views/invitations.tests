@@ -119,6 +119,17 @@ test "an invitation arrives in full view, on any screen, however far down you we
   expect card.width == year.width and not tab.overflows_horizontally(css("html"))
 }
 
+test "on a phone, a choice that comes with an invitation is shown first, and then the invitation" {
+  tab = open_life(staged(42, [Friend(:ada, 49, :larkfield, 8, 80)]))
+  tab.resize(390, 640)
+  for (button, shown) in [("End the year", ".decision"), ("Keep your evenings", ".invitation")] {
+    tab.click(button)
+    wait(2s)
+    (box, year) = (tab.bounding_box(css(shown)), tab.bounding_box(css(".year")))
+    expect year.y + year.height <= box.y and box.y + box.height <= 640.0
+  }
+}
+
 const birthday_warning =
   "You'd miss Ada's 50th birthday. After this, there wouldn't be the evenings."
 
