@@ -6,8 +6,9 @@ touch any crease to see which circle of friends put it there.
 
 Pick friends on the map, and spend evenings on a visit, an introduction or a trip. The planner shows
 who would come, what it would cost and which jokes would come up. Tick "Meet every year" to make a
-tradition, and "Drift on" to let your traditions carry you for up to five years. The game is saved in
-the browser after every move, and the portrait can be saved as an SVG file.
+tradition, and "Drift on" to let your traditions carry you for up to five years. Friends ask you to
+their weddings, big birthdays and funerals, and mind if you don't come. The game is saved in the
+browser after every move, and the portrait can be saved as an SVG file.
 
     stet run --watch    # serves it at http://127.0.0.1:8080
     stet test           # needs Node 22.15 or later, and Chromium for a few tests
@@ -21,7 +22,8 @@ It's written in Stet, whose pages are experimental. It has only been tried in Ch
 
 These are proved for every call that returns. Who comes, what it costs and what a joke pays are
 written out again for the claims in rules/rulebook.stet, which calls none of the game's code. To
-change one of those numbers, change it in both.
+change one of those numbers, change it in both. A wedding, a birthday or a funeral that you go to is
+a gathering too.
 
 - **Evenings are spent once, and never carry over.** Every gathering costs at least one, no year
   spends more than forty, and nothing gives one back. Only ending a year brings more, and then there
@@ -31,17 +33,31 @@ change one of those numbers, change it in both.
   what's given below, by when and how it really began. Only a gathering can retell a joke, and every
   laugh in the book was had at one. The list that the planner promises, and the one that a
   gathering keeps, have just the jokes that are paid, once each, with their pay.
-- **A joke belongs to whoever was there,** and its circle never changes. Whether a gathering starts
-  one, and what its first telling pays, are only tested.
+- **A joke belongs to whoever was there,** and its circle never changes. A wedding always starts
+  one, and a funeral never does. Whether another gathering does, and what a first telling pays, are
+  only tested.
 - **Friends accept according to their own free time and affections.** The guests are exactly those
   who were asked, are alive, have the evenings and are keen enough, by the figures below. Each gives
   up evenings of their own, and nothing hands those back before the year ends, so nobody comes to
   more than they have time for. How fondness grows and fades, and who gets on, are only tested.
 - **Moves, children and work make reunions dearer.** A gathering costs just the price below. It's
-  refused only if you're ninety, a choice is waiting, more than five are asked, nobody accepts, you
-  can't afford it, it has strangers and isn't an introduction, or it's an introduction that has
-  none. Then it changes nothing. Twelve evenings are enough to see any living friend alone, if they
-  have two left. Which reason you're given for a refusal is only tested.
+  refused only if you're ninety, a choice is waiting, more than five are asked or you can't afford
+  it. One of your own is also refused if nobody accepts, it has strangers and isn't an introduction,
+  or it's an introduction that has none. A friend's day is, if it has no open invitation, or isn't a
+  funeral and its host wouldn't come. A refusal changes nothing. Twelve evenings are enough to see
+  any living friend alone, if they have two left. Which reason you're given for a refusal, and that
+  a host who has the time always comes, are only tested.
+- **You go to an invitation at most once, only in its year, and only by your own choice.** No
+  tradition, ending of a year or drifting goes to one, and going to one leaves the others open. Its
+  list never changes. The guests, price and retellings that are worked out for it are what happen if
+  you go now.
+- **An invitation only comes as a year begins,** never at ninety, and "Drift on" doesn't pass a new
+  one. Given the year's news, just the friends below invite you, and a host picks their four guests
+  in the order below. That the host then leads the list, who marries when, and that all this follows
+  the year's fading and news, are only tested.
+- **Missing days costs a friend who minds a quarter of their fondness, once,** and costs nobody else.
+  That this is done for just the open invitations, between the traditions and the fading, is only
+  tested. So are the figure that the page gives for it, and the warnings.
 - **The reason that's worked out for a missed tradition is true.** One that's too dear gets its real
   price, which is more than the evenings left. One that nobody would come to gets just the friends
   who lack the time, and the rest as not keen enough. That this is worked out from how things stand
@@ -49,8 +65,9 @@ change one of those numbers, change it in both.
 - **Every crease can be traced to a circle of friends** with whom you share a joke. A crease comes
   when the laughs have earned it, never goes, and never changes hands. The portrait's circles have
   just their own creases, jokes and laughs, and each of their creases gets a line. No circle has more
-  creases than the one that the epitaph names. Which circle gets the next crease, a line's shape and
-  color, and that the pointer finds the line that it's on, are only tested.
+  creases than the one that the epitaph names. A friend who is picked gets just the circles that
+  they're in, with the sums of those laughs and creases. Which circle gets the next crease, a line's
+  shape and color, and that the pointer finds the line that it's on, are only tested.
 
 **Where the proofs stop.** They cover each method of a Life, including any that's added later, and
 end at the values that the views are given. What a view asks for and draws is only tested, by page
@@ -67,8 +84,8 @@ year's evenings is checked on each call.
 
 **Only tested** is everything else: what happens to friends, and the news of it; that feelings are
 mutual; the crossroads, traditions, suggestions and stories; double clicks, and the price on a phone;
-which creases are in memory, and that a caption fits; and saving, with two tabs and with a life from
-the first release. Nothing tests that the faces look right.
+which creases are in memory, and that a caption and a key fit; and saving, with two tabs and with a
+life from the first release. Nothing tests that the faces look right.
 
 ## Invitations
 
@@ -97,6 +114,9 @@ the first release. Nothing tests that the faces look right.
   as it will be after your traditions.
 - You're warned before any gathering that would put an invitation out of reach, which includes going
   to another. One that's out of reach already brings no warning.
+- Open invitations lie above the map, and the page scrolls to them when they arrive, or once a
+  waiting choice is answered. They're mentioned beside "End the year", by name if there are one or
+  two, and otherwise as the first and a count.
 
 ## Where the brief was silent
 
@@ -140,9 +160,9 @@ the first release. Nothing tests that the faces look right.
 - A long name is set smaller on the saved portrait, so that its caption stays on the dark panel. The
   file may be opened anywhere, so that goes by a table of widths for the widest of the usual fonts.
 - Chance comes from the life's seed, so reloading changes nothing. There's no undo.
-- A double click or tap on "End the year" or "Drift on" counts once. The first press acts at once, and
-  a click on either is dropped if it comes within half a second of the last, or within 0.9 seconds
-  if the browser calls it a double click. Every press of a key counts.
+- A double click or tap on "End the year", "Drift on" or an invitation's "Go" counts once. The first
+  press acts at once, and a click on any of them is dropped if it comes within half a second of the
+  last, or within 0.9 seconds if the browser calls it a double click. Every press of a key counts.
 - On a screen up to 860 pixels wide, the planner is below the friends. So while anyone is picked, a
   bar at the foot gives the price, or says that the plan can't be held, and leads to the planner.
 - Tabs share one life. One that has fallen behind catches up in place of making your move, and "New
@@ -164,4 +184,5 @@ The page uses Stet's look, data table, tabs, dialog, tooltips and icons. It leav
 friends have faces; toasts, since news should stay until it's read; extra/sortable, since traditions
 take turns by themselves; extra/zoomable, since the map fits whole and becomes a list on a phone; and
 extra/undo, since an evening is spent once. The bar with a plan's price is neither a toast, whose
-words can't follow the picks, nor a dialog's sheet, which would block them.
+words can't follow the picks, nor a dialog's sheet, which would block them. The portrait's friend is
+picked in a plain select, and not a combobox, since there are too few names to need typing.
