@@ -25,14 +25,13 @@ pub data Invitation is Json {
 
 pub fn Invitation.plan(self) -> Plan { Plan { occasion: @occasion, invited: @listed, host: @host } }
 
-pub fn Invitation.is_open(self, your_age: Int) -> Bool {
-  @age == your_age and @attendance is none
-}
+pub fn Invitation.is_open(self, your_age: Int) -> Bool { @age == your_age and @attendance is none }
 
 // Closes the invitation that this plan answers, if there is one.
 pub fn mark_attended(edit invitations: [Invitation], plan: Plan, age: Int, attendance: Attendance) {
   claim every i, was in old invitations {
-    invitations[i] == if is_answered_by(was, plan, age) { Invitation { ..was, attendance } } else { was }
+    invitations[i]
+      == if is_answered_by(was, plan, age) { Invitation { ..was, attendance } } else { was }
   }
 
   for edit invitation in invitations {

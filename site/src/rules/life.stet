@@ -501,7 +501,9 @@ pub fn Life.put_out_of_reach_by(self, plan: Plan) -> List<Invitation> {
   in_reach.filter(invitation => not rehearsal.can_go_to(invitation))
 }
 
-fn Life.can_go_to(self, invitation: Invitation) -> Bool { @outlook(invitation.plan()).obstacle is none }
+fn Life.can_go_to(self, invitation: Invitation) -> Bool {
+  @outlook(invitation.plan()).obstacle is none
+}
 
 // The fondness that each friend would lose over this invitation, if the year ended now.
 pub fn Life.cost_of_missing(self, invitation: Invitation) -> List<(Person, Int)> {
