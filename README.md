@@ -53,8 +53,8 @@ a gathering too.
   you go now.
 - **An invitation only comes as a year begins,** never at ninety, and "Drift on" doesn't pass a new
   one. Given the year's news, just the friends below invite you, and a host picks their four guests
-  in the order below. That the host then leads the list, who marries when, and that all this follows
-  the year's fading and news, are only tested.
+  in the order below. Putting them and the host on the list, who marries when, and that all this
+  follows the year's fading and news, are only tested.
 - **Missing days costs a friend who minds a quarter of their fondness, once,** and costs nobody else.
   That this is done for just the open invitations, between the traditions and the fading, is only
   tested. So are the figure that the page gives for it, and the warnings.
