@@ -18,6 +18,15 @@ browser after every move, and the portrait can be saved as an SVG file.
 
 It's written in Stet, whose pages are experimental. It has only been tried in Chromium.
 
+## An open question
+
+**Should a eulogy be able to tell a joke that only you still know?** It was asked to be the dead
+friend's best joke. But the brief says that a joke is retold only when at least two people who know
+it are together, and nobody at the funeral may know that one, as when it was just yours and theirs.
+The brief's rule is kept. The eulogy is then their best joke that a guest does know, and if there's
+no such joke, there's no eulogy. In 24 lives of the tests' player, the best joke was passed over at
+45 funerals of 109, and 17 of those had no eulogy. To tell it anyway, the brief needs an exception.
+
 ## The rules, and what's proved
 
 These are proved for every call that returns. Who comes, what it costs and what a joke pays are
@@ -106,7 +115,7 @@ life from the first release. Nothing tests that the faces look right.
   children and heavy work. Guests add nothing.
 - Jokes, creases and fondness go as at a visit, except that a wedding always starts a joke and a
   funeral never does. At a friend's funeral, a joke that they knew pays double, unless it has been
-  told already that year.
+  told already that year. One of those is the eulogy, which has its own rules below.
 - None can become a tradition, but each keeps a tradition of visiting just those who came.
 - If you don't go, even because you couldn't, the host loses a quarter of their fondness, with the
   loss rounded down. For a funeral, everyone on its list does. That's as the year ends, after
@@ -117,6 +126,22 @@ life from the first release. Nothing tests that the faces look right.
 - Open invitations lie above the map, and the page scrolls to them when they arrive, or once a
   waiting choice is answered. They're mentioned beside "End the year", by name if there are one or
   two, and otherwise as the first and a count.
+
+## The eulogy
+
+- Going to a funeral gives it, for no more evenings. A funeral has one at most, and no other
+  gathering has one.
+- Of the jokes that the dead friend knew, and that at least one guest knows too, it's the one that
+  has earned the most laughs so far. In a tie, it's the one that began first, even within a year.
+- It doesn't need more than half of its people. It pays a laugh for every friend who came, whether
+  they know it or not, times the usual for its decades and for a trip, and then doubled. Having been
+  told already that year doesn't lessen it.
+- That takes the place of its ordinary pay, and is one retelling. Its circle stays as it was, and
+  gets the laughs.
+- The invitation names it with its pay, and counts that in the total, or else says why there'd be
+  none. The scene has its title, story and laughs above the other jokes, and then the day's total.
+  The diary keeps its title.
+- A funeral that you went to before there were eulogies has none. One that's still open gets one.
 
 ## Where the brief was silent
 
