@@ -2,7 +2,7 @@ import codec
 import json
 import sha256
 import ./plan { Occasion }
-import ./player { live_a_year }
+import ./player { live_a_year, lived_until }
 
 // A plan for the friends at these positions. The first two know each other, and the fourth is too
 // new to come out in company.
@@ -270,4 +270,18 @@ test "apart from its weddings and invitations, a life goes as it always has" {
   })
 
   expect digests == ["e831e10758a5", "507eced002c7", "18ec08d78c9d", "b031679dc25a"]
+}
+
+test "a life that goes to some invitations of each kind, and misses others, has a fixed outcome" {
+  life = lived_until(90, 5)
+  went_and_missed = [Occasion.wedding, Occasion.birthday, Occasion.funeral].map(occasion => {
+    days = life.invitations.filter(invitation => invitation.occasion == occasion)
+    (days.count(day => day.attendance is not none), days.count(day => day.attendance is none))
+  })
+
+  expect went_and_missed == [(1, 1), (12, 7), (4, 3)]
+  expect (life.book.jokes.size, life.book.laughs(), life.creases.size) == (59, 6072, 22)
+
+  // This covers all that's saved, with nothing left out.
+  expect codec.hex(sha256.sha256(json.encode(life))[..6]) == "0165cf95ed7c"
 }
