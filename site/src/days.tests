@@ -77,6 +77,42 @@ pub fn adas_birthday(
   )
 }
 
+// A joke that hasn't been told yet in the year that you're 78.
+pub fn old_joke(circle: List<Person>, occasion: Occasion, born: Int, laughs: Int) -> Joke {
+  Joke { circle, occasion, born, last_told: 77, laughs }
+}
+
+// Hugo's best joke is the first, though the last has earned more.
+pub fn three_jokes() -> List<Joke> {
+  [
+    old_joke([:hugo, :ada], :trip, 25, 900),
+    old_joke([:hugo, :dev], :visit, 40, 300),
+    old_joke([:ada, :dev], :visit, 60, 1000),
+  ]
+}
+
+// You're 78, and Ada and Dev are asked to the funeral of each friend who has died. With this seed,
+// a first visit with Ada starts no joke.
+pub fn mourning(jokes: [Joke], dead: [Person] = [:hugo], is_dev_busy: Bool = false) -> Life {
+  people: List<Person> = [:hugo, :ada, :dev, :esme, :kofi]
+  var friends = people.map(person => Friend(person, 78, :larkfield, 7, 60))
+  for edit friend in friends {
+    for other in people { friend.meet(other, :likes) }
+    if dead.has(friend.person) { friend.pass_away() }
+  }
+
+  // Two trips leave him one of his eleven evenings.
+  if is_dev_busy { for _ in 0..2 { friends[2].attend(:trip) } }
+  staged(
+    78,
+    friends,
+    chronicle: dead.map(person => Entry { age: 78, news: :dies(person) }),
+    jokes: jokes,
+    invitations: friends.filter(it => it.is_gone).map(it => invitation_to(:funeral, it, [:ada, :dev])),
+    seed: 3,
+  )
+}
+
 // You're 78, and Hugo has died in Saltby.
 pub fn hugos_funeral(listed: List<Person> = [:ada, :dev]) -> Life {
   var hugo = Friend(:hugo, 78, :saltby, 8, 80)

@@ -119,10 +119,12 @@ pub fn staged(
   jokes: [Joke] = [],
   invitations: [Invitation] = [],
   you: You = You {},
+  seed: u32 = 1,
 ) -> Life {
   alone = Gathering { plan: Plan { occasion: :visit, invited: [] }, guests: [], evenings: 1 }
   saved = json.fill(
-    `{"seed": 1, "friends": ?, "calendar": {"past": ?, "this_year": ?}, "traditions": ?, "chronicle": ?, "book": {"jokes": ?}, "invitations": ?, "you": ?}`,
+    `{"seed": ?, "friends": ?, "calendar": {"past": ?, "this_year": ?}, "traditions": ?, "chronicle": ?, "book": {"jokes": ?}, "invitations": ?, "you": ?}`,
+    seed,
     friends.list(),
     List.filled_by(age - 20, year => {
       PastYear { gatherings: 0, evenings: 0, laughs: jokes.get(year)?.laughs else 0 }

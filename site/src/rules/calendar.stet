@@ -15,7 +15,11 @@ pub data Gathering is Json {
   evenings: Int,
   retold: List<Telling> = [],
   new_joke: Telling? = none,
+  // The position in the book of the joke that was the eulogy. Its laughs are in `retold`.
+  eulogy: Int? = none,
 }
+  where eulogy is none
+    or (plan.occasion == :funeral and retold.any(telling => eulogy == telling.joke))
 
 pub fn Gathering.laughs(self) -> Int {
   claim result == laughs_shown(self)

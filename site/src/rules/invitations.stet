@@ -10,8 +10,14 @@ import ./rulebook { invites_you, is_answered_by, is_guest_list, minds_your_absen
 const fondness_to_invite = 40
 const max_other_guests = 4
 
-// Who came, on a day that you went to. `jokes_before` is how many jokes you had until then.
-pub data Attendance is Json { guests: List<Person>, jokes_before: Int, started_a_joke: Bool }
+// Who came, on a day that you went to. `jokes_before` is how many jokes you had until then, and
+// `eulogy` is a position in the book.
+pub data Attendance is Json {
+  guests: List<Person>,
+  jokes_before: Int,
+  started_a_joke: Bool,
+  eulogy: Int? = none,
+}
 
 pub data Invitation is Json {
   // Your age in the one year that it lasts.

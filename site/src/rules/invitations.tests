@@ -155,18 +155,18 @@ test "you can't go once the host has run out of time, though others could come" 
   expect go(edit life) fails Obstacle.host_cannot_come(:ada)
 }
 
-test "a funeral pays double for its friend's jokes, draws creases, and starts no joke" {
+test "a funeral pays for its eulogy and its other jokes, draws creases, and starts no joke" {
   var life = hugos_funeral()
   day = go(edit life)
   expect day.evenings == 6 and day.guests == [:ada, :dev] and day.new_joke is none
-  expect day.retold == [Telling { joke: 0, laughs: 24 }, Telling { joke: 1, laughs: 4 }]
-  expect life.creases.map(crease => crease.circle) == [[:hugo, :ada]]
+  expect day.retold == [Telling { joke: 0, laughs: 48 }, Telling { joke: 1, laughs: 4 }]
+  expect life.creases.map(crease => crease.circle) == [[:hugo, :ada], [:hugo, :ada]]
 }
 
-test "jokes that were told earlier in the year pay one at a funeral" {
+test "jokes that were told earlier in the year pay one at a funeral, except for the eulogy" {
   var life = hugos_funeral()
   expect life.gather(life.plan_with([:ada], :visit)).new_joke?.joke == 3
-  expect go(edit life).retold == [0, 1, 3].map(joke => Telling { joke, laughs: 1 })
+  expect go(edit life).retold.map(it => (it.joke, it.laughs)) == [(0, 48), (1, 1), (3, 1)]
 }
 
 test "you can go to a funeral alone" {

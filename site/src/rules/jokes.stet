@@ -2,7 +2,9 @@
 import json { Json }
 import ./people { Person }
 import ./plan { Occasion }
-import ./rulebook { is_known_to, lists_what_is_paid, pay }
+import ./rulebook {
+  could_be_eulogy, is_eulogy, is_known_to, lists_what_is_paid, ordinary_pay, pay, total_pay,
+}
 
 // The friends who are with you at some age, and those who have died by then. You are at every
 // reunion and know every joke, so you aren't listed here or in a joke's circle.
@@ -43,15 +45,15 @@ pub fn Joke.ripeness(self, age: Int) -> Int {
   (decades + 1) * if @occasion == :trip { 2 } else { 1 }
 }
 
-// The laughs that this joke gets at a reunion, which are none if it doesn't come up. A joke that
-// has already been told this year only gets one. Otherwise it pays double at the funeral of
-// someone who knew it.
+// The laughs that this joke gets at a reunion, unless it's the eulogy. They're none if it doesn't
+// come up. A joke that has already been told this year only gets one. Otherwise it pays double at
+// the funeral of someone who knew it.
 pub fn Joke.laughs_at(self, reunion: Reunion) -> Int {
   spec present = 1 + @circle.count(person => reunion.guests.has(person))
   spec living = 1 + @circle.count(person => not reunion.departed.has(person))
   claim result >= 0
   claim (result > 0) == (present >= 2 and 2 * present > living)
-  claim result == pay(self, reunion)
+  claim result == ordinary_pay(self, reunion)
 
   listeners = @listeners(reunion)
   if listeners < @friends_needed(reunion.departed) { return 0 }
@@ -61,10 +63,14 @@ pub fn Joke.laughs_at(self, reunion: Reunion) -> Int {
   if reunion.mourned is some(person) and @circle.has(person) { 2 * usual } else { usual }
 }
 
-fn Joke.after(self, reunion: Reunion) -> Joke {
-  laughs = @laughs_at(reunion)
+// Everyone laughs at a eulogy, even those who are hearing it for the first time.
+fn Joke.laughs_as_eulogy(self, reunion: Reunion) -> Int {
+  2 * reunion.guests.size * @ripeness(reunion.age)
+}
+
+fn Joke.after(self, laughs: Int, age: Int) -> Joke {
   if laughs == 0 { return self }
-  Joke { ..self, last_told: reunion.age, retellings: @retellings + 1, laughs: @laughs + laughs }
+  Joke { ..self, last_told: age, retellings: @retellings + 1, laughs: @laughs + laughs }
 }
 
 // `joke` is a position in the book.
@@ -94,16 +100,39 @@ pub fn JokeBook.new() -> JokeBook { JokeBook {} }
 
 pub fn JokeBook.laughs(self) -> Int { @jokes.sum(joke => joke.laughs) }
 
+// The position of the joke that you'd stand up and tell, if this is a funeral. No joke is retold
+// unless two who know it are together, so it's the dead friend's best of those that a guest knows.
+pub fn JokeBook.eulogy(self, reunion: Reunion) -> Int? {
+  claim every i: Int { (result == i) == is_eulogy(i, @jokes, reunion) }
+  claim (result is not none) == any joke in @jokes { could_be_eulogy(joke, reunion) }
+
+  mourned = try reunion.mourned
+  List
+    .filled_by(@jokes.size, i => i)
+    .filter(i => @jokes[i].circle.has(mourned) and @jokes[i].listeners(reunion) > 0)
+    .min_by(i => (-@jokes[i].laughs, @jokes[i].born, i))
+}
+
+// The laughs that each joke gets at a reunion.
+fn JokeBook.payouts(self, reunion: Reunion) -> List<Int> {
+  claim result.size == @jokes.size
+    and every i, laughs in result { laughs == pay(i, @jokes, reunion) }
+  claim result.sum() == total_pay(@jokes, reunion)
+
+  var payouts = @jokes.map(joke => joke.laughs_at(reunion))
+  if @eulogy(reunion) is some(i) { payouts[i] = @jokes[i].laughs_as_eulogy(reunion) }
+  payouts
+}
+
 // The jokes that a reunion would bring up, with the best first.
 pub fn JokeBook.tellings(self, reunion: Reunion) -> List<Telling> {
   claim lists_what_is_paid(result, @jokes, reunion)
   claim every telling in result { is_known_to(@jokes[telling.joke], reunion.guests) }
-  claim result.sum(telling => telling.laughs) == @jokes.sum(joke => pay(joke, reunion))
+  claim result.sum(telling => telling.laughs) == total_pay(@jokes, reunion)
   claim every i in 1..result.size { result[i - 1].laughs >= result[i].laughs }
 
   var tellings = List<Telling>()
-  for i, joke in @jokes {
-    laughs = joke.laughs_at(reunion)
+  for i, laughs in @payouts(reunion) {
     if laughs > 0 { tellings.push(Telling { joke: i, laughs }) }
   }
 
@@ -112,9 +141,12 @@ pub fn JokeBook.tellings(self, reunion: Reunion) -> List<Telling> {
 
 pub fn JokeBook.retell(edit self, reunion: Reunion) {
   claim @jokes.size == old @jokes.size
-  claim every i, joke in old @jokes { @jokes[i].laughs == joke.laughs + pay(joke, reunion) }
   claim every i, joke in old @jokes {
-    if pay(joke, reunion) == 0 {
+    @jokes[i].laughs == joke.laughs + pay(i, old @jokes, reunion)
+  }
+
+  claim every i, joke in old @jokes {
+    if pay(i, old @jokes, reunion) == 0 {
       @jokes[i] == joke
     } else {
       @jokes[i].retellings == joke.retellings + 1 and @jokes[i].last_told == reunion.age
@@ -122,14 +154,15 @@ pub fn JokeBook.retell(edit self, reunion: Reunion) {
   }
 
   claim @jokes.sum(joke => joke.laughs)
-    == (old @jokes).sum(joke => joke.laughs) + (old @jokes).sum(joke => pay(joke, reunion))
+    == (old @jokes).sum(joke => joke.laughs) + total_pay(old @jokes, reunion)
 
   // Nothing happens to a joke unless a friend who knows it is with you.
   claim every i, joke in old @jokes {
     @jokes[i] == joke or any person in joke.circle { reunion.guests.has(person) }
   }
 
-  @jokes = @jokes.map(joke => joke.after(reunion))
+  payouts = @payouts(reunion)
+  for i, laughs in payouts { @jokes[i] = @jokes[i].after(laughs, reunion.age) }
 }
 
 // Starts a joke among the guests, and returns its first telling.

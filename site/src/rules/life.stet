@@ -16,8 +16,9 @@ import ./outlook {
 import ./people { Person }
 import ./plan { Occasion, Plan }
 import ./rulebook {
-  accepting, accepts, asked_and_free, can_be_held, free_time, is_answered_by, is_free, is_known_to,
-  laughs_lived, laughs_shown, lists_what_is_paid, pay, price, price_of, time_at, time_for,
+  accepting, accepts, asked_and_free, can_be_held, free_time, is_answered_by, is_eulogy, is_free,
+  is_known_to, laughs_lived, laughs_shown, lists_what_is_paid, pay, price, price_of, time_at,
+  time_for,
 }
 import ./traditions { Tradition, due, mark_kept, repeat_of, without }
 
@@ -70,6 +71,11 @@ pub type Life {
         and telling.laughs > 0
         and is_known_to(@book.jokes[telling.joke], gathering.guests)
     }
+  }
+  // A eulogy that's remembered is one of your jokes.
+  // allow(slow-guard): A friend has at most six days to ask you to.
+  claim every invitation in @invitations {
+    if invitation.attendance?.eulogy is some(i) { 0 <= i < @book.jokes.size }
   }
   // Nobody is your friend twice over, with two lots of evenings.
   // allow(slow-guard): There are only twenty-one people to meet.
@@ -257,6 +263,15 @@ pub fn Life.tellings(self, guests: [Person], mourned: Person? = none) -> List<Te
   @book.tellings(@reunion(guests, mourned))
 }
 
+// The position of the joke that would be the eulogy. It's one of the tellings.
+pub fn Life.eulogy(self, guests: [Person], mourned: Person?) -> Int? {
+  claim every i: Int {
+    (result == i) == is_eulogy(i, @book.jokes, @reunion(guests, mourned))
+  }
+
+  @book.eulogy(@reunion(guests, mourned))
+}
+
 // Spends the evenings with whoever accepts. To go to a friend's day, pass its invitation's plan.
 pub fn Life.gather(edit self, plan: Plan) -> Gathering fails Obstacle {
   spec outlook = old @outlook(plan)
@@ -303,9 +318,11 @@ pub fn Life.gather(edit self, plan: Plan) -> Gathering fails Obstacle {
     }
   }
 
-  // Every joke that enough of its people are there for is paid.
+  // The eulogy is paid, and so is every joke that enough of its people are there for.
   claim if succeeds {
-    every i, joke in old @book.jokes { @book.jokes[i].laughs == joke.laughs + pay(joke, together) }
+    every i, joke in old @book.jokes {
+      @book.jokes[i].laughs == joke.laughs + pay(i, old @book.jokes, together)
+    }
   }
 
   // The player is shown just the jokes that were retold, and the one that began, if any did.
@@ -323,6 +340,40 @@ pub fn Life.gather(edit self, plan: Plan) -> Gathering fails Obstacle {
   claim if succeeds and plan.occasion == :wedding { result.new_joke is not none }
   claim if succeeds and plan.occasion == :funeral { result.new_joke is none }
 
+  // The eulogy is the one that the invitation shows, and the invitation remembers it.
+  claim if succeeds { result.eulogy == old @eulogy(outlook.guests, plan.mourned()) }
+  claim if succeeds {
+    every i: Int {
+      (result.eulogy == i) == is_eulogy(i, old @book.jokes, together)
+    }
+  }
+
+  claim if succeeds {
+    every i, invitation in old @invitations {
+      if is_answered_by(invitation, plan, @age()) {
+        @invitations[i].attendance is some(day) and day.eulogy == result.eulogy
+      }
+    }
+  }
+
+  // Only a funeral has one. It's a joke that the dead friend knew, and that you aren't alone in
+  // knowing there, and it's among those that were retold.
+  claim if succeeds and result.eulogy is some(i) {
+    plan.occasion == :funeral
+      and 0 <= i < old @book.jokes.size
+      and (any person in @book.jokes[i].circle { plan.host?.person == person })
+      and is_known_to(@book.jokes[i], result.guests)
+      and any telling in result.retold { telling.joke == i }
+  }
+
+  // No joke counts as retold twice, and none that's paid goes uncounted.
+  claim if succeeds {
+    every i, joke in old @book.jokes {
+      @book.jokes[i].retellings
+        == joke.retellings + if @book.jokes[i].laughs > joke.laughs { 1 } else { 0 }
+    }
+  }
+
   // Going uses up that invitation, and no other.
   claim if succeeds and plan.host is not none { not @is_entitled_to(plan) }
   claim every i, invitation in old @invitations {
@@ -334,7 +385,7 @@ pub fn Life.gather(edit self, plan: Plan) -> Gathering fails Obstacle {
     every i, joke in @book.jokes {
       if i >= old @book.jokes.size {
         joke.occasion == plan.occasion and joke.born == @age() and joke.last_told == @age()
-      } else if pay(old @book.jokes[i], together) > 0 {
+      } else if pay(i, old @book.jokes, together) > 0 {
         joke.last_told == @age()
       } else {
         joke.last_told == old @book.jokes[i].last_told
@@ -376,9 +427,15 @@ pub fn Life.gather(edit self, plan: Plan) -> Gathering fails Obstacle {
 
   reunion = @reunion(guests, plan.mourned())
   retold = @tellings(guests, mourned: plan.mourned())
-  var gathering = Gathering { plan, guests, evenings: bill.total(), retold }
+  eulogy = @eulogy(guests, plan.mourned())
+  var gathering = Gathering { plan, guests, evenings: bill.total(), retold, eulogy }
   is_inspired = @is_inspired(gathering)
-  attendance = Attendance { guests, jokes_before: @book.jokes.size, started_a_joke: is_inspired }
+  attendance = Attendance {
+    guests,
+    jokes_before: @book.jokes.size,
+    started_a_joke: is_inspired,
+    eulogy,
+  }
 
   @book.retell(reunion)
   if is_inspired { gathering.new_joke = @book.coin(plan.occasion, reunion) }

@@ -280,8 +280,8 @@ test "a life that goes to some invitations of each kind, and misses others, has 
   })
 
   expect went_and_missed == [(1, 1), (12, 7), (4, 3)]
-  expect (life.book.jokes.size, life.book.laughs(), life.creases.size) == (59, 6072, 22)
+  expect (life.book.jokes.size, life.book.laughs(), life.creases.size) == (59, 6112, 22)
 
   // This covers all that's saved, with nothing left out.
-  expect codec.hex(sha256.sha256(json.encode(life))[..6]) == "0165cf95ed7c"
+  expect codec.hex(sha256.sha256(json.encode(life))[..6]) == "52fcb668481a"
 }

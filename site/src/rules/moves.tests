@@ -60,6 +60,7 @@ fn go(edit life: Life, invitation: Invitation) {
 
   expect can_go and day.evenings == price and day.guests == was.outlook(plan).guests
   expect day.retold == was.tellings(day.guests, mourned: plan.mourned())
+  expect day.eulogy == was.eulogy(day.guests, plan.mourned())
   life.start_tradition(day)
   expect life.traditions.size == was.traditions.size
 }

@@ -123,8 +123,8 @@ pub spec fn is_known_to(joke: Joke, guests: [Person]) -> Bool {
   any person in joke.circle { guests.has(person) }
 }
 
-// What a joke pays at a reunion, which is nothing unless it's retold.
-pub spec fn pay(joke: Joke, reunion: Reunion) -> Int {
+// What a joke pays at a reunion if it isn't the eulogy, which is nothing unless it's retold.
+pub spec fn ordinary_pay(joke: Joke, reunion: Reunion) -> Int {
   listeners = joke.circle.count(person => reunion.guests.has(person))
   present = 1 + listeners
   living = 1 + joke.circle.count(person => not reunion.departed.has(person))
@@ -137,16 +137,46 @@ pub spec fn pay(joke: Joke, reunion: Reunion) -> Int {
   if is_in_tribute { 2 * usual } else { usual }
 }
 
+pub spec fn could_be_eulogy(joke: Joke, reunion: Reunion) -> Bool {
+  is_known_to(joke, reunion.guests) and any person in joke.circle { reunion.mourned == person }
+}
+
+// Whether the joke at this position is the eulogy. Jokes of one year began in the book's order.
+pub spec fn is_eulogy(i: Int, jokes: [Joke], reunion: Reunion) -> Bool {
+  if not (0 <= i < jokes.size) { return false }
+
+  joke = jokes[i]
+  could_be_eulogy(joke, reunion) and every j, other in jokes {
+    began_first = joke.born < other.born or (joke.born == other.born and i <= j)
+    if could_be_eulogy(other, reunion) {
+      joke.laughs > other.laughs or (joke.laughs == other.laughs and began_first)
+    }
+  }
+}
+
+// What the joke at this position pays at a reunion.
+pub spec fn pay(i: Int, jokes: [Joke], reunion: Reunion) -> Int {
+  joke = jokes.get(i) else return 0
+  if not is_eulogy(i, jokes, reunion) { return ordinary_pay(joke, reunion) }
+
+  decades = max(reunion.age - joke.born, 0) / 10
+  reunion.guests.size * (1 + decades) * if joke.occasion == :trip { 4 } else { 2 }
+}
+
+pub spec fn total_pay(jokes: [Joke], reunion: Reunion) -> Int {
+  range_list(0, jokes.size).sum(i => pay(i, jokes, reunion))
+}
+
 // Whether the tellings list each joke that the reunion pays, once, with its pay, and no other.
 pub spec fn lists_what_is_paid(tellings: [Telling], jokes: [Joke], reunion: Reunion) -> Bool {
   is_true = every telling in tellings {
     0 <= telling.joke < jokes.size
       and telling.laughs > 0
-      and telling.laughs == pay(jokes[telling.joke], reunion)
+      and telling.laughs == pay(telling.joke, jokes, reunion)
   }
 
-  is_complete = every i, joke in jokes {
-    pay(joke, reunion) == 0 or any telling in tellings { telling.joke == i }
+  is_complete = every i in 0..jokes.size {
+    pay(i, jokes, reunion) == 0 or any telling in tellings { telling.joke == i }
   }
 
   is_true and is_complete and tellings.all_distinct(telling => telling.joke)

@@ -50,7 +50,7 @@ test "an invitation says why the others wouldn't come, and going keeps one tradi
 test "a funeral retells the jokes that it promised, in a quiet scene" {
   tab = open_life(hugos_funeral())
   promised = tab.texts(css(".invitation .tellings li"))
-  expect promised.map(row => Text(row.cut_last('+').1 else "")) == ["24", "4"]
+  expect promised.map(row => Text(row.cut_last('+').1 else "")) == ["48", "4"]
   expect tab.texts(css(".invitation .guests li")) == ["Ada will come.", "Dev will come."]
   expect tab.texts(css(".invitation dd")) == ["None", "4 together + 2 for travel"]
   expect tab.is_visible(
