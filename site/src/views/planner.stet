@@ -163,9 +163,15 @@ fn itemized(bill: Bill) -> Text {
 
 pub view Prospects(life: Life, plan: Plan, outlook: Outlook) {
   live tellings = life.tellings(outlook.guests, mourned: plan.mourned())
+  live eulogy = life.eulogy(outlook.guests, plan.mourned())
   live chance = new_joke_chance(plan.occasion, @tellings.size)
 
-  <Tellings life={life} tellings={@tellings} heading="Sure to come up"/>
+  <Tellings life={life} tellings={@tellings} heading="Sure to come up" eulogy={@eulogy}/>
+  if plan.mourned() is some(person) and @eulogy is none {
+    <p class="hint no-eulogy">
+      "There'd be no eulogy. It takes a friend there who knows one of {person.first_name}'s jokes."
+    </p>
+  }
   <dl class="terms">
     <dt>"New joke"</dt>
     <dd class="chance">

@@ -9,5 +9,6 @@ h3, li {
 }
 
 h3 span { color: var(--primary) }
+b { font-size: 0.93rem; font-weight: 600 }
 ul { margin: 0.2rem 0 0; padding: 0 }
 i { font: italic 1.08rem/1.35 var(--font-heading) }
