@@ -1,7 +1,8 @@
 // What the page says of a eulogy.
-import test_tabs { css }
+import json
+import test_tabs { css, open_blank_tab }
 import ../days { adas_wedding, hugos_funeral, mourning, old_joke, three_jokes }
-import ../helpers { open_life }
+import ../helpers { open_life, save_elsewhere }
 import ../rules/life { Life }
 import ../stories { story_of }
 
@@ -48,6 +49,10 @@ test "a eulogy that pays least is still named, and isn't counted among the rest"
   rows = tab.texts(css(".invitation .tellings li"))
   expect rows.size == 6 and rows[0] == "Your eulogy: {title(life, 6)} +4"
   expect rows[5] == "and 2 more +48"
+
+  tab.click("Go, for 4 evenings")
+  expect tab.texts(css(".scene h3")) == ["Your eulogy 4 laughs", "Told again 144 laughs"]
+  expect tab.texts(css(".scene .tellings li")) == rows[1..]
 }
 
 test "a funeral's invitation says why it would have no eulogy" {
@@ -55,10 +60,60 @@ test "a funeral's invitation says why it would have no eulogy" {
   expect tab.count(css(".eulogy")) == 0
   expect tab.texts(css(".no-eulogy"))
     == ["There'd be no eulogy. It takes a friend there who knows one of Hugo's jokes."]
+  tab.click(css(".invitation button"))
+  expect tab.count(css(".scene")) == 1 and not tab.screen().contains("eulogy")
 }
 
 test "neither a wedding nor a visit says anything of one" {
   tab = open_life(adas_wedding())
   tab.click("Invite Dev")
   expect not tab.screen().contains("eulogy")
+}
+
+test "the scene tells its whole story above the other jokes, quietly, after one press" {
+  life = mourning(three_jokes())
+  tab = open_life(life)
+  tab.click("Go, for 4 evenings")
+  story = story_of(life, 0)
+  expect tab.texts(css(".scene > :not(svg, footer)")) == [
+    "Hugo's funeral",
+    "You stand with Ada and Dev, and say goodbye to Hugo. Then it's your turn to speak.",
+    "Your eulogy 48 laughs {story.title} {story.text}",
+    "Told again 12 laughs {title(life, 1)} +8 {title(life, 2)} +4",
+    "60 laughs in all",
+  ]
+
+  expect tab.count(css(".laugher")) == 0 and tab.is_visible("36 evenings left")
+  expect tab.texts(css(".mirror h2")) == ["2,260 laughs"]
+}
+
+test "a eulogy can be the only joke in its scene" {
+  tab = open_life(mourning([old_joke([:hugo, :ada, :esme, :kofi], :visit, 30, 500)]))
+  tab.click("Go, for 4 evenings")
+  expect tab.texts(css(".scene h3, .scene .total")) == ["Your eulogy 20 laughs"]
+}
+
+// The last release without eulogies saved this. You'd been to Hugo's funeral, but not to Esme's.
+const before_eulogies: Str = embed "../rules/before_eulogies.json"
+
+test "in an old save, a funeral that you've been to is as it was, and an open one gets a eulogy" {
+  tab = open_blank_tab()
+  save_elsewhere(tab, Life(1))
+  saved = tab.stored(:local, "laugh-lines") else panic("nothing was saved")
+  tab.store(:local, "laugh-lines", saved.replace(json.encode(Life(1)), before_eulogies))
+  tab.visit("/")
+  expect tab.texts(css(".invitation .tellings li"))
+    == ["Your eulogy: The good chair +16", "The echo +1"]
+  tab.click("Go, for 4 evenings")
+  expect tab.texts(css(".scene h3")) == ["Your eulogy 16 laughs", "Told again 1 laugh"]
+
+  tab.click("Diary")
+  expect tab.texts(css(".diary button"))
+    == ["Hugo's funeral 6 evenings · 28 laughs", "Esme's funeral 4 evenings · 17 laughs"]
+  tab.click(css(".diary li:first-child button"))
+  expect tab.texts(css(".scene > :not(svg, footer)")) == [
+    "Hugo's funeral",
+    "You stand with Ada and Dev, and say goodbye to Hugo. On the slow walk back, somebody says, “Do you remember…”",
+    "Told again 28 laughs The echo +24 The good chair +4",
+  ]
 }

@@ -58,8 +58,9 @@ test "a funeral retells the jokes that it promised, in a quiet scene" {
   )
 
   tab.click("Go, for 6 evenings")
-  expect tab.texts(css(".scene .tellings li"))
-    == [promised[0].replace("Your eulogy: ", ""), promised[1]]
+  expect tab.texts(css(".scene .eulogy h3")) == ["Your eulogy 48 laughs"]
+  expect promised[0] == "Your eulogy: {tab.texts(css(".scene .eulogy .title"))[0]} +48"
+  expect tab.texts(css(".scene .tellings li")) == promised[1..]
   expect tab.has_text(css(".farewell"), "You stand with Ada and Dev, and say goodbye to Hugo.")
   expect tab.count(css(".laugher, .new-joke, .scene input")) == 0
 }

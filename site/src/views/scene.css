@@ -35,7 +35,7 @@
 .laugher { transform-origin: 0 480px; animation: laugh 0.34s 8 alternate ease-in-out }
 @keyframes laugh { to { transform: translateY(22px) rotate(3deg) } }
 
-.new-joke {
+.new-joke, .eulogy {
   display: grid;
   gap: 0.2rem;
   padding: 0.7rem 0.85rem;
@@ -43,8 +43,10 @@
   background: #fdefc8;
 }
 
-.new-joke h3 { display: flex; justify-content: space-between }
+.eulogy { background: #eceeef }
+.new-joke h3, .eulogy h3 { display: flex; justify-content: space-between }
 .new-joke h3 span { color: var(--primary) }
+.total { text-align: end }
 .title { font: italic 600 1.5rem/1.2 var(--font-heading) }
 .story { font: 1.1rem/1.3 var(--font-heading) }
 footer { align-items: center; justify-content: space-between }

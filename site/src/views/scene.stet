@@ -14,12 +14,22 @@ import ./tellings { Tellings }
 
 pub view Scene(game: Game, gathering: Gathering) {
   live is_tradition = game.life.has_tradition(repeat_of(gathering))
+  live eulogy = gathering.retold.first_where(telling => gathering.eulogy == telling.joke)
+  live others = gathering.retold.filter(telling => gathering.eulogy != telling.joke)
 
   <article class="note scene">
     <Picture game={game} occasion={gathering.plan.occasion} guests={gathering.guests}/>
     <h2>{gathering_title(gathering.plan, gathering.guests)}</h2>
     if gathering.plan.mourned() is some(person) {
       <p class="story farewell">{farewell(person, gathering)}</p>
+    }
+    if @eulogy is some(telling) {
+      story = story_of(game.life, telling.joke)
+      <div class="eulogy">
+        <h3>"Your eulogy " <span>{laughs(telling.laughs)}</span></h3>
+        <p class="title">{story.title}</p>
+        <p class="story">{story.text}</p>
+      </div>
     }
     if gathering.new_joke is some(telling) {
       story = story_of(game.life, telling.joke)
@@ -30,7 +40,10 @@ pub view Scene(game: Game, gathering: Gathering) {
         <p class="hint">"It's yours, with {names(gathering.guests)}."</p>
       </div>
     }
-    <Tellings life={game.life} tellings={gathering.retold} heading="Told again"/>
+    <Tellings life={game.life} tellings={@others} heading="Told again"/>
+    if @eulogy is not none and not @others.is_empty() {
+      <p class="hint total">"{laughs(gathering.laughs())} in all"</p>
+    }
     if gathering.plan.occasion is :introduction | :wedding | :birthday {
       <Impressions game={game} guests={gathering.guests}/>
     }
@@ -57,6 +70,7 @@ fn farewell(person: Person, funeral: Gathering) -> Text {
   }
 
   standing = "You stand with {names(funeral.guests)}, and say goodbye to {name}."
+  if funeral.eulogy is not none { return "{standing} Then it's your turn to speak." }
   if funeral.retold.is_empty() { return "{standing} Nothing more needs saying." }
   "{standing} On the slow walk back, somebody says, “Do you remember…”"
 }
