@@ -3,6 +3,7 @@ import ../game { Game }
 import ../news { headline, outcome, worth_telling }
 import ../rules/calendar { first_age }
 import ../session
+import ../stories { story_of }
 import ../wording { evenings, gathering_title, laughs }
 import ./cameo { Cameos }
 
@@ -12,12 +13,11 @@ pub view Diary(game: Game) {
   <dl class="diary">
     for age in reverse first_age..=game.life.age() {
       headlines = @news.filter(entry => entry.age == age).map(entry => headline(entry.news))
-        + game.life.invitations
-          .filter(invitation => invitation.age == age)
-          .map(invitation => outcome(invitation, game.life.age()))
+      days = game.life.invitations.filter(invitation => invitation.age == age)
+      has_news = not headlines.is_empty() or not days.is_empty()
       has_gatherings = age == game.life.age() and not game.life.calendar.this_year.is_empty()
       laughed = game.life.calendar.past.get(age - first_age)?.laughs else 0
-      if headlines.is_empty() and laughed == 0 and not has_gatherings and age != first_age {
+      if not has_news and laughed == 0 and not has_gatherings and age != first_age {
         continue
       }
       <dt>"{age}"</dt>
@@ -25,7 +25,17 @@ pub view Diary(game: Game) {
         if age == first_age {
           <p>"You have a few acquaintances, and all the time in the world."</p>
         }
-        if not headlines.is_empty() { <p>{headlines.join(" ")}</p> }
+        if has_news {
+          <p>
+            {headlines.join(" ")}
+            for day in days key day.host {
+              " {outcome(day, game.life.age())}"
+              if day.attendance?.eulogy is some(joke) {
+                " Your eulogy: " <i>{story_of(game.life, joke).title}</i> "."
+              }
+            }
+          </p>
+        }
         if laughed > 0 { <p class="hint laughs">{laughs(laughed)}</p> }
         if has_gatherings { <ThisYear game={game}/> }
       </dd>

@@ -1,6 +1,6 @@
 // What the page says of a eulogy.
 import json
-import test_tabs { css, open_blank_tab }
+import test_tabs { BrowserTab, css, open_blank_tab }
 import ../days { adas_wedding, hugos_funeral, mourning, old_joke, three_jokes }
 import ../helpers { open_life, save_elsewhere }
 import ../rules/life { Life }
@@ -93,6 +93,43 @@ test "a eulogy can be the only joke in its scene" {
   expect tab.texts(css(".scene h3, .scene .total")) == ["Your eulogy 20 laughs"]
 }
 
+// What the diary says of the year in which you were 78.
+fn diary_at_78(tab: BrowserTab) -> Text {
+  position = tab.texts(css(".diary dt")).find("78") else panic("that year has a death")
+  tab.texts(css(".diary dd"))[position]
+}
+
+test "the diary keeps its title beside the funeral, in later years and after a reload" {
+  life = mourning(three_jokes())
+  tab = open_life(life)
+  tab.click("Go, for 4 evenings")
+  tab.click("Diary")
+  kept = "Hugo has died. You went to Hugo's funeral. Your eulogy: {title(life, 0)}."
+  expect diary_at_78(tab) == "{kept} Hugo's funeral 4 evenings · 60 laughs"
+
+  for _ in 0..2 { tab.press_in("End the year", "enter") }
+  tab.reload()
+  tab.click("Diary")
+  expect tab.texts(css(".age")) == ["Age 80"] and diary_at_78(tab) == "{kept} 60 laughs"
+}
+
+test "each funeral has its own title in the diary" {
+  jokes = [old_joke([:esme, :ada], :visit, 30, 5), old_joke([:hugo, :dev], :visit, 40, 5)]
+  life = mourning(jokes, dead: [:hugo, :esme])
+  tab = open_life(life)
+  for _ in 0..2 { tab.press_in(css(".invitation:first-child button"), "enter") }
+  tab.click("Diary")
+  expect diary_at_78(tab).contains("Hugo's funeral. Your eulogy: {title(life, 1)}.")
+  expect diary_at_78(tab).contains("Esme's funeral. Your eulogy: {title(life, 0)}.")
+}
+
+test "of a funeral that you missed, the diary only says that" {
+  tab = open_life(mourning(three_jokes()))
+  tab.click("End the year")
+  tab.click("Diary")
+  expect diary_at_78(tab) == "Hugo has died. You missed Hugo's funeral."
+}
+
 // The last release without eulogies saved this. You'd been to Hugo's funeral, but not to Esme's.
 const before_eulogies: Str = embed "../rules/before_eulogies.json"
 
@@ -110,6 +147,10 @@ test "in an old save, a funeral that you've been to is as it was, and an open on
   tab.click("Diary")
   expect tab.texts(css(".diary button"))
     == ["Hugo's funeral 6 evenings · 28 laughs", "Esme's funeral 4 evenings · 17 laughs"]
+  expect diary_at_78(tab).contains(
+    "You went to Hugo's funeral. You went to Esme's funeral. Your eulogy: The good chair."
+  )
+
   tab.click(css(".diary li:first-child button"))
   expect tab.texts(css(".scene > :not(svg, footer)")) == [
     "Hugo's funeral",

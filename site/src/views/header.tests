@@ -31,6 +31,7 @@ test "the instructions open and close" {
   tab = open_life(Life(1))
   tab.click("How to play")
   expect tab.is_visible("Your face") and tab.is_visible("Invitations")
+  expect tab.is_visible("The eulogy")
   tab.click("Back to it")
   expect not tab.is_visible("Your face")
 }

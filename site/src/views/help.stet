@@ -50,6 +50,18 @@ pub view Help(on.close) {
       "If you don't go, the host loses a quarter of their fondness as the year ends. For a funeral, "
       "everyone on its list does. Nobody loses that twice in a year."
     </p>
+    <h3>"The eulogy"</h3>
+    <p>
+      "At a funeral you stand up and tell your friend's best joke: the one of theirs that has earned "
+      "the most laughs, or the oldest in a tie. It doesn't need more than half of its people, but it "
+      "does take one guest who knows it. Any that no guest knows are passed over, so there may be no "
+      "eulogy."
+    </p>
+    <p>
+      "In place of its ordinary pay, it gets a laugh for every friend who came, even if it's new to "
+      "them. That's multiplied as usual for its age and for a trip, and then doubled, even if it's "
+      "been told already that year. It takes no extra evenings, and the joke stays with its own circle."
+    </p>
     <h3>"Your face"</h3>
     <p>
       "Age only turns your hair white. Every crease is laughter, and belongs to one circle of friends."
