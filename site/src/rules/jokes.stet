@@ -133,6 +133,9 @@ pub fn JokeBook.tellings(self, reunion: Reunion) -> List<Telling> {
 
   var tellings = List<Telling>()
   for i, laughs in @payouts(reunion) {
+    invariant tellings.all_distinct(telling => telling.joke)
+    invariant every telling in tellings { telling.joke < i }
+
     if laughs > 0 { tellings.push(Telling { joke: i, laughs }) }
   }
 
