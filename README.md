@@ -7,8 +7,9 @@ touch any crease to see which circle of friends put it there.
 Pick friends on the map, and spend evenings on a visit, an introduction or a trip. The planner shows
 who would come, what it would cost and which jokes would come up. Tick "Meet every year" to make a
 tradition, and "Drift on" to let your traditions carry you for up to five years. Friends ask you to
-their weddings, big birthdays and funerals, and mind if you don't come. The game is saved in the
-browser after every move, and the portrait can be saved as an SVG file.
+their weddings, big birthdays and funerals, and mind if you don't come. At a funeral you give the
+eulogy. The game is saved in the browser after every move, and the portrait can be saved as an SVG
+file.
 
     stet run --watch    # serves it at http://127.0.0.1:8080
     stet test           # needs Node 22.15 or later, and Chromium for a few tests
@@ -38,10 +39,15 @@ a gathering too.
   spends more than forty, and nothing gives one back. Only ending a year brings more, and then there
   are exactly forty.
 - **A joke is retold only when at least two people who know it are together.** You are always one of
-  them. It's retold just when they're also more than half of the living people who know it, and pays
-  what's given below, by when and how it really began. Only a gathering can retell a joke, and every
-  laugh in the book was had at one. The list that the planner promises, and the one that a
-  gathering keeps, have just the jokes that are paid, once each, with their pay.
+  them. It's retold just when they're also more than half of the living people who know it, or it's
+  the eulogy, and pays what's given below, by when and how it really began. Only a gathering can
+  retell a joke, and every laugh in the book was had at one. The list that the planner promises, and
+  the one that a gathering keeps, have just the jokes that are paid, once each, with their pay.
+- **A funeral has one eulogy at most, and no other gathering has one.** It has one just when a guest
+  knows one of the dead friend's jokes, and it's chosen and paid by the rules below. Its joke is paid
+  once there, and counts as one retelling. The eulogy that's worked out for an invitation is the one
+  that you give if you go now, and the invitation then remembers it for good. What the page says of
+  it is only tested.
 - **A joke belongs to whoever was there,** and its circle never changes. A wedding always starts
   one, and a funeral never does. Whether another gathering does, and what a first telling pays, are
   only tested.
@@ -86,15 +92,17 @@ tested that nothing else erases a life or puts back an earlier one, and that a t
 life that it's showing.
 
 **Checked at run time.** A saved life is tested against its types' claims as it's read, and one that
-breaks them isn't played. That catches overspent evenings and laughs that don't add up. It
-doesn't cover everything, so a save that's edited by hand can have creases that it never earned, or
-jokes dated in the future. That a friend only takes on children or work before giving any of a
-year's evenings is checked on each call.
+breaks them isn't played. That catches overspent evenings, laughs that don't add up, and a eulogy
+that isn't in the book. It doesn't cover everything, so a save that's edited by hand can have creases
+that it never earned, or jokes dated in the future. That a friend only takes on children or work
+before giving any of a year's evenings is checked on each call.
 
 **Only tested** is everything else: what happens to friends, and the news of it; that feelings are
 mutual; the crossroads, traditions, suggestions and stories; double clicks, and the price on a phone;
-which creases are in memory, and that a caption and a key fit; and saving, with two tabs and with a
-life from the first release. Nothing tests that the faces look right.
+which creases are in memory, and that a caption and a key fit; and saving, with two tabs and with
+lives from the first release and from before eulogies. Five whole lives are checked against a fixed
+outcome, and one of them goes to some invitations and misses others. Nothing tests that the faces
+look right.
 
 ## Invitations
 
