@@ -102,13 +102,18 @@ pub fn mourning(jokes: [Joke], dead: [Person] = [:hugo], is_dev_busy: Bool = fal
   }
 
   // Two trips leave him one of his eleven evenings.
-  if is_dev_busy { for _ in 0..2 { friends[2].attend(:trip) } }
+  if is_dev_busy {
+    for _ in 0..2 { friends[2].attend(:trip) }
+  }
+
   staged(
     78,
     friends,
     chronicle: dead.map(person => Entry { age: 78, news: :dies(person) }),
     jokes: jokes,
-    invitations: friends.filter(it => it.is_gone).map(it => invitation_to(:funeral, it, [:ada, :dev])),
+    invitations: friends
+      .filter(it => it.is_gone)
+      .map(it => invitation_to(:funeral, it, [:ada, :dev])),
     seed: 3,
   )
 }

@@ -17,9 +17,7 @@ pub view Diary(game: Game) {
       has_news = not headlines.is_empty() or not days.is_empty()
       has_gatherings = age == game.life.age() and not game.life.calendar.this_year.is_empty()
       laughed = game.life.calendar.past.get(age - first_age)?.laughs else 0
-      if not has_news and laughed == 0 and not has_gatherings and age != first_age {
-        continue
-      }
+      if not has_news and laughed == 0 and not has_gatherings and age != first_age { continue }
       <dt>"{age}"</dt>
       <dd>
         if age == first_age {
