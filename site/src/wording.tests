@@ -54,11 +54,11 @@ test "everywhere that a crease is announced or traced says whether it's in memor
 
 test "in a life that was really played, that goes by who was alive in the crease's year" {
   set_time_limit(120s)
-  life = lived_until(90, 1)
+  life = lived_until(90, 10)
   var in_memory = 0
   for i, crease in life.creases {
     if crease.age < 60 { continue }
-    departed = lived_until(crease.age, 1).departed()
+    departed = lived_until(crease.age, 10).departed()
     is_after = crease.circle.all(person => departed.has(person))
     expect provenance(life, i).contains(", in memory of ") == is_after
     if is_after { in_memory += 1 }

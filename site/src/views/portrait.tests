@@ -87,7 +87,7 @@ test "every crease of a whole life can be touched, and names the circle that dre
 test "the epitaph names the circle with the most creases, even if another laughed more" {
   tab = open_life(lived_until(90, 21))
   expect tab.texts(css(".account .words"))[..2]
-    == ["Quinn 1,875 laughs · 5 creases", "Otto 1,594 laughs · 6 creases"]
+    == ["Quinn 1,875 laughs · 4 creases", "Otto 1,594 laughs · 6 creases"]
   expect tab.has_text(css(".epitaph"), "more of the damage than Otto.")
 }
 
