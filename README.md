@@ -30,79 +30,80 @@ no such joke, there's no eulogy. In 24 lives of the tests' player, the best joke
 
 ## The rules, and what's proved
 
-These are proved for every call that returns. Who comes, what it costs and what a joke pays are
-written out again for the claims in rules/rulebook.stet, which calls none of the game's code. To
-change one of those numbers, change it in both. A wedding, a birthday or a funeral that you go to is
-a gathering too.
+Each rule here is proved, apart from what it calls only tested. The proofs are about what the game
+works out. **What the page shows of that is only tested,** by tests that read back its figures and
+lists. A gathering is a visit, an introduction or a trip, or a wedding, birthday or funeral that you
+go to. The figures for each rule are in the sections further down.
 
 - **Evenings are spent once, and never carry over.** Every gathering costs at least one, no year
   spends more than forty, and nothing gives one back. Only ending a year brings more, and then there
   are exactly forty.
 - **A joke is retold only when at least two people who know it are together.** You are always one of
-  them. It's retold just when they're also more than half of the living people who know it, or it's
-  the eulogy, and pays what's given below, by when and how it really began. Only a gathering can
-  retell a joke, and every laugh in the book was had at one. The list that the planner promises, and
-  the one that a gathering keeps, have just the jokes that are paid, once each, with their pay.
-- **A funeral has one eulogy at most, and no other gathering has one.** It has one just when a guest
-  knows one of the dead friend's jokes, and it's chosen and paid by the rules below. Its joke is paid
-  once there, and counts as one retelling. The eulogy that's worked out for an invitation is the one
-  that you give if you go now, and the invitation then remembers it for good. What the page says of
-  it is only tested.
-- **A joke belongs to whoever was there,** and its circle never changes. A wedding always starts
+  them. Unless it's the eulogy, it comes up exactly when more than half of the living people who know
+  it are there. Its pay follows the rules, and every laugh in the book was had at a gathering. The
+  jokes that you're promised beforehand are the ones that are paid, once each.
+- **A funeral has one eulogy at most, and no other gathering has one.** There is one whenever a guest
+  knows one of the dead friend's jokes, and it's chosen and paid by the rules. Its joke is paid once
+  there, and counts as one retelling. The eulogy that you're promised is the one that you give if you
+  go now, and it's remembered for good.
+- **A joke belongs to whoever was there,** and that circle never changes. A wedding always starts
   one, and a funeral never does. Whether another gathering does, and what a first telling pays, are
   only tested.
 - **Friends accept according to their own free time and affections.** The guests are exactly those
-  who were asked, are alive, have the evenings and are keen enough, by the figures below. Each gives
-  up evenings of their own, and nothing hands those back before the year ends, so nobody comes to
-  more than they have time for. How fondness grows and fades, and who gets on, are only tested.
-- **Moves, children and work make reunions dearer.** A gathering costs just the price below. It's
-  refused only if you're ninety, a choice is waiting, more than five are asked or you can't afford
-  it. One of your own is also refused if nobody accepts, it has strangers and isn't an introduction,
-  or it's an introduction that has none. A friend's day is, if it has no open invitation, or isn't a
-  funeral and its host wouldn't come. A refusal changes nothing. Twelve evenings are enough to see
-  any living friend alone, if they have two left. Which reason you're given for a refusal, and that
-  a host who has the time always comes, are only tested.
-- **You go to an invitation at most once, only in its year, and only by your own choice.** No
-  tradition, ending of a year or drifting goes to one, and going to one leaves the others open. Its
-  list never changes. The guests, price and retellings that are worked out for it are what happen if
-  you go now.
+  who were asked, are alive, have the evenings and are keen enough. Each gives up evenings of their
+  own for the rest of the year, so nobody comes to more than they have time for. How fondness grows
+  and fades, and who gets on, are only tested.
+- **Moves, children and work make reunions dearer.** A gathering costs exactly the price in the
+  rules. Twelve evenings are enough to see any living friend alone, if they have two left.
+- **A gathering is refused only for one of these reasons,** and a refusal changes nothing. Which
+  reason you're given is only tested, and so is the rule that a host who has the time always comes.
+  - You're ninety, a choice is waiting, more than five are asked, or you can't afford it.
+  - You planned it, and nobody accepts.
+  - It's a visit or a trip whose guests haven't all met, or an introduction whose guests all have.
+  - It's a wedding, birthday or funeral to which you have no open invitation.
+  - It's a wedding or a birthday, and its host wouldn't come.
+- **You go to an invitation at most once, only in its year, and only by your own choice.** Keeping
+  traditions, ending a year and drifting never take you to one, and going to one leaves the others
+  open. Its guest list never changes. The guests, price and retellings that you're promised are what
+  happen if you go now.
 - **An invitation only comes as a year begins,** never at ninety, and "Drift on" doesn't pass a new
-  one. Given the year's news, just the friends below invite you, and a host picks their four guests
-  in the order below. Putting them and the host on the list, who marries when, and that all this
-  follows the year's fading and news, are only tested.
-- **Missing days costs a friend who minds a quarter of their fondness, once,** and costs nobody else.
-  That this is done for just the open invitations, between the traditions and the fading, is only
-  tested. So are the figure that the page gives for it, and the warnings.
-- **The reason that's worked out for a missed tradition is true.** One that's too dear gets its real
-  price, which is more than the evenings left. One that nobody would come to gets just the friends
-  who lack the time, and the rest as not keen enough. That this is worked out from how things stand
-  at the tradition's turn, and how it's worded, are only tested.
+  one. Given a year's news and your friends' fondness, the choice of who invites you follows the
+  rules, and so does each host's choice of guests. It's only tested that those invitations reach you,
+  with those guests and the host on their lists, and that they go by that year's news and fondness.
+- **Missing invitations costs a friend a quarter of their fondness, once,** however many you miss.
+  Only the host loses it, or at a funeral those on its list. It's only tested that this happens as a
+  year ends, after traditions, and just for the invitations that are still open. The loss that an
+  invitation quotes beforehand is only tested too.
+- **The reason for a missed tradition is true.** If it's too dear, the price is its real one, and is
+  more than the evenings left. If nobody would come, each friend is rightly said to lack the time or
+  not to be keen enough. That this goes by how things stand at the tradition's turn is only tested.
 - **Every crease can be traced to a circle of friends** with whom you share a joke. A crease comes
-  when the laughs have earned it, never goes, and never changes hands. The portrait's circles have
-  just their own creases, jokes and laughs, and each of their creases gets a line. No circle has more
-  creases than the one that the epitaph names. A friend who is picked gets just the circles that
-  they're in, with the sums of those laughs and creases. Which circle gets the next crease, a line's
-  shape and color, and that the pointer finds the line that it's on, are only tested.
+  when the laughs have earned it, never goes, and never changes hands. On the portrait, every crease
+  gets a line, and each circle has just its own creases, jokes and laughs. No circle has more creases
+  than the one that the epitaph names. Which circle gets the next crease is only tested.
+- **A friend's totals on the portrait add up the circles that they're in,** and no others. That they
+  take in each circle once, even one that drew no crease, is only tested.
+- **"New life" only erases your life after a yes,** and only one function can write the save. Both
+  rest on Stet's model of a page, which is experimental. It's only tested that nothing else erases a
+  life or puts back an earlier one, and that a tab only changes the life that it's showing.
 
-**Where the proofs stop.** They cover each method of a Life, including any that's added later, and
-end at the values that the views are given. What a view asks for and draws is only tested, by page
-tests that read back its figures and lists. Only one function in session.stet can write the save, and
-"New life" only erases it after a yes, if Stet's experimental model of a page is right. It's only
-tested that nothing else erases a life or puts back an earlier one, and that a tab only changes the
-life that it's showing.
+The proofs cover every call that finishes without a panic, and each method of a Life, including any
+that's added later. They judge who comes, what it costs and what a joke pays by a second copy of those
+rules in rules/rulebook.stet, which calls none of the game's code. To change one of those numbers,
+change it in both.
 
-**Checked at run time.** A saved life is tested against its types' claims as it's read, and one that
-breaks them isn't played. That catches overspent evenings, laughs that don't add up, and a eulogy
-that isn't in the book. It doesn't cover everything, so a save that's edited by hand can have creases
-that it never earned, or jokes dated in the future. That a friend only takes on children or work
-before giving any of a year's evenings is checked on each call.
+**Checked at run time.** A saved life is checked as it's read, and isn't played if it has overspent
+evenings, laughs that don't add up, or a eulogy that isn't in the book. The check doesn't cover
+everything, so a save that's edited by hand can have creases that it never earned, or jokes dated in
+the future. Whenever a friend takes on children or work, the game checks that they haven't yet given
+any of that year's evenings.
 
-**Only tested** is everything else: what happens to friends, and the news of it; that feelings are
-mutual; the crossroads, traditions, suggestions and stories; double clicks, and the price on a phone;
-which creases are in memory, and that a caption and a key fit; and saving, with two tabs and with
-lives from the first release and from before eulogies. Five whole lives are checked against a fixed
-outcome, and one of them goes to some invitations and misses others. Nothing tests that the faces
-look right.
+**Only tested** is everything else: what happens to friends, such as who marries when, and the news of
+it; that feelings are mutual; the crossroads, traditions, suggestions, warnings and stories; double
+clicks, and the price on a phone; a crease's shape and color, that the pointer finds it, and which are
+in memory; that a caption and a key fit; and saving, with two tabs and with lives from the first
+release and from before eulogies. Five whole lives are checked against a fixed outcome, and one of
+them goes to some invitations and misses others. Nothing tests that the faces look right.
 
 ## Invitations
 
