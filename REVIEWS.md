@@ -49,3 +49,64 @@ All but the two seeded lives above were tried on the built site, in Chromium.
   was well-formed.
 - Five widths from 320 to 1,102 pixels, with four invitations open, thirteen friends, or the portrait.
   Nothing ran off the side, and no button was covered.
+
+## 2027-01-09, second review, at 147681d
+
+This looked where the first didn't, and found two more small bugs, both on the portrait. Neither
+harms a saved life. The code hasn't changed since the first review, so its two bugs still stand.
+
+The lives below are those of the tests' player, as in `open_at(90, 1)` for seed 1 at ninety.
+
+### Bugs
+
+**1. On a small phone, a finger right on a crease can name the wrong circle.**
+- Input: open seed 1 at ninety, on a touch screen of 360 by 700 pixels. Tap the middle of the second
+  crease, a crow's foot on the right of the screen, at about (240, 264).
+- Right answer: Kofi and Mateo, since you were 25. README.md says that you "can touch any crease to
+  see which circle of friends put it there", and a mouse click on that very spot gives this.
+- What it did: "Crow's feet, from Kofi, since you were 29", which is the crease above. Only a tap
+  near its outer end gets the right one.
+- At 375 by 553, taps on the middles of 4 of its 33 creases named another circle. At 390 by 664 and
+  412 by 800 none did, but on a face with all forty, the 22nd crease gave the 39th at 390 by 750.
+  These were Chromium's emulated touches, by `Input.dispatchTouchEvent`, and not a real phone's.
+
+**2. Once you've touched a crease, "Color every circle" does nothing.**
+- Input: open seed 1 at ninety. Click or tap a line across the forehead, as the caption invites you
+  to, and then switch on "Color every circle".
+- Right answer: all 33 creases in color, as when the switch is pressed first.
+- What it did: the switch shows as on, and only the touched circle's 4 creases have color. Switching
+  again, touching the crease again and touching bare skin change nothing. The colors come once that
+  circle's row is closed in the list, which on a phone is below the screen, and nothing says so.
+- It's the same after "Pick a friend". With Esme picked, who drew no crease, the switch is on and
+  not one crease has color.
+
+### For the owner to decide
+
+- **Searching the joke book for Wen also finds every story with "went" in it.** With seed 3 at
+  ninety it finds 12 jokes, and she knows 8. The top two aren't hers, and no column gives a joke's
+  whole circle, so that's hard to tell. The other names that were tried found just their own jokes.
+- **A friend who stays away because of another guest may be said not to be close enough.** With
+  seed 1 at 80, ask Kofi, Femi and Robin on a trip. Robin "doesn't feel close enough yet. Try a
+  visit, just the two of you." Leave out Kofi, and Robin comes. Spend the evenings on that visit
+  instead, and Robin still won't: now it's "would rather not, if Kofi is asked". In 19 of the 425
+  times that this advice came up, leaving out those they avoid would have been enough.
+- **A phone on its side has little room to plan in.** At 667 by 320, with an invitation open and a
+  friend picked, the two fixed bars leave 114 pixels between them.
+
+### What was tried, and held
+
+All of it was on the built site, in Chromium.
+
+- 12 whole lives, with 2,408 gatherings. The 984 suggestions that were taken up gave the guests,
+  price and laughs that they promised. Each of 662 recaps had the right totals, jokes and creases,
+  and told of every arrival, move, baby, spell of work, retirement and death. The diary added up,
+  feelings were mutual, and no story named someone who wasn't there, or changed later.
+- About 1,200 double clicks and taps, at random spots, ages and scroll positions, on four screens.
+  These took in the diary, the dialogs and "See the plan". Many second presses landed on "Spend",
+  "Go" or another tradition's ×, and none changed the life. Nor did a slow or shifted second tap on ×.
+- The keyboard alone: beginning, planning, traditions, a choice, an invitation, both dialogs and
+  saving the portrait. Holding Enter on "End the year" or "Drift on" counts once.
+- Blocked storage, where the game plays on and warns. The Back button, after another tab had played.
+  A second unreadable save, which is kept beside the first.
+- The faces, by eye: each haircut and skin with forty creases, and a saved portrait with 17 circles.
+  The screen of play in dark mode.
