@@ -1,6 +1,6 @@
 // Ways to open the page in the middle of a life.
 import json { Json }
-import test_tabs { BrowserTab, open_blank_tab }
+import test_tabs { BrowserTab, open_blank_tab, wait }
 import ./art/looks { Look }
 import ./game { Game }
 import ./rules/bill { You }
@@ -31,6 +31,16 @@ pub fn open_life(life: Life) -> BrowserTab {
   tab = open_blank_tab()
   save_elsewhere(tab, life)
   tab.visit("/")
+  tab
+}
+
+pub fn open_on_phone(life: Life, width: Int, height: Int) -> BrowserTab {
+  tab = open_blank_tab()
+  tab.add_touch_screen()
+  tab.resize(width, height)
+  save_elsewhere(tab, life)
+  tab.visit("/")
+  wait(3s)
   tab
 }
 

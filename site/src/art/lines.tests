@@ -1,5 +1,5 @@
 import test_tabs { BrowserTab, css, wait }
-import ../helpers { fully_creased, open_life }
+import ../helpers { fully_creased, open_life, open_on_phone }
 
 const circles: List<Circle> = [
   Circle { people: [:ada], laughs: 256, jokes: [0], creases: [1] },
@@ -23,18 +23,26 @@ fn open_portrait() -> BrowserTab {
   tab
 }
 
-// Rests the pointer on a crease's ink, from 0 to 1 of the way along it, and expects its caption.
-fn expect_named(tab: BrowserTab, crease: Int, along: F64) {
+// The point of a crease's ink that's from 0 to 1 of the way along it.
+fn spot_on(crease: Int, along: F64) -> (F64, F64) {
   curve = places[crease].curve.map(n => F64(n))
   (start, control, end) =
     ((1.0 - along) * (1.0 - along), 2.0 * along * (1.0 - along), along * along)
-  tab.point_at(
-    css(".frame svg"),
+  (
     start * curve[0] + control * curve[2] + end * curve[4],
     start * curve[1] + control * curve[3] + end * curve[5],
   )
-  expect tab.texts(css(".caption"))
-    == ["{feature_of(crease).title}, from Otto, since you were {21 + crease}."]
+}
+
+fn caption_of(crease: Int) -> Text {
+  "{feature_of(crease).title}, from Otto, since you were {21 + crease}."
+}
+
+// Rests the pointer on a crease's ink, and expects its caption.
+fn expect_named(tab: BrowserTab, crease: Int, along: F64) {
+  (x, y) = spot_on(crease, along)
+  tab.point_at(css(".frame svg"), x, y)
+  expect tab.texts(css(".caption")) == [caption_of(crease)]
 }
 
 test "the foot of the first crease down the cheek isn't taken for the second" with test_tabs {
@@ -47,4 +55,16 @@ test "on a full face, every crease answers to the pointer from end to end" with 
   for crease in 0..max_creases {
     for along in [0.0, 0.25, 0.5, 0.75, 1.0] { expect_named(tab, crease, along) }
   }
+}
+
+fn tap_at(tab: BrowserTab, spot: (F64, F64)) {
+  tab.finger_down(css(".frame svg"), spot.0, spot.1)
+  tab.finger_up()
+}
+
+test "on a phone, a tap on a crowded crease names it, and not its neighbor" with test_tabs {
+  (width, height, crease) = each((390, 750, 21), (360, 700, 12), (360, 700, 1))
+  tab = open_on_phone(fully_creased(), width, height)
+  tap_at(tab, spot_on(crease, 0.5))
+  expect tab.texts(css(".caption")) == [caption_of(crease)]
 }
