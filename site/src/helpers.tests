@@ -101,14 +101,14 @@ pub fn fully_creased() -> Life {
   json.decode<Life>(saved) catch e { panic("{e}") }
 }
 
-// A life that has ended with one joke for each of these circles, and that many laughs and creases.
-// The creases came one a year, from 21 on.
-pub fn ended_with(circles: [(List<Person>, Int, Int)]) -> Life {
+// A life that has ended, or reached this age, with one joke for each of these circles, and that
+// many laughs and creases. The creases came one a year, from 21 on.
+pub fn ended_with(circles: [(List<Person>, Int, Int)], age: Int = 90) -> Life {
   owners = circles.flat_map(((people, _, creases)) => List.filled(creases, people))
   saved = json.fill(
     `{"seed": 1, "friends": ?, "calendar": {"past": ?}, "book": {"jokes": ?}, "creases": ?}`,
-    Person.all.map(person => Friend(person, 90, :larkfield, 8, 50)),
-    List.filled_by(70, year => {
+    Person.all.map(person => Friend(person, age, :larkfield, 8, 50)),
+    List.filled_by(age - 20, year => {
       PastYear { gatherings: 1, evenings: 3, laughs: circles.get(year)?.1 else 0 }
     }),
     circles.map(((circle, laughs, _)) => {
