@@ -100,8 +100,8 @@ any of that year's evenings.
 
 **Only tested** is everything else: what happens to friends, such as who marries when, and the news of
 it; that feelings are mutual; the crossroads, traditions, suggestions, warnings and stories; double
-clicks, and the price on a phone; a crease's shape and color, that the pointer finds it, and which are
-in memory; that a caption and a key fit; and saving, with two tabs and with lives from the first
+clicks, and the price on a phone; a crease's shape and color, that a click or a tap finds it, and which
+are in memory; that a caption and a key fit; and saving, with two tabs and with lives from the first
 release and from before eulogies. Five whole lives are checked against a fixed outcome, and one of
 them goes to some invitations and misses others. Nothing tests that the faces look right.
 
@@ -187,6 +187,8 @@ them goes to some invitations and misses others. Nothing tests that the faces lo
 - A crease goes to the circle with the most laughter not yet shown, even if they've died. If they had
   all died before it showed, it's "in memory of" them wherever it's announced or traced. A death
   comes at the start of the year that tells of it.
+- A tap names the crease that a click on that spot would, on the portrait and in the mirror. Where a
+  click would name none, a tap may name one nearby. Only Chromium's emulated touches have been tried.
 - On the portrait you can pick any friend with whom you share a joke. That lights the creases of all
   their circles, and adds up the laughs, including those of circles that drew no crease.
 - The saved portrait's key names each circle's creases, with the age at which each came. The page

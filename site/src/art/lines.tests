@@ -133,17 +133,21 @@ test "in any phone's mirror, a tap on the middle of each crease agrees with a cl
   expect expect_taps_agree(open_pairs(89, each(0..phones.size)), middles) == max_creases
 }
 
-test "so does a tap anywhere about a crease, on either side of the face" (seed: u32)
-    with test_tabs {
+test "so does a tap anywhere about a crease, on either side of the face" with test_tabs {
   set_time_limit(120s)
-  var rng = random.new(seed)
-  spots = List.filled_by(8, _ => {
+  (age, phone) = (each(89, 90), each(0..phones.size))
+  var rng = random.new(u32(10 * age + phone))
+  spots = List.filled_by(12, _ => {
     (x, y) = spot_on(rng.below(max_creases), rng.float())
     side = if rng.chance(0.5) { 1.0 } else { -1.0 }
     (side * x + 10.0 * rng.float() - 5.0, y + 10.0 * rng.float() - 5.0)
   })
 
-  expect expect_taps_agree(open_pairs(rng.between(89, 90), rng.below(phones.size)), spots) > 0
+  expect expect_taps_agree(open_pairs(age, phone), spots) > 0
+}
+
+test "a tap that comes just after a press nearby isn't dropped as a double press" with test_tabs {
+  expect expect_taps_agree(open_pairs(90, 0), [(-86.21, 220.44), (-77.36, 253.44)]) == 1
 }
 
 test "a tap that's far from any crease names none, as a click does" with test_tabs {

@@ -3,6 +3,8 @@
   padding: 3%;
   background: linear-gradient(140deg, #ecd08c, #b98a3c 35%, #e6c57c 60%, #9d6f2b);
   box-shadow: 0 0 0 1px #8a6226, 0 14px 30px -14px #3b241288;
+  /* The frame hears taps for the creases, and a phone would flash the whole of it. */
+  -webkit-tap-highlight-color: transparent;
 }
 
 svg {

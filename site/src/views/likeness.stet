@@ -1,7 +1,14 @@
+import browser
 import ../art/face { Mood, crease_color, face }
 import ../art/lines { Line }
 import ../art/looks { Look }
 import ./drawing { Shapes }
+
+// The crease that's right under a pointer, if any is.
+fn crease_under(pointer: PointerEvent) -> Int? {
+  element = document.element_from_point(pointer.client_x, pointer.client_y)
+  element?.closest(".crease")?.get_attribute("data-crease")?.to_int()
+}
 
 // Your face in an oval frame. The lines of the circles in the `spotlight` stand out from the rest.
 // The handlers are told which crease the pointer is on.
@@ -15,7 +22,29 @@ pub view Likeness(
   on.point: Int?,
   on.pick: Int,
 ) {
-  <div class="frame">
+  // The crease that the press under way will pick.
+  var pressed: Int? = none
+
+  // A browser hands a tap to whichever crease it likes best nearby, and moves its click there too.
+  // Only the press still says where the finger was.
+  fn press(pointer: PointerEvent) {
+    @pressed = if pointer.touch or pointer.pen { crease_under(pointer) } else { none }
+    if @pressed is some(crease) { on.point(crease) }
+  }
+
+  fn finish_press() {
+    if @pressed.take() is some(crease) { on.pick(crease) } else { on.point(none) }
+  }
+
+  // Creases lie close together, so a quick press on the next one mustn't pass for a double press.
+  <div
+    class="frame"
+    role="presentation"
+    data-allow-double-press=""
+    on.pointerdown={press(event)}
+    on.pointercancel={if @pressed.take() is not none { on.point(none) }}
+    on.click={finish_press()}
+  >
     <svg
       viewBox="-190 -5 380 475"
       role="img"
@@ -30,9 +59,11 @@ pub view Likeness(
           role="presentation"
           class.colored={shows_color}
           class.lit={is_lit}
+          data-crease={line.crease}
+          data-allow-double-press=""
           on.pointerenter={on.point(line.crease)}
           on.pointerleave={on.point(none)}
-          on.click={on.pick(line.crease)}
+          on.click={if @pressed is none { @pressed = line.crease }}
         >
           <path class="reach" d={line.path}/>
           <path class="halo" d={line.path}/>
