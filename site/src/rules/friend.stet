@@ -2,7 +2,7 @@
 import json { Json }
 import ./people { Person }
 import ./plan { Occasion }
-import ./rulebook { free_time, is_free, is_keen }
+import ./rulebook { can_be_believed, free_time, is_free, is_keen }
 import ./towns { Town }
 
 pub type Fondness = Int where 0 <= it <= 100
@@ -111,6 +111,7 @@ pub fn Friend.reply(self, occasion: Occasion, company: [Person]) -> Reply {
   claim (result == :gone) == @is_gone
   claim (result == :no_time) == (not @is_gone and not is_free(self, occasion))
   claim if result is :put_off(other) { company.has(other) and @feelings.get(other) == :avoids }
+  claim can_be_believed(result, self, occasion, company)
 
   if @is_gone { return :gone }
   if not @has_time_for(occasion) { return :no_time }

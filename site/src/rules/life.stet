@@ -16,9 +16,9 @@ import ./outlook {
 import ./people { Person }
 import ./plan { Occasion, Plan }
 import ./rulebook {
-  accepting, accepts, asked_and_free, can_be_held, free_time, is_answered_by, is_eulogy, is_free,
-  is_known_to, laughs_lived, laughs_shown, lists_what_is_paid, pay, price, price_of, time_at,
-  time_for,
+  accepting, accepts, asked_and_free, can_be_believed, can_be_held, free_time, is_answered_by,
+  is_eulogy, is_free, is_known_to, laughs_lived, laughs_shown, lists_what_is_paid, pay, price,
+  price_of, time_at, time_for,
 }
 import ./traditions { Tradition, due, mark_kept, repeat_of, without }
 
@@ -230,6 +230,7 @@ pub fn Life.plan_with(self, people: [Person], preferred: Occasion) -> Plan {
 
 pub fn Life.reply(self, friend: Friend, plan: Plan) -> Reply {
   claim if plan.invited.has(friend.person) { (result == :yes) == accepts(friend, @friends, plan) }
+  claim can_be_believed(result, friend, plan.occasion, asked_and_free(@friends, plan))
 
   friend.reply(plan.occasion, company(@friends, plan))
 }

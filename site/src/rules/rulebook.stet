@@ -3,7 +3,7 @@
 import ./bill { You }
 import ./calendar { Calendar, Gathering }
 import ./fate { News }
-import ./friend { Burdens, Friend }
+import ./friend { Burdens, Friend, Reply }
 import ./invitations { Invitation }
 import ./jokes { Joke, Reunion, Telling }
 import ./people { Person }
@@ -33,6 +33,22 @@ pub spec fn is_keen(friend: Friend, occasion: Occasion, company: [Person]) -> Bo
   is_just_you_two = occasion == :visit and company.size <= 1
   needed = if occasion == :trip { 55 } else if is_just_you_two { 0 } else { 25 }
   friend.fondness + 15 * adored - 45 * avoided >= needed
+}
+
+// Whether a friend who has the time, and says no, can be believed. Leaving out those they name
+// would win them over, and if they aren't close enough, leaving out all whom they avoid wouldn't.
+pub spec fn can_be_believed(
+  reply: Reply,
+  friend: Friend,
+  occasion: Occasion,
+  company: [Person],
+) -> Bool {
+  match reply {
+    :put_off(named) => is_keen(friend, occasion, company.filter(other => other != named))
+    :not_close_enough =>
+      not is_keen(friend, occasion, company.filter(other => friend.feelings.get(other) != :avoids))
+    else => true
+  }
 }
 
 pub spec fn asked_and_free(friends: [Friend], plan: Plan) -> [Person] {
