@@ -53,6 +53,10 @@ go to. The figures for each rule are in the sections further down.
   who were asked, are alive, have the evenings and are keen enough. Each gives up evenings of their
   own for the rest of the year, so nobody comes to more than they have time for. How fondness grows
   and fades, and who gets on, are only tested.
+- **A friend's reason for declining is true.** One who has the time and would rather not names just
+  those they avoid who are asked and have the time, and without them would be keen enough for the same
+  kind of gathering. One who isn't close enough wouldn't be, even without those they avoid. That the
+  names come in the order that you met them is only tested.
 - **Moves, children and work make reunions dearer.** A gathering costs exactly the price in the
   rules. Twelve evenings are enough to see any living friend alone, if they have two left.
 - **A gathering is refused only for one of these reasons,** and a refusal changes nothing. Which
@@ -167,6 +171,10 @@ them goes to some invitations and misses others. Nothing tests that the faces lo
   visit alone 0, and anything else 25.
 - Friends weigh who is asked, and not who comes, since a guest list is all that they have to go on.
   So someone can stay away because of a guest who declines too, or come for one who doesn't.
+- A friend who has the time but declines, and would be keen enough for the same kind of gathering
+  without the guests they avoid, says so. They name everyone they avoid who is asked and has the time,
+  in the order that you met them. Otherwise they aren't close enough. An invitation's guests do the
+  same.
 - "Enough of those people" is more than half of the living ones, counting you. Friends don't retell
   jokes without you, so a joke whose other people have all died can't be told again.
 - A joke pays a laugh for each friend there who knows it, times one more for each decade of its age,

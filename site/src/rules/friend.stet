@@ -26,7 +26,7 @@ pub fn Burdens.a_year_later(self) -> Burdens {
   Burdens { children: max(@children - 1, 0), work: max(@work - 1, 0) }
 }
 
-pub type Reply = yes | gone | no_time | not_close_enough | put_off(by: Person)
+pub type Reply = yes | gone | no_time | not_close_enough | put_off(by: List<Person>)
 
 // The evenings that someone has for you in a year with no children or deadlines.
 pub type Leisure = Int where 6 <= it <= 12
@@ -98,6 +98,12 @@ pub table keenness_needed(occasion: Occasion, is_alone: Bool) -> Int {
   _      | _    => 25
 }
 
+fn Friend.is_keen_on(self, occasion: Occasion, company: [Person]) -> Bool {
+  claim result == is_keen(self, occasion, company)
+
+  @keenness(company) >= keenness_needed(occasion, company.size <= 1)
+}
+
 // `company` is everyone who is asked and has the time, which may include this friend.
 pub fn Friend.reply(self, occasion: Occasion, company: [Person]) -> Reply {
   claim (result == :yes) == (is_free(self, occasion) and is_keen(self, occasion, company))
@@ -110,17 +116,19 @@ pub fn Friend.reply(self, occasion: Occasion, company: [Person]) -> Reply {
   // The reason that's given for a no is true.
   claim (result == :gone) == @is_gone
   claim (result == :no_time) == (not @is_gone and not is_free(self, occasion))
-  claim if result is :put_off(other) { company.has(other) and @feelings.get(other) == :avoids }
   claim can_be_believed(result, self, occasion, company)
+  claim if result is :put_off(named) {
+    not named.is_empty() and named == company.filter(other => @feelings.get(other) == :avoids)
+  }
 
   if @is_gone { return :gone }
   if not @has_time_for(occasion) { return :no_time }
 
-  needed = keenness_needed(occasion, company.size <= 1)
-  if @keenness(company) >= needed { return :yes }
+  if @is_keen_on(occasion, company) { return :yes }
 
-  rival = company.first_where(other => @feelings.get(other) == :avoids)
-  if @fondness >= needed and rival is some(other) { :put_off(other) } else { :not_close_enough }
+  avoided = company.filter(other => @feelings.get(other) == :avoids)
+  the_rest = company.filter(other => @feelings.get(other) != :avoids)
+  if @is_keen_on(occasion, the_rest) { :put_off(avoided) } else { :not_close_enough }
 }
 
 pub fn Friend.attend(edit self, occasion: Occasion) {

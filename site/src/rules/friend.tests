@@ -17,9 +17,11 @@ test "anyone will see you alone, but company and trips take some fondness" {
 
 test "who else is asked can win a friend over, or put them off" {
   expect ada(40).reply(:trip, [:ada, :cleo]) == :yes
-  expect ada(69).reply(:visit, [:ada, :hugo]) == :put_off(:hugo)
+  expect ada(69).reply(:visit, [:ada, :hugo]) == :put_off([:hugo])
   expect ada(70).reply(:visit, [:ada, :hugo]) == :yes
-  expect ada(10).reply(:visit, [:ada, :hugo]) == :not_close_enough
+  expect ada(10).reply(:visit, [:ada, :hugo]) == :put_off([:hugo])
+  expect ada(10).reply(:visit, [:ada, :dev, :hugo]) == :not_close_enough
+  expect ada(10).reply(:introduction, [:ada, :hugo]) == :not_close_enough
 }
 
 test "the fondest friend says no once their evenings are gone, until next year" {

@@ -232,6 +232,11 @@ pub fn Life.reply(self, friend: Friend, plan: Plan) -> Reply {
   claim if plan.invited.has(friend.person) { (result == :yes) == accepts(friend, @friends, plan) }
   claim can_be_believed(result, friend, plan.occasion, asked_and_free(@friends, plan))
 
+  // They name all whom they avoid among those who are asked and have the time, in your friends' order.
+  claim if result is :put_off(named) {
+    named == asked_and_free(@friends, plan).filter(other => friend.feelings.get(other) == :avoids)
+  }
+
   friend.reply(plan.occasion, company(@friends, plan))
 }
 

@@ -44,7 +44,7 @@ pub spec fn can_be_believed(
   company: [Person],
 ) -> Bool {
   match reply {
-    :put_off(named) => is_keen(friend, occasion, company.filter(other => other != named))
+    :put_off(named) => is_keen(friend, occasion, company.filter(other => not named.has(other)))
     :not_close_enough =>
       not is_keen(friend, occasion, company.filter(other => friend.feelings.get(other) != :avoids))
     else => true

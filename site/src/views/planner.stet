@@ -8,7 +8,7 @@ import ../rules/life { Life }
 import ../rules/outlook { Obstacle, Outlook }
 import ../rules/plan { Occasion, Plan, max_guests, your_occasions }
 import ../session
-import ../wording { evenings, gathering_title, invitation_title, listed }
+import ../wording { evenings, gathering_title, invitation_title, listed, names }
 import ./cameo { Cameo }
 import ./tellings { Tellings }
 
@@ -130,7 +130,8 @@ fn answer(friend: Friend, reply: Reply, plan: Plan) -> Text {
     }
     :gone => "is gone."
     :no_time => "has {evenings(friend.evenings_left())} free this year, and would need {plan.occasion.guest_evenings}."
-    :put_off(other) => "would rather not, if {other.first_name} is asked."
+    :put_off(others) =>
+      "would rather not, if {names(others)} {if others.size == 1 { "is" } else { "are" }} asked."
     :not_close_enough => "doesn't feel close enough yet. Try a visit, just the two of you."
   }
 }
