@@ -103,11 +103,21 @@ pub fn fully_creased() -> Life {
 
 // A life that has ended, or reached this age, with one joke for each of these circles, and that
 // many laughs and creases. The creases came one a year, from 21 on.
-pub fn ended_with(circles: [(List<Person>, Int, Int)], age: Int = 90) -> Life {
+pub fn ended_with(
+  circles: [(List<Person>, Int, Int)],
+  age: Int = 90,
+  met: [Person] = Person.all,
+  departed: [Person] = [],
+) -> Life {
+  var friends = met.map(person => Friend(person, age, :larkfield, 8, 50))
+  for edit friend in friends {
+    if departed.has(friend.person) { friend.pass_away() }
+  }
+
   owners = circles.flat_map(((people, _, creases)) => List.filled(creases, people))
   saved = json.fill(
     `{"seed": 1, "friends": ?, "calendar": {"past": ?}, "book": {"jokes": ?}, "creases": ?}`,
-    Person.all.map(person => Friend(person, age, :larkfield, 8, 50)),
+    friends,
     List.filled_by(age - 20, year => {
       PastYear { gatherings: 1, evenings: 3, laughs: circles.get(year)?.1 else 0 }
     }),

@@ -91,6 +91,25 @@ test "the epitaph names the circle with the most creases, even if another laughe
   expect tab.has_text(css(".epitaph"), "more of the damage than Otto.")
 }
 
+// Sami alone has the first four creases. Then Quinn has three, Quinn and Dev three, and Dev the
+// rest.
+fn open_trio(devs_own: Int = 2, departed: [Person] = []) -> BrowserTab {
+  circles: List<(List<Person>, Int, Int)> = [
+    ([:sami], 900, 4),
+    ([:quinn], 500, 3),
+    ([:quinn, :dev], 400, 3),
+    ([:dev], 300, devs_own),
+  ]
+  open_life(ended_with(circles, met: [:sami, :quinn, :dev], departed: departed))
+}
+
+test "the epitaph names the friend with the most creases, living or dead, and all of them in a tie" {
+  (devs_own, named) = each((2, "Quinn"), (3, "Quinn and Dev"))
+  tab = open_trio(devs_own: devs_own, departed: if each(false, true) { [:quinn] } else { [] })
+  expect tab.texts(css(".epitaph"))
+    == ["You earned every line of it, and nobody did more of the damage than {named}."]
+}
+
 // Sami's creases are the first three and the last five.
 fn open_with_sami() -> BrowserTab {
   open_life(ended_with([
