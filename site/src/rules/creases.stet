@@ -118,11 +118,23 @@ pub fn marking(circles: [Circle]) -> List<Int> {
     .sorted_by(i => -circles[i].laughs)
 }
 
+// The creases of all the circles that a friend is in.
+spec fn creases_owed_to(person: Person, circles: [Circle]) -> Int {
+  circles.filter(circle => circle.people.has(person)).sum(circle => circle.creases.size)
+}
+
 // The circle with the most creases, unless the face is smooth. A tie goes to the most laughs.
 pub fn most_marking(circles: [Circle]) -> read Circle? {
   claim (result is none) == every circle in circles { circle.creases.is_empty() }
   claim if result is some(best) {
     circles.has(best) and every circle in circles { circle.creases.size <= best.creases.size }
+  }
+
+  // No friend has more creases than one who is named.
+  claim if result is some(best) {
+    every named in best.people {
+      every other: Person { creases_owed_to(other, circles) <= creases_owed_to(named, circles) }
+    }
   }
 
   best = try circles.max_by(circle => (circle.creases.size, circle.laughs))

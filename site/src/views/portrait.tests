@@ -1,3 +1,4 @@
+import random
 import test_tabs { BrowserTab, css, wait }
 import ../helpers { ended_with, open_life, two_circles_at }
 import ../rules/player { lived_until }
@@ -108,6 +109,37 @@ test "the epitaph names the friend with the most creases, living or dead, and al
   tab = open_trio(devs_own: devs_own, departed: if each(false, true) { [:quinn] } else { [] })
   expect tab.texts(css(".epitaph"))
     == ["You earned every line of it, and nobody did more of the damage than {named}."]
+}
+
+type Few = Int where 0 <= it <= 3
+
+test "on any face, it names just those to whom Pick a friend gives the most" (
+  creases: [Few; 7],
+  order: u8,
+) {
+  set_time_limit(120s)
+  var met = [Person.ada, :dev, :wen]
+  var rng = random.new(order)
+  rng.shuffle(edit met)
+
+  // Each of the seven circles that three friends can make has a joke.
+  circles = List.filled_by(7, i => {
+    ([0, 1, 2].filter(bit => ((i + 1) >> bit) & 1 == 1).map(bit => met[bit]), 100, Int(creases[i]))
+  })
+
+  tab = open_life(ended_with(circles, met: met))
+  var counts = Map<Person, Int>()
+  for person in met {
+    tab.type("Pick a friend", person.first_name)
+    counts[person] = tab.texts(css(".caption"))[0].words().list()[4].to_int() else panic("no count")
+  }
+
+  most = counts.values().max() else panic("there are three")
+  named = names(met.filter(person => counts.get(person) == most))
+  expect tab.has_text(
+    css(".epitaph"),
+    if most == 0 { "Not a line on it." } else { "than {named}." },
+  )
 }
 
 // Sami's creases are the first three and the last five.
