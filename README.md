@@ -83,10 +83,13 @@ go to. The figures for each rule are in the sections further down.
   not to be keen enough. That this goes by how things stand at the tradition's turn is only tested.
 - **Every crease can be traced to a circle of friends** with whom you share a joke. A crease comes
   when the laughs have earned it, never goes, and never changes hands. On the portrait, every crease
-  gets a line, and each circle has just its own creases, jokes and laughs. No circle has more creases
-  than the one that the epitaph names. Which circle gets the next crease is only tested.
+  gets a line, and each circle has just its own creases, jokes and laughs. Which circle gets the next
+  crease is only tested.
 - **A friend's totals on the portrait add up the circles that they're in,** and no others. That they
   take in each circle once, even one that drew no crease, is only tested.
+- **No friend has more creases than one whom the epitaph names,** counted as in those totals. It names
+  everyone who has that many, and names nobody only if no friend has a crease. The order of the names
+  is only tested.
 - **"New life" only erases your life after a yes,** and only one function can write the save. Both
   rest on Stet's model of a page, which is experimental. It's only tested that nothing else erases a
   life or puts back an earlier one, and that a tab only changes the life that it's showing.
@@ -199,6 +202,8 @@ them goes to some invitations and misses others. Nothing tests that the faces lo
   click would name none, a tap may name one nearby. Only Chromium's emulated touches have been tried.
 - On the portrait you can pick any friend with whom you share a joke. That lights the creases of all
   their circles, and adds up the laughs, including those of circles that drew no crease.
+- The epitaph names the friend with the most creases, living or dead, counted as "Pick a friend" counts
+  them. In a tie it names them all, in the order that you met them. A smooth face has its own.
 - The saved portrait's key names each circle's creases, with the age at which each came. The page
   grows as long as that needs.
 - A long name is set smaller on the saved portrait, so that its caption stays on the dark panel. The

@@ -118,29 +118,6 @@ pub fn marking(circles: [Circle]) -> List<Int> {
     .sorted_by(i => -circles[i].laughs)
 }
 
-// The creases of all the circles that a friend is in.
-spec fn creases_owed_to(person: Person, circles: [Circle]) -> Int {
-  circles.filter(circle => circle.people.has(person)).sum(circle => circle.creases.size)
-}
-
-// The circle with the most creases, unless the face is smooth. A tie goes to the most laughs.
-pub fn most_marking(circles: [Circle]) -> read Circle? {
-  claim (result is none) == every circle in circles { circle.creases.is_empty() }
-  claim if result is some(best) {
-    circles.has(best) and every circle in circles { circle.creases.size <= best.creases.size }
-  }
-
-  // No friend has more creases than one who is named.
-  claim if result is some(best) {
-    every named in best.people {
-      every other: Person { creases_owed_to(other, circles) <= creases_owed_to(named, circles) }
-    }
-  }
-
-  best = try circles.max_by(circle => (circle.creases.size, circle.laughs))
-  if best.creases.is_empty() { none } else { best }
-}
-
 // All that one friend had a part in. `circles` are positions in the list of circles.
 pub data Part { circles: List<Int> = [], laughs: Int = 0, creases: Int = 0 }
 
@@ -159,4 +136,25 @@ pub fn part_of(person: Person, circles: [Circle]) -> Part {
   }
 
   part
+}
+
+// Those of these friends who have the most creases, in the same order.
+pub fn most_marking(friends: [Person], circles: [Circle]) -> List<Person> {
+  // No friend has more creases than one who is named, and nobody who has as many is left out.
+  claim every person: Person {
+    theirs = creases_owed_to(person, circles)
+    result.has(person)
+      == (friends.has(person)
+        and theirs > 0
+        and every other in friends { creases_owed_to(other, circles) <= theirs })
+  }
+
+  claim result.is_empty() == every person in friends { creases_owed_to(person, circles) == 0 }
+
+  most = friends.map(person => part_of(person, circles).creases).max() else return []
+  if most == 0 { [] } else { friends.filter(person => part_of(person, circles).creases == most) }
+}
+
+spec fn creases_owed_to(person: Person, circles: [Circle]) -> Int {
+  circles.filter(circle => circle.people.has(person)).sum(circle => circle.creases.size)
 }

@@ -124,15 +124,17 @@ fn totals(person: Person, circles: [Circle]) -> Text {
   "{person.first_name}: {laughs(part.laughs)} and {part.creases.with_noun("crease", "creases")}, in {spread}."
 }
 
-fn epitaph(circles: [Circle]) -> Text {
-  deepest = most_marking(circles)
-    else return "Not a line on it. People ask what your secret is, and you don't like to say."
+fn epitaph(life: Life) -> Text {
+  culprits = most_marking(life.friends.map(friend => friend.person), life.circles())
+  if culprits.is_empty() {
+    return "Not a line on it. People ask what your secret is, and you don't like to say."
+  }
 
-  "You earned every line of it, and nobody did more of the damage than {names(deepest.people)}."
+  "You earned every line of it, and nobody did more of the damage than {names(culprits)}."
 }
 
 view Tally(life: Life) {
-  <p class="epitaph">{epitaph(life.circles())}</p>
+  <p class="epitaph">{epitaph(life)}</p>
   <dl class="tally">
     <div><dt>"Laughs"</dt><dd>{life.book.laughs().with_commas()}</dd></div>
     <div><dt>"Running jokes"</dt><dd>{life.book.jokes.size}</dd></div>

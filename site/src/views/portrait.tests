@@ -85,7 +85,7 @@ test "every crease of a whole life can be touched, and names the circle that dre
   }
 }
 
-test "the epitaph names the circle with the most creases, even if another laughed more" {
+test "the epitaph goes by creases, even if another friend laughed more" {
   tab = open_life(lived_until(90, 21))
   expect tab.texts(css(".account .words"))[..2]
     == ["Quinn 1,875 laughs · 4 creases", "Otto 1,594 laughs · 6 creases"]
