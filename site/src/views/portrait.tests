@@ -153,7 +153,9 @@ fn open_with_sami() -> BrowserTab {
 }
 
 fn lit_creases(tab: BrowserTab) -> List<Int> {
-  List.filled_by(10, i => i).filter(i => tab.count(css(".lit:nth-of-type({i + 2})")) == 1)
+  List
+    .filled_by(tab.count(css(".crease")), i => i)
+    .filter(i => tab.count(css(".lit:nth-of-type({i + 2})")) == 1)
 }
 
 test "picking a friend lights all their circles' creases, and adds up their laughs" {
@@ -183,4 +185,28 @@ test "a friend takes the light from a circle or a crease, and gives it back" {
   expect lit_creases(tab) == [0, 1, 2, 5, 6, 7, 8, 9] and tab.count(css(".open")) == 0
   tab.click(mateo_alone)
   expect lit_creases(tab) == [3, 4] and tab.value("Pick a friend") == ""
+}
+
+fn colored_and_lit(tab: BrowserTab) -> (Int, Int) {
+  (tab.count(css(".colored")), tab.count(css(".lit")))
+}
+
+test "coloring every circle works after a crease is touched, and after a friend is picked" {
+  tab = open_trio()
+  tab.click(css(".crease:nth-of-type(2)"))
+  tab.click("Color every circle")
+  expect colored_and_lit(tab) == (12, 4) and lit_creases(tab) == [0, 1, 2, 3]
+  expect tab.texts(css(".open .words")) == ["Sami 900 laughs · 4 creases"]
+
+  tab.type("Pick a friend", "Dev")
+  expect colored_and_lit(tab) == (12, 5) and lit_creases(tab) == [7, 8, 9, 10, 11]
+  tab.click("Color every circle")
+  expect colored_and_lit(tab) == (5, 5) and lit_creases(tab) == [7, 8, 9, 10, 11]
+}
+
+test "and with a friend picked who drew no crease" {
+  tab = open_life(ended_with([([:sami], 900, 12), ([:dev], 5, 0)]))
+  tab.click("Color every circle")
+  tab.type("Pick a friend", "Dev")
+  expect colored_and_lit(tab) == (12, 0)
 }
