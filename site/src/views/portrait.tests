@@ -210,3 +210,47 @@ test "and with a friend picked who drew no crease" {
   tab.type("Pick a friend", "Dev")
   expect colored_and_lit(tab) == (12, 0)
 }
+
+type Mark = Int where 0 <= it <= 11
+type Row = Int where 0 <= it <= 3
+type Pick = nobody | sami | quinn | dev
+type Step = switch | touch(Mark) | point(Mark) | open(Row) | hover(Row) | pick(Pick)
+type Steps = List<Step> where it.size <= 8
+
+fn take_step(tab: BrowserTab, step: Step) {
+  match step {
+    :switch => tab.click("Color every circle")
+    :touch(i) => tab.click(css(".crease:nth-of-type({i + 2})"))
+    :point(i) => tab.hover(css(".crease:nth-of-type({i + 2})"))
+    :open(i) => tab.click(css(".account li:nth-child({i + 1}) button"))
+    :hover(i) => tab.hover(css(".account li:nth-child({i + 1}) button"))
+    :pick(who) =>
+      tab.type("Pick a friend", Person.from_name(who.name)?.first_name else "Pick a friend")
+  }
+}
+
+test "whatever comes before or after, the switch colors them all, and those singled out are strongest" (
+  before: Steps,
+  after: Steps,
+) {
+  set_time_limit(120s)
+  tab = open_trio()
+  for step in before + [Step.switch] + after {
+    take_step(tab, step)
+    (colored, lit) = colored_and_lit(tab)
+    is_on = tab.is_checked("Color every circle")
+    expect colored == if is_on { 12 } else { lit }
+    expect tab.count(css(`.lit.colored .ink[opacity="1"]`)) == lit
+    expect tab.count(css(`.ink[opacity="1"]`)) == if is_on and lit == 0 { 12 } else { lit }
+  }
+}
+
+test "a paler crease still has its own circle's color" {
+  tab = open_trio()
+  inks = List.filled_by(12, i => css(".crease:nth-of-type({i + 2}) .ink"))
+  tab.click("Color every circle")
+  colors = inks.map(ink => tab.attribute(ink, "style"))
+  expect Set.of(colors).size == 4
+  tab.type("Pick a friend", "Dev")
+  expect inks.map(ink => tab.attribute(ink, "style")) == colors
+}
