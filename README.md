@@ -202,6 +202,8 @@ them goes to some invitations and misses others. Nothing tests that the faces lo
   click would name none, a tap may name one nearby. Only Chromium's emulated touches have been tried.
 - On the portrait you can pick any friend with whom you share a joke. That lights the creases of all
   their circles, and adds up the laughs, including those of circles that drew no crease.
+- While "Color every circle" is on, every crease has its circle's color. If some are singled out, by a
+  crease, a circle or a friend, the others are paler. If a friend drew none, none are paler.
 - The epitaph names the friend with the most creases, living or dead, counted as "Pick a friend" counts
   them. In a tie it names them all, in the order that you met them. A smooth face has its own.
 - The saved portrait's key names each circle's creases, with the age at which each came. The page

@@ -24,4 +24,9 @@ svg {
 .lit .halo { opacity: 0.7; stroke-width: 3.2 }
 .lit .ink { stroke-width: 1.2 }
 
+/* A pale line lies on cream, since the skin would muddy its color. That's bright on a dark skin, so
+   the lit ones get a stronger halo. */
+.pale .halo { fill: #fffaf0; opacity: 0.3 }
+svg:has(.pale) .lit .halo { opacity: 1; stroke-width: 4 }
+
 @keyframes appear { from { opacity: 0 } }

@@ -22,6 +22,8 @@ pub view Likeness(
   on.point: Int?,
   on.pick: Int,
 ) {
+  live is_any_lit = lines.any(line => spotlight.has(line.circle))
+
   // The crease that the press under way will pick.
   var pressed: Int? = none
 
@@ -53,12 +55,14 @@ pub view Likeness(
       <Shapes shapes={face(look, age, mood)}/>
       for line in lines {
         is_lit = spotlight.has(line.circle)
-        shows_color = is_lit or (is_colored and spotlight.is_empty())
+        shows_color = is_lit or is_colored
+        is_pale = is_colored and @is_any_lit and not is_lit
         <g
           class="crease"
           role="presentation"
           class.colored={shows_color}
           class.lit={is_lit}
+          class.pale={is_pale}
           data-crease={line.crease}
           data-allow-double-press=""
           on.pointerenter={on.point(line.crease)}
@@ -71,7 +75,7 @@ pub view Likeness(
             class="ink"
             d={line.path}
             style.color="{if shows_color { line.color } else { crease_color(look) }}"
-            opacity={if shows_color { 1.0 } else { line.opacity() }}
+            opacity={if is_pale { 0.5 } else if shows_color { 1.0 } else { line.opacity() }}
           />
         </g>
       }
