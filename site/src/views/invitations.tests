@@ -1,5 +1,5 @@
 import test_tabs { css, wait }
-import ../days { adas_birthday, adas_party, adas_wedding, hugos_funeral, visiting }
+import ../days { adas_birthday, adas_party, adas_wedding, hugos_funeral, invitation_to, visiting }
 import ../helpers { open_life, saved_life, staged }
 import ../rules/friend { Friend }
 
@@ -80,6 +80,36 @@ test "the cost of missing it is what it will be after your traditions, and is on
   life = adas_birthday(traditions: [visiting([:ada])], is_in_mourning: true)
   expect if_missed(life, life.invitations[each(0, 1)])
     .ends_with(": 20 with Ada. Nobody loses that twice in a year.")
+}
+
+test "while a choice is waiting, it says who would mind, and gives the figure once you've answered" {
+  quinn = Friend(:quinn, 27, :larkfield, 8, 59)
+  wedding = invitation_to(:wedding, quinn, [:quinn])
+  tab = open_life(staged(27, [quinn], traditions: [visiting([:quinn])], invitations: [wedding]))
+  expect tab.texts(css(".if-missed")) == ["Missing it costs Quinn a quarter of their fondness."]
+  tab.click("Stay where you are")
+  expect tab.texts(css(".if-missed"))
+    == ["Missing it costs a quarter of their fondness: 16 with Quinn."]
+
+  // The visit takes Quinn to 65, missing the wedding to 49, and the year's fading to 45.
+  tab.click("End the year")
+  expect saved_life(tab)?.friends[0].fondness == 45
+}
+
+test "it names all who would mind then, or says that nobody would" {
+  ada = Friend(:ada, 67, :larkfield, 8, 60)
+  var hugo = Friend(:hugo, 67, :larkfield, 8, 60)
+  hugo.pass_away()
+  life = staged(67, [ada, Friend(:dev, 67, :larkfield, 8, 60), hugo], invitations: [
+    invitation_to(:funeral, hugo, [:ada, :dev]),
+    invitation_to(:birthday, ada, [:ada]),
+  ])
+  expect if_missed(life, life.invitations[0])
+    == "Missing it costs Ada and Dev a quarter of their fondness. Nobody loses that twice in a year."
+
+  alone = staged(67, [hugo], invitations: [invitation_to(:funeral, hugo, [])])
+  expect if_missed(alone, alone.invitations[0])
+    == "If you don't go, nobody will hold it against you."
 }
 
 test "a double press on one invitation doesn't go to the next, which takes its place" {
