@@ -1,7 +1,9 @@
 import test_tabs { css, wait }
 import ../days { adas_birthday, adas_party, adas_wedding, hugos_funeral, invitation_to, visiting }
 import ../helpers { open_life, saved_life, staged }
-import ../rules/friend { Friend }
+import ../rules/friend { Fondness, Friend }
+import ../rules/people { Person }
+import ../rules/towns { Town }
 
 with test_tabs
 
@@ -110,6 +112,54 @@ test "it names all who would mind then, or says that nobody would" {
   alone = staged(67, [hugo], invitations: [invitation_to(:funeral, hugo, [])])
   expect if_missed(alone, alone.invitations[0])
     == "If you don't go, nobody will hold it against you."
+}
+
+type Drawn { fondness: Fondness, town: Town, has_tradition: Bool }
+type Evenings = Int where 0 <= it <= 12
+type Year = Int where 0 <= it <= 4
+
+// Ada's wedding and Hugo's funeral are open. Ada and Dev are too young to die.
+fn two_days_at(age: Int, cast: [Drawn; 2], evenings_left: Int) -> Life {
+  people = [Person.ada, Person.dev]
+  friends = [0, 1].map(i => Friend(people[i], 30, cast[i].town, 8, cast[i].fondness))
+  var hugo = Friend(:hugo, 30, :larkfield, 8, 60)
+  hugo.pass_away()
+  days = [invitation_to(:wedding, friends[0], [:ada]), invitation_to(:funeral, hugo, people)]
+  staged(
+    age,
+    friends + [hugo],
+    traditions: [0, 1].filter(i => cast[i].has_tradition).map(i => visiting([people[i]])),
+    evenings_left: evenings_left,
+    invitations: days.map(day => Invitation { ..day, age }),
+  )
+}
+
+// The figure in "14 with Ada", if there is one.
+fn quoted_for(person: Person, words: Str) -> Int? {
+  (before, some(_)) = words.cut_text(" with {person.first_name}") else return none
+  (try before.cut_last(' ').1).to_int()
+}
+
+test "any loss that's quoted is what ending the year costs, however a choice is answered" (
+  year: Year,
+  cast: [Drawn; 2],
+  evenings_left: Evenings,
+  is_yes: Bool,
+) {
+  life = two_days_at([27, 32, 35, 43, 67][year], cast, evenings_left)
+  var answered = copy life
+  if life.crossroads() is some(choice) { answered.choose(choice, is_yes) }
+
+  var visited = copy answered, ended = copy answered
+  for gathering in answered.pencilled_in() { _ = visited.gather(gathering.plan) }
+  ended.turn_year()
+  for (day, friend) in [(0, 0), (1, 0), (1, 1)] {
+    (person, invitation) = (life.friends[friend].person, life.invitations[day])
+    loss = quoted_for(person, if_missed(answered, invitation)) else panic("there's no figure")
+    left = visited.friends[friend].fondness - loss
+    expect ended.friends[friend].fondness == left - left / 12
+    if quoted_for(person, if_missed(life, invitation)) is some(early) { expect early == loss }
+  }
 }
 
 test "a double press on one invitation doesn't go to the next, which takes its place" {
