@@ -76,8 +76,8 @@ go to. The figures for each rule are in the sections further down.
   with those guests and the host on their lists, and that they go by that year's news and fondness.
 - **Missing invitations costs a friend a quarter of their fondness, once,** however many you miss.
   Only the host loses it, or at a funeral those on its list. It's only tested that this happens as a
-  year ends, after traditions, and just for the invitations that are still open. The loss that an
-  invitation quotes beforehand is only tested too.
+  year ends, after traditions, and just for the invitations that are still open. An invitation has a
+  figure for the loss exactly when the year can be ended. That the figure is right is only tested.
 - **The reason for a missed tradition is true.** If it's too dear, the price is its real one, and is
   more than the evenings left. If nobody would come, each friend is rightly said to lack the time or
   not to be keen enough. That this goes by how things stand at the tradition's turn is only tested.
@@ -137,6 +137,8 @@ them goes to some invitations and misses others. Nothing tests that the faces lo
   loss rounded down. For a funeral, everyone on its list does. That's as the year ends, after
   traditions and before the fading, and once a year at most for each friend. The page gives the loss
   as it will be after your traditions.
+- While a choice is waiting, an invitation says who would lose that quarter, and gives no figure, since
+  your answer can change which traditions are kept. The figures appear once you've answered.
 - You're warned before any gathering that would put an invitation out of reach, which includes going
   to another. One that's out of reach already brings no warning.
 - Open invitations lie above the map, and the page scrolls to them when they arrive, or once a

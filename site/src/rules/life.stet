@@ -569,7 +569,11 @@ fn Life.can_go_to(self, invitation: Invitation) -> Bool {
 }
 
 // The fondness that each friend would lose over this invitation, if the year ended now.
-pub fn Life.cost_of_missing(self, invitation: Invitation) -> List<(Person, Int)> {
+pub fn Life.cost_of_missing(self, invitation: Invitation) -> List<(Person, Int)>? {
+  // There's only a figure when the year can end, since a choice can change which traditions are kept.
+  claim (result is none) == (@age() == 90 or @crossroads() is not none)
+
+  if @pause() is not none { return none }
   var rehearsal = copy self
   _ = rehearsal.keep_traditions()
   invitation.expecting_you()

@@ -3,7 +3,7 @@ import ../game { Game }
 import ../rules/invitations { Invitation }
 import ../rules/life { Life }
 import ../session
-import ../wording { evenings, invitation_title, listed }
+import ../wording { evenings, invitation_title, listed, names }
 import ./cameo { Cameo }
 import ./planner { Clash, Guests, Hitch, Prospects }
 import ./year
@@ -27,13 +27,18 @@ fn summons(invitation: Invitation) -> Text {
 }
 
 fn if_missed(life: Life, invitation: Invitation) -> Text {
-  losses = life.cost_of_missing(invitation)
-  if losses.is_empty() { return "If you don't go, nobody will hold it against you." }
+  expecting = invitation.expecting_you()
+  if expecting.is_empty() { return "If you don't go, nobody will hold it against you." }
 
-  amounts = losses.map(((person, loss)) => "{loss} with {person.first_name}")
-  cost = "Missing it costs a quarter of their fondness: {listed(amounts)}."
+  cost = if life.cost_of_missing(invitation) is some(losses) {
+    amounts = losses.map(((person, loss)) => "{loss} with {person.first_name}")
+    "Missing it costs a quarter of their fondness: {listed(amounts)}."
+  } else {
+    "Missing it costs {names(expecting)} a quarter of their fondness."
+  }
+
   is_shared = life.open_invitations().any(other => {
-    other != invitation and losses.any(((person, _)) => other.expecting_you().has(person))
+    other != invitation and expecting.any(person => other.expecting_you().has(person))
   })
 
   if is_shared { "{cost} Nobody loses that twice in a year." } else { cost }
