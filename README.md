@@ -19,15 +19,6 @@ file.
 
 It's written in Stet, whose pages are experimental. It has only been tried in Chromium.
 
-## An open question
-
-**Should a eulogy be able to tell a joke that only you still know?** It was asked to be the dead
-friend's best joke. But the brief says that a joke is retold only when at least two people who know
-it are together, and nobody at the funeral may know that one, as when it was just yours and theirs.
-The brief's rule is kept. The eulogy is then their best joke that a guest does know, and if there's
-no such joke, there's no eulogy. In 24 lives of the tests' player, the best joke was passed over at
-45 funerals of 109, and 17 of those had no eulogy. To tell it anyway, the brief needs an exception.
-
 ## The rules, and what's proved
 
 Each rule here is proved, apart from what it calls only tested. The proofs are about what the game
@@ -151,6 +142,7 @@ them goes to some invitations and misses others. Nothing tests that the faces lo
   gathering has one.
 - Of the jokes that the dead friend knew, and that at least one guest knows too, it's the one that
   has earned the most laughs so far. In a tie, it's the one that began first, even within a year.
+  A joke that only you still know is never told, so if no guest knows one, there's no eulogy.
 - It doesn't need more than half of its people. It pays a laugh for every friend who came, whether
   they know it or not, times the usual for its decades and for a trip, and then doubled. Having been
   told already that year doesn't lessen it.
