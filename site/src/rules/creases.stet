@@ -152,7 +152,11 @@ pub fn most_marking(friends: [Person], circles: [Circle]) -> List<Person> {
   claim result.is_empty() == every person in friends { creases_owed_to(person, circles) == 0 }
 
   most = friends.map(person => part_of(person, circles).creases).max() else return []
-  if most == 0 { [] } else { friends.filter(person => part_of(person, circles).creases == most) }
+  if most == 0 {
+    []
+  } else {
+    friends.filter(person => part_of(person, circles).creases == most)
+  }
 }
 
 spec fn creases_owed_to(person: Person, circles: [Circle]) -> Int {

@@ -232,7 +232,7 @@ pub fn Life.reply(self, friend: Friend, plan: Plan) -> Reply {
   claim if plan.invited.has(friend.person) { (result == :yes) == accepts(friend, @friends, plan) }
   claim can_be_believed(result, friend, plan.occasion, asked_and_free(@friends, plan))
 
-  // They name all whom they avoid among those who are asked and have the time, in your friends' order.
+  // They name all whom they avoid who are asked and have the time, in your friends' order.
   claim if result is :put_off(named) {
     named == asked_and_free(@friends, plan).filter(other => friend.feelings.get(other) == :avoids)
   }
@@ -570,7 +570,7 @@ fn Life.can_go_to(self, invitation: Invitation) -> Bool {
 
 // The fondness that each friend would lose over this invitation, if the year ended now.
 pub fn Life.cost_of_missing(self, invitation: Invitation) -> List<(Person, Int)>? {
-  // There's only a figure when the year can end, since a choice can change which traditions are kept.
+  // There's no figure until the year can end, since a choice can change which traditions are kept.
   claim (result is none) == (@age() == 90 or @crossroads() is not none)
 
   if @pause() is not none { return none }
