@@ -1,5 +1,4 @@
 // Lives that have an open invitation, which the rules' tests and the page's both start from.
-import ./helpers { staged }
 import ./rules/bill { You }
 import ./rules/friend { Burdens, Friend }
 import ./rules/invitations { Invitation }
@@ -8,6 +7,7 @@ import ./rules/life { Entry, Life }
 import ./rules/people { Person }
 import ./rules/plan { Host, Occasion, Plan }
 import ./rules/traditions { Tradition }
+import ./staging { staged }
 
 // The host is as old as you are.
 pub fn invitation_to(occasion: Occasion, friend: Friend, listed: List<Person>) -> Invitation {

@@ -1,6 +1,6 @@
 import ./art/looks { Look }
 import ./art/lines { feature_of }
-import ./helpers { ended_with, fully_creased, two_circles_at }
+import ./staging { creased_by, fully_creased, two_circles_at }
 
 test "the file has every crease in its circle's color, a key, and a name that can't break it" {
   file = keepsake(Game { name: "<Sam & co>", look: Look {}, life: two_circles_at(90) })
@@ -19,7 +19,7 @@ fn key_of(life: Life) -> List<Text> {
 }
 
 test "the key names each circle's creases under it" {
-  key = key_of(ended_with([([:sami], 1303, 3), ([:sami, :mateo], 2087, 5), ([:sami, :dev], 40, 0)]))
+  key = key_of(creased_by([([:sami], 1303, 3), ([:sami, :mateo], 2087, 5), ([:sami, :dev], 40, 0)]))
   expect key.map(line => Text(line.cut_text(", led by ").0)) == [
     "Sami and Mateo",
     "2,087 laughs",

@@ -1,5 +1,5 @@
-import ./helpers { two_circles_at }
 import ./rules/player { lived_until }
+import ./staging { two_circles_at }
 
 test "a death is told with the jokes that it leaves behind" {
   life = lived_until(90, 1)

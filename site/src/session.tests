@@ -1,6 +1,7 @@
 import test_tabs { BrowserTab, css, open_tab, wait }
 import ./days { adas_wedding }
-import ./helpers { open_life, save_elsewhere, saved_life, two_circles_at }
+import ./helpers { open_life, save_elsewhere, saved_life }
+import ./staging { two_circles_at }
 
 with test_tabs
 

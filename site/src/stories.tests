@@ -1,7 +1,7 @@
 import ./days { adas_wedding, invitation_to }
-import ./helpers { staged }
 import ./rules/friend { Friend }
 import ./rules/player { lived_until }
+import ./staging { staged }
 
 test "no two stories share a title, and only an introduction's needs a second friend" {
   all = visits + introductions + trips + weddings + birthdays

@@ -1,10 +1,29 @@
 import test_tabs { css }
 import ./art/looks { Look }
 import ./game { Game }
-import ./helpers { bereaved, open_life }
+import ./helpers { open_life }
 import ./keepsake { keepsake }
 import ./rules/creases { Crease }
+import ./rules/friend { Friend }
+import ./rules/jokes { Joke }
+import ./rules/life { Entry }
 import ./rules/player { lived_until }
+import ./staging { staged }
+
+// Hugo and Ada drew these creases, with a joke for each, and die at these ages of yours.
+fn bereaved(age: Int, creases: [Crease], deaths: [(Person, Int)]) -> Life {
+  so_far = deaths.filter(death => death.1 <= age)
+  staged(
+    age,
+    [Person.hugo, Person.ada].map(person => Friend(person, age, :larkfield, 8, 50)),
+    departed: so_far.map(death => death.0),
+    chronicle: so_far.map(death => Entry { age: death.1, news: :dies(death.0) }),
+    jokes: creases.map(crease => {
+      Joke { circle: crease.circle, occasion: :visit, born: 20, last_told: 20, laughs: 100 }
+    }),
+    creases: creases,
+  )
+}
 
 test "a crease is in memory of its circle, if they had all died before it showed" {
   creases = [

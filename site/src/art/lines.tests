@@ -1,7 +1,8 @@
 import random
 import test_tabs { BrowserTab, css, wait }
-import ../helpers { ended_with, fully_creased, open_life, open_on_phone }
+import ../helpers { open_life, open_on_phone }
 import ../rules/people { Person }
+import ../staging { creased_by, fully_creased }
 import ../wording { names }
 
 const circles: List<Circle> = [
@@ -79,7 +80,7 @@ const pairs = List.filled_by(max_creases, i => [Person.all[i / 8], Person.all[5 
 
 // The portrait at ninety, or the mirror before that.
 fn open_pairs(age: Int, phone: Int) -> BrowserTab {
-  life = ended_with(pairs.map(pair => (pair, 1000, 1)), age: age)
+  life = creased_by(pairs.map(pair => (pair, 1000, 1)), age: age)
   open_on_phone(life, phones[phone].0, phones[phone].1)
 }
 

@@ -1,7 +1,7 @@
 // The joke that you stand up and tell at a funeral.
 import json
 import ../days { invitation_to, mourning, old_joke, three_jokes }
-import ../helpers { staged }
+import ../staging { staged }
 import ./calendar { Gathering }
 import ./life { Life }
 import ./people { Person }

@@ -1,6 +1,6 @@
 import random
 import ../days { adas_birthday, adas_party, adas_wedding, hugos_funeral, visiting }
-import ../helpers { staged }
+import ../staging { staged }
 import ./calendar { Gathering }
 import ./friend { Feeling, Fondness }
 import ./jokes { Telling }

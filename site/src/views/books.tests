@@ -1,7 +1,8 @@
 import test_tabs { css }
-import ../helpers { open_life, two_circles_at }
+import ../helpers { open_life }
 import ../rules/life { Life }
 import ../rules/player { lived_until }
+import ../staging { two_circles_at }
 import ../stories { story_of }
 
 with test_tabs

@@ -1,9 +1,10 @@
 import test_tabs { css, wait }
 import ../days { adas_birthday, adas_party, adas_wedding, hugos_funeral, invitation_to, visiting }
-import ../helpers { open_life, saved_life, staged }
+import ../helpers { open_life, saved_life }
 import ../rules/friend { Fondness, Friend }
 import ../rules/people { Person }
 import ../rules/towns { Town }
+import ../staging { staged }
 
 with test_tabs
 

@@ -1,7 +1,8 @@
 import test_tabs { css, role, wait }
 import ../art/lines { feature_of }
-import ../helpers { open_life, two_circles_at }
+import ../helpers { open_life }
 import ../rules/player { lived_until }
+import ../staging { two_circles_at }
 import ../wording { names }
 
 with test_tabs

@@ -1,7 +1,8 @@
 import test_tabs { BrowserTab, css }
 import ../days { invitation_to }
-import ../helpers { open_life, staged }
+import ../helpers { open_life }
 import ../rules/friend { Feeling, Fondness }
+import ../staging { staged }
 
 with test_tabs
 

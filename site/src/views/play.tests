@@ -1,9 +1,10 @@
 import test_tabs { BrowserTab, css, wait }
-import ../helpers { open_life, staged }
+import ../helpers { open_life }
 import ../rules/friend { Friend }
 import ../rules/life { Life }
 import ../rules/people { Person }
 import ../rules/towns { Town }
+import ../staging { staged }
 
 with test_tabs
 

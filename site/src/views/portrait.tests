@@ -1,7 +1,8 @@
 import random
 import test_tabs { BrowserTab, css, wait }
-import ../helpers { ended_with, open_life, two_circles_at }
+import ../helpers { open_life }
 import ../rules/player { lived_until }
+import ../staging { creased_by, two_circles_at }
 
 with test_tabs
 
@@ -101,7 +102,7 @@ fn open_trio(devs_own: Int = 2, departed: [Person] = []) -> BrowserTab {
     ([:quinn, :dev], 400, 3),
     ([:dev], 300, devs_own),
   ]
-  open_life(ended_with(circles, met: [:sami, :quinn, :dev], departed: departed))
+  open_life(creased_by(circles, met: [:sami, :quinn, :dev], departed: departed))
 }
 
 test "the epitaph names the friend with the most creases, living or dead, and all of them in a tie" {
@@ -127,7 +128,7 @@ test "on any face, it names just those to whom Pick a friend gives the most" (
     ([0, 1, 2].filter(bit => ((i + 1) >> bit) & 1 == 1).map(bit => met[bit]), 100, Int(creases[i]))
   })
 
-  tab = open_life(ended_with(circles, met: met))
+  tab = open_life(creased_by(circles, met: met))
   var counts = Map<Person, Int>()
   for person in met {
     tab.type("Pick a friend", person.first_name)
@@ -144,7 +145,7 @@ test "on any face, it names just those to whom Pick a friend gives the most" (
 
 // Sami's creases are the first three and the last five.
 fn open_with_sami() -> BrowserTab {
-  open_life(ended_with([
+  open_life(creased_by([
     ([:sami], 1303, 3),
     ([:mateo], 500, 2),
     ([:sami, :mateo], 2087, 5),
@@ -205,7 +206,7 @@ test "coloring every circle works after a crease is touched, and after a friend 
 }
 
 test "and with a friend picked who drew no crease" {
-  tab = open_life(ended_with([([:sami], 900, 12), ([:dev], 5, 0)]))
+  tab = open_life(creased_by([([:sami], 900, 12), ([:dev], 5, 0)]))
   tab.click("Color every circle")
   tab.type("Pick a friend", "Dev")
   expect colored_and_lit(tab) == (12, 0)

@@ -1,11 +1,12 @@
 import test_tabs { BrowserTab, css, wait }
 import ../days { adas_birthday }
-import ../helpers { open_life, saved_life, staged }
+import ../helpers { open_life, saved_life }
 import ../rules/fate { News }
 import ../rules/friend { Friend }
 import ../rules/life { Life }
 import ../rules/people { Person }
 import ../rules/player { lived_until }
+import ../staging { staged }
 
 with test_tabs
 

@@ -1,9 +1,10 @@
 import test_tabs { css }
-import ../helpers { open_life, saved_life, staged }
+import ../helpers { open_life, saved_life }
 import ../rules/friend { Feeling, Fondness, Friend, Leisure }
 import ../rules/people { Person }
 import ../rules/plan { Occasion, Plan }
 import ../rules/towns { Town }
+import ../staging { staged }
 
 with test_tabs
 

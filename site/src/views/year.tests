@@ -1,7 +1,8 @@
 import test_tabs { BrowserTab, css, wait }
 import ../days { adas_birthday, adas_wedding }
-import ../helpers { open_life, save_elsewhere, saved_life, two_circles_at }
+import ../helpers { open_life, save_elsewhere, saved_life }
 import ../rules/player { lived_until }
+import ../staging { two_circles_at }
 
 with test_tabs
 
