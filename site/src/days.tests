@@ -1,13 +1,14 @@
 // Lives that have an open invitation, which the rules' tests and the page's both start from.
 import ./rules/bill { You }
+import ./rules/calendar { Gathering }
 import ./rules/friend { Burdens, Friend }
 import ./rules/invitations { Invitation }
 import ./rules/jokes { Joke }
 import ./rules/life { Entry, Life }
 import ./rules/people { Person }
-import ./rules/plan { Host, Occasion, Plan }
+import ./rules/plan { Host, Occasion }
 import ./rules/traditions { Tradition }
-import ./staging { staged }
+import ./staging { late_hugo, staged, tradition_of }
 
 // The host is as old as you are.
 pub fn invitation_to(occasion: Occasion, friend: Friend, listed: List<Person>) -> Invitation {
@@ -15,8 +16,10 @@ pub fn invitation_to(occasion: Occasion, friend: Friend, listed: List<Person>) -
   Invitation { age: friend.age, occasion, host, listed }
 }
 
-pub fn visiting(invited: List<Person>) -> Tradition {
-  Tradition { plan: Plan { occasion: :visit, invited }, last_kept: 20 }
+// Goes to this friend's latest day. It tries even if that's over, so a test can see it refused.
+pub fn go_to(edit life: Life, host: Person) -> Gathering {
+  day = life.invitations.last_where(it => it.host.person == host) else panic("they never asked you")
+  life.gather(day.plan())
 }
 
 // You have small children, and Ada marries overseas. Dev and Esme haven't met.
@@ -52,9 +55,12 @@ pub fn adas_party() -> Life {
     for other in listed { friend.meet(other, :likes) }
   }
 
-  staged(50, friends, traditions: [visiting([:kofi, :ada]), visiting([:ada])], invitations: [
-    invitation_to(:birthday, friends[1], listed),
-  ])
+  staged(
+    50,
+    friends,
+    traditions: [tradition_of(:visit, [:kofi, :ada]), tradition_of(:visit, [:ada])],
+    invitations: [invitation_to(:birthday, friends[1], listed)],
+  )
 }
 
 // Ada has six evenings, and has asked only you to her birthday.
@@ -64,8 +70,7 @@ pub fn adas_birthday(
   is_in_mourning: Bool = false,
 ) -> Life {
   ada = Friend(:ada, 50, :larkfield, 6, 80)
-  var hugo = Friend(:hugo, 50, :larkfield, 8, 80)
-  hugo.pass_away()
+  hugo = late_hugo(50)
   var invitations: List<Invitation> = [invitation_to(:birthday, ada, [:ada])]
   if is_in_mourning { invitations.push(invitation_to(:funeral, hugo, [:ada])) }
   staged(
@@ -98,7 +103,6 @@ pub fn mourning(jokes: [Joke], dead: [Person] = [:hugo], is_dev_busy: Bool = fal
   var friends = people.map(person => Friend(person, 78, :larkfield, 7, 60))
   for edit friend in friends {
     for other in people { friend.meet(other, :likes) }
-    if dead.has(friend.person) { friend.pass_away() }
   }
 
   // Two trips leave him one of his eleven evenings.
@@ -109,10 +113,11 @@ pub fn mourning(jokes: [Joke], dead: [Person] = [:hugo], is_dev_busy: Bool = fal
   staged(
     78,
     friends,
+    departed: dead,
     chronicle: dead.map(person => Entry { age: 78, news: :dies(person) }),
     jokes: jokes,
     invitations: friends
-      .filter(it => it.is_gone)
+      .filter(it => dead.has(it.person))
       .map(it => invitation_to(:funeral, it, [:ada, :dev])),
     seed: 3,
   )
@@ -120,8 +125,7 @@ pub fn mourning(jokes: [Joke], dead: [Person] = [:hugo], is_dev_busy: Bool = fal
 
 // You're 78, and Hugo has died in Saltby.
 pub fn hugos_funeral(listed: List<Person> = [:ada, :dev]) -> Life {
-  var hugo = Friend(:hugo, 78, :saltby, 8, 80)
-  hugo.pass_away()
+  hugo = late_hugo(78, town: :saltby)
   living: List<Person> = [:ada, :dev, :esme, :kofi]
   jokes = [
     Joke { circle: [:hugo, :ada], occasion: :trip, born: 25, last_told: 77, laughs: 1 },

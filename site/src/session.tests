@@ -1,5 +1,5 @@
 import test_tabs { BrowserTab, css, open_tab, wait }
-import ./days { adas_wedding }
+import ./days { adas_wedding, go_to }
 import ./helpers { open_life, save_elsewhere, saved_life }
 import ./staging { two_circles_at }
 
@@ -125,7 +125,7 @@ test "no move changes a life that the tab hasn't shown, and the tab catches up" 
 test "two tabs go to one invitation once, and not after the other has ended its year" {
   var life = adas_wedding()
   tab = open_life(life)
-  if each(false, true) { life.turn_year() } else { _ = life.gather(life.invitations[0].plan()) }
+  if each(false, true) { life.turn_year() } else { _ = go_to(edit life, :ada) }
   save_elsewhere(tab, life, is_heard: false)
   tab.click("Go, for 10 evenings")
   expect saved_life(tab) == life and tab.count(css(".invitation")) == 0

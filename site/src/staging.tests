@@ -8,7 +8,8 @@ import ./rules/invitations { Invitation }
 import ./rules/jokes { Joke }
 import ./rules/life { Entry, Life }
 import ./rules/people { Person }
-import ./rules/plan { Plan }
+import ./rules/plan { Occasion, Plan }
+import ./rules/towns { Town }
 import ./rules/traditions { Tradition }
 
 // A life at this age, with these friends and whatever else a test is about. Those of the friends
@@ -67,6 +68,18 @@ fn years_before(age: Int, jokes: [Joke]) -> List<PastYear> {
 fn spent_alone(evenings: Int) -> List<Gathering> {
   nobody = Plan { occasion: :visit, invited: [] }
   List.filled(evenings, Gathering { plan: nobody, guests: [], evenings: 1 })
+}
+
+// Hugo, who has died at this age. A funeral's invitation needs him before its life is staged.
+pub fn late_hugo(age: Int, town: Town = :larkfield) -> Friend {
+  var hugo = Friend(:hugo, age, town, 8, 80)
+  hugo.pass_away()
+  hugo
+}
+
+// Unless a test says when it was last kept, it's long overdue.
+pub fn tradition_of(occasion: Occasion, invited: List<Person>, last_kept: Int = 20) -> Tradition {
+  Tradition { plan: Plan { occasion, invited }, last_kept }
 }
 
 // A life with one joke for each of these circles, and that many laughs and creases. The creases

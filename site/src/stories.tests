@@ -1,7 +1,7 @@
-import ./days { adas_wedding, invitation_to }
+import ./days { adas_wedding, go_to, invitation_to }
 import ./rules/friend { Friend }
 import ./rules/player { lived_until }
-import ./staging { staged }
+import ./staging { late_hugo, staged }
 
 test "no two stories share a title, and only an introduction's needs a second friend" {
   all = visits + introductions + trips + weddings + birthdays
@@ -52,18 +52,16 @@ test "whoever is introduced, the story names two who had never met" (seed: u8) {
 
 test "a wedding's story is one of its own, and is about the host" {
   var life = adas_wedding()
-  _ = life.gather(life.invitations[0].plan())
+  _ = go_to(edit life, :ada)
   told = story_of(life, 0)
   expect weddings.any(story => story.text.replace(`{a}`, "Ada") == told.text)
 }
 
 test "an introduction's story goes by who had met at a funeral before it, and not after" {
-  var friends = [Person.ada, Person.dev, Person.wen, Person.hugo].map(
-    person => Friend(person, 78, :larkfield, 8, 100)
-  )
-  friends[3].pass_away()
-  funeral = invitation_to(:funeral, friends[3], [:ada, :wen])
-  var life = staged(78, friends, invitations: [funeral])
+  living = [Person.ada, :dev, :wen].map(person => Friend(person, 78, :larkfield, 8, 100))
+  hugo = late_hugo(78)
+  funeral = invitation_to(:funeral, hugo, [:ada, :wen])
+  var life = staged(78, living + [hugo], invitations: [funeral])
   var plans = [life.plan_with([:ada, :dev, :wen], :visit), funeral.plan()]
   is_funeral_first = each(false, true)
   if is_funeral_first { plans.reverse() }

@@ -1,7 +1,6 @@
 import random
-import ../days { adas_birthday, adas_party, adas_wedding, hugos_funeral, visiting }
-import ../staging { staged }
-import ./calendar { Gathering }
+import ../days { adas_birthday, adas_party, adas_wedding, go_to, hugos_funeral }
+import ../staging { staged, tradition_of }
 import ./friend { Feeling, Fondness }
 import ./jokes { Telling }
 import ./life { Life }
@@ -101,11 +100,9 @@ test "each year brings just the invitations that its friends owe, and drifting s
   expect Set.of(life.invitations.map(it => it.occasion)).size == 3
 }
 
-fn go(edit life: Life) -> Gathering { life.gather(life.invitations[0].plan()) }
-
 test "a wedding costs only your own way there, brings strangers together, and starts a joke" {
   var life = adas_wedding()
-  day = go(edit life)
+  day = go_to(edit life, :ada)
   expect day.evenings == 10 and life.calendar.evenings_left() == 30
   expect life.friends.all(friend => friend.evenings_given == 2 and friend.fondness == 66)
   expect life.friends[0].has_met(:esme) and life.friends[2].has_met(:dev)
@@ -113,20 +110,20 @@ test "a wedding costs only your own way there, brings strangers together, and st
 
   // Its circle is the same as a visit's would be, though the host led the list.
   expect life.book.jokes[0].circle == life.plan_with([:ada, :dev, :esme], :visit).invited
-  expect go(edit life) fails Obstacle.not_invited
+  expect go_to(edit life, :ada) fails Obstacle.not_invited
 }
 
 test "you can't go without the evenings, or before a choice is answered" {
   var life = adas_wedding(evenings_left: 9)
-  expect go(edit life) fails Obstacle.too_dear
+  expect go_to(edit life, :ada) fails Obstacle.too_dear
   expect life == adas_wedding(evenings_left: 9)
 
   life = adas_wedding(evenings_left: 10, age: 43)
-  expect go(edit life) fails Obstacle.undecided
+  expect go_to(edit life, :ada) fails Obstacle.undecided
 
   // A promotion adds an evening for work, and takes one off the journey.
   life.choose(:promotion, true)
-  expect go(edit life).evenings == 10
+  expect go_to(edit life, :ada).evenings == 10
 }
 
 test "you can't go in a later year, or change whose day it is or who is asked" {
@@ -135,12 +132,12 @@ test "you can't go in a later year, or change whose day it is or who is asked" {
   expect life.gather(Plan { ..plan, invited: [:ada] }) fails Obstacle.not_invited
   expect life.gather(Plan { ..plan, occasion: :funeral }) fails Obstacle.not_invited
   life.turn_year()
-  expect go(edit life) fails Obstacle.not_invited
+  expect go_to(edit life, :ada) fails Obstacle.not_invited
 }
 
 test "a day keeps the tradition of just those who came, and can't become one" {
   var life = adas_party()
-  day = go(edit life)
+  day = go_to(edit life, :ada)
   expect day.guests == [:kofi, :ada]
   expect life.traditions.map(tradition => tradition.last_kept) == [50, 20]
 
@@ -152,12 +149,12 @@ test "a day keeps the tradition of just those who came, and can't become one" {
 test "you can't go once the host has run out of time, though others could come" {
   var life = adas_party()
   for _ in 0..4 { _ = life.gather(life.plan_with([:ada], :visit)) }
-  expect go(edit life) fails Obstacle.host_cannot_come(:ada)
+  expect go_to(edit life, :ada) fails Obstacle.host_cannot_come(:ada)
 }
 
 test "a funeral pays for its eulogy and its other jokes, draws creases, and starts no joke" {
   var life = hugos_funeral()
-  day = go(edit life)
+  day = go_to(edit life, :hugo)
   expect day.evenings == 6 and day.guests == [:ada, :dev] and day.new_joke is none
   expect day.retold == [Telling { joke: 0, laughs: 48 }, Telling { joke: 1, laughs: 4 }]
   expect life.creases.map(crease => crease.circle) == [[:hugo, :ada], [:hugo, :ada]]
@@ -166,19 +163,19 @@ test "a funeral pays for its eulogy and its other jokes, draws creases, and star
 test "jokes that were told earlier in the year pay one at a funeral, except for the eulogy" {
   var life = hugos_funeral()
   expect life.gather(life.plan_with([:ada], :visit)).new_joke?.joke == 3
-  expect go(edit life).retold.map(it => (it.joke, it.laughs)) == [(0, 48), (1, 1), (3, 1)]
+  expect go_to(edit life, :hugo).retold.map(it => (it.joke, it.laughs)) == [(0, 48), (1, 1), (3, 1)]
 }
 
 test "you can go to a funeral alone" {
   var life = hugos_funeral(listed: [])
-  day = go(edit life)
+  day = go_to(edit life, :hugo)
   expect day.guests == [] and day.evenings == 6 and day.laughs() == 0
   expect life.book == hugos_funeral().book and json.decode<Life>(json.encode(life)) == life
 }
 
 test "going to one invitation leaves another open" {
   var life = adas_birthday(is_in_mourning: true)
-  _ = go(edit life)
+  _ = go_to(edit life, :ada)
   expect life.open_invitations().map(it => it.occasion) == [:funeral]
 }
 
@@ -186,7 +183,7 @@ test "missing days costs a friend a quarter, once, after traditions and before t
   (was, fondness) = each(
     (adas_birthday(), 55),
     (adas_birthday(is_in_mourning: true), 55),
-    (adas_birthday(traditions: [visiting([:ada])]), 58),
+    (adas_birthday(traditions: [tradition_of(:visit, [:ada])]), 58),
   )
   var life = copy was
   life.turn_year()
@@ -206,7 +203,7 @@ test "a missed wedding is only minded by its host, and a missed funeral by all o
 
 test "a day that you went to costs no fondness, and one that you missed only costs it that year" {
   var went = adas_birthday(), missed = adas_birthday()
-  _ = go(edit went)
+  _ = go_to(edit went, :ada)
   went.turn_year()
   for _ in 0..2 { missed.turn_year() }
   expect went.friends[0].fondness == 77 and missed.friends[0].fondness == 51

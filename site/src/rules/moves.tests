@@ -33,7 +33,7 @@ fn make(edit life: Life, move: Move) {
       life.end_tradition(tradition.plan)
     }
     :go(i) => if life.invitations.reversed().get(i % 3) is some(invitation) {
-      go(edit life, invitation)
+      try_to_go(edit life, invitation)
     }
     :answer(is_yes) => if life.crossroads() is some(asked) { life.choose(asked, is_yes) }
     :end_year => end_year(edit life)
@@ -41,7 +41,7 @@ fn make(edit life: Life, move: Move) {
 }
 
 // The invitation may be over. If it isn't, the day goes just as it was shown.
-fn go(edit life: Life, invitation: Invitation) {
+fn try_to_go(edit life: Life, invitation: Invitation) {
   (was, plan) = (copy life, invitation.plan())
   host = was.friend(invitation.host.person) else panic("a host is a friend")
   price = 4

@@ -1,10 +1,10 @@
 import test_tabs { css, wait }
-import ../days { adas_birthday, adas_party, adas_wedding, hugos_funeral, invitation_to, visiting }
+import ../days { adas_birthday, adas_party, adas_wedding, hugos_funeral, invitation_to }
 import ../helpers { open_life, saved_life }
 import ../rules/friend { Fondness, Friend }
 import ../rules/people { Person }
 import ../rules/towns { Town }
-import ../staging { staged }
+import ../staging { late_hugo, staged, tradition_of }
 
 with test_tabs
 
@@ -80,7 +80,7 @@ test "a funeral that no friend comes to can still be gone to" {
 test "the cost of missing it is what it will be after your traditions, and is only paid once" {
   // Ada's one visit takes her from 80 to 83, and a second to 85.
   expect if_missed(adas_party(), adas_party().invitations[0]).ends_with(": 21 with Ada.")
-  life = adas_birthday(traditions: [visiting([:ada])], is_in_mourning: true)
+  life = adas_birthday(traditions: [tradition_of(:visit, [:ada])], is_in_mourning: true)
   expect if_missed(life, life.invitations[each(0, 1)])
     .ends_with(": 20 with Ada. Nobody loses that twice in a year.")
 }
@@ -88,7 +88,8 @@ test "the cost of missing it is what it will be after your traditions, and is on
 test "while a choice is waiting, it says who would mind, and gives the figure once you've answered" {
   quinn = Friend(:quinn, 27, :larkfield, 8, 59)
   wedding = invitation_to(:wedding, quinn, [:quinn])
-  tab = open_life(staged(27, [quinn], traditions: [visiting([:quinn])], invitations: [wedding]))
+  yearly_visit = tradition_of(:visit, [:quinn])
+  tab = open_life(staged(27, [quinn], traditions: [yearly_visit], invitations: [wedding]))
   expect tab.texts(css(".if-missed")) == ["Missing it costs Quinn a quarter of their fondness."]
   tab.click("Stay where you are")
   expect tab.texts(css(".if-missed"))
@@ -101,8 +102,7 @@ test "while a choice is waiting, it says who would mind, and gives the figure on
 
 test "it names all who would mind then, or says that nobody would" {
   ada = Friend(:ada, 67, :larkfield, 8, 60)
-  var hugo = Friend(:hugo, 67, :larkfield, 8, 60)
-  hugo.pass_away()
+  hugo = late_hugo(67)
   life = staged(67, [ada, Friend(:dev, 67, :larkfield, 8, 60), hugo], invitations: [
     invitation_to(:funeral, hugo, [:ada, :dev]),
     invitation_to(:birthday, ada, [:ada]),
@@ -123,13 +123,14 @@ type Year = Int where 0 <= it <= 4
 fn two_days_at(age: Int, cast: [Drawn; 2], evenings_left: Int) -> Life {
   people = [Person.ada, Person.dev]
   friends = [0, 1].map(i => Friend(people[i], 30, cast[i].town, 8, cast[i].fondness))
-  var hugo = Friend(:hugo, 30, :larkfield, 8, 60)
-  hugo.pass_away()
+  hugo = late_hugo(30)
   days = [invitation_to(:wedding, friends[0], [:ada]), invitation_to(:funeral, hugo, people)]
   staged(
     age,
     friends + [hugo],
-    traditions: [0, 1].filter(i => cast[i].has_tradition).map(i => visiting([people[i]])),
+    traditions: [0, 1]
+      .filter(i => cast[i].has_tradition)
+      .map(i => tradition_of(:visit, [people[i]])),
     evenings_left: evenings_left,
     invitations: days.map(day => Invitation { ..day, age }),
   )

@@ -2,7 +2,7 @@ import test_tabs { BrowserTab, css }
 import ../days { invitation_to }
 import ../helpers { open_life }
 import ../rules/friend { Feeling, Fondness }
-import ../staging { staged }
+import ../staging { late_hugo, staged }
 
 with test_tabs
 
@@ -122,8 +122,7 @@ test "so does a distant friend who'd see you alone, but not at a funeral, which 
   friends = adas_trio(10, :likes)
   expect first_answer(asking(friends, ["Ada", "Dev"])) == "Ada would rather not, if Dev is asked."
 
-  var hugo = Friend(:hugo, 30, :larkfield, 8, 80)
-  hugo.pass_away()
+  hugo = late_hugo(30)
   funeral = invitation_to(:funeral, hugo, [:ada, :dev])
   expect first_answer(open_life(staged(30, friends + [hugo], invitations: [funeral]))) == not_close
 }

@@ -4,7 +4,7 @@ import ../rules/friend { Feeling, Fondness, Friend, Leisure }
 import ../rules/people { Person }
 import ../rules/plan { Occasion, Plan }
 import ../rules/towns { Town }
-import ../staging { staged }
+import ../staging { staged, tradition_of }
 
 with test_tabs
 
@@ -52,17 +52,13 @@ test "a tradition can be kept by hand, and then isn't kept again" {
   expect tab.is_checked("Go every year") and tab.is_visible(", of which traditions will take 9")
 }
 
-fn tradition(occasion: Occasion, invited: List<Person>, last_kept: Int) -> Tradition {
-  Tradition { plan: Plan { occasion, invited }, last_kept }
-}
-
 test "traditions are listed in the order of their turns, with those already kept last" {
   friends =
     [Person.ada, Person.dev, Person.wen].map(person => Friend(person, 35, :larkfield, 8, 50))
   traditions = [
-    tradition(:visit, [:ada], 35),
-    tradition(:visit, [:dev], 34),
-    tradition(:visit, [:wen], 32),
+    tradition_of(:visit, [:ada], last_kept: 35),
+    tradition_of(:visit, [:dev], last_kept: 34),
+    tradition_of(:visit, [:wen], last_kept: 32),
   ]
   tab = open_life(staged(35, friends, traditions: traditions))
   expect tab.texts(css(".traditions .entry")) == [
@@ -82,7 +78,10 @@ test "traditions are listed in the order of their turns, with those already kept
 
 test "a tradition that's too dear gives its price, and what those before it will leave" {
   friends = [Friend(:ada, 35, :port_lumen, 8, 50), Friend(:dev, 35, :larkfield, 8, 50)]
-  traditions = [tradition(:visit, [:ada], 34), tradition(:visit, [:dev], 33)]
+  traditions = [
+    tradition_of(:visit, [:ada], last_kept: 34),
+    tradition_of(:visit, [:dev], last_kept: 33),
+  ]
   tab = open_life(staged(35, friends, traditions: traditions, evenings_left: 10))
   expect tab.texts(css(".traditions small")) == [
     "Will take 3 evenings",
@@ -93,9 +92,9 @@ test "a tradition that's too dear gives its price, and what those before it will
 test "a tradition that nobody would come to says who lacks the time, and who the wish" {
   friends = [Friend(:ada, 35, :larkfield, 6, 80), Friend(:dev, 35, :larkfield, 10, 40)]
   traditions = [
-    tradition(:trip, [:ada], 32),
-    tradition(:visit, [:ada], 33),
-    tradition(:trip, [:dev], 34),
+    tradition_of(:trip, [:ada], last_kept: 32),
+    tradition_of(:visit, [:ada], last_kept: 33),
+    tradition_of(:trip, [:dev], last_kept: 34),
   ]
   tab = open_life(staged(35, friends, traditions: traditions))
   expect tab.texts(css(".traditions small")) == [
@@ -125,7 +124,8 @@ fn life_of(cast: [Drawn; 3], habits: [Habit], evenings_left: Int) -> Life {
   var traditions = List<Tradition>()
   for habit in habits {
     invited = [0, 1, 2].filter(i => (habit.guests >> i) & 1 == 1).map(i => trio[i])
-    drawn = tradition(if habit.is_trip { :trip } else { :visit }, invited, habit.last_kept)
+    occasion: Occasion = if habit.is_trip { :trip } else { :visit }
+    drawn = tradition_of(occasion, invited, last_kept: habit.last_kept)
     if not traditions.any(other => other.plan == drawn.plan) { traditions.push(drawn) }
   }
 
