@@ -3,7 +3,7 @@ import json
 import ./rules/bill { You }
 import ./rules/calendar { Gathering, PastYear }
 import ./rules/creases { Crease }
-import ./rules/friend { Friend }
+import ./rules/friend { Fondness, Friend }
 import ./rules/invitations { Invitation }
 import ./rules/jokes { Joke }
 import ./rules/life { Entry, Life }
@@ -137,4 +137,11 @@ pub fn two_circles_at(age: Int, departed: [Person] = []) -> Life {
       Crease { circle: [:otto, :kofi], age: 29 },
     ],
   )
+}
+
+// You're 30, and Ada, Bashir, Cleo, Dev, Esme and Femi have never met. Their fondness lies just on
+// either side of each step from "Distant" to "Dear".
+pub fn six_strangers() -> Life {
+  fondness: List<Fondness> = [24, 25, 54, 55, 79, 80]
+  staged(30, List.filled_by(6, i => Friend(Person.all[i], 30, :larkfield, 8, fondness[i])))
 }

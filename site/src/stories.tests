@@ -23,6 +23,15 @@ test "each joke in a long life has its own title, and is about someone who was t
   expect titles.size == life.book.jokes.size
 }
 
+test "once the 45 stories for visits are used up, the next joke is a sequel to the first" {
+  expect visits.size == 45
+  joke = Joke { circle: [:ada], occasion: :visit, born: 20, last_told: 20, laughs: 1 }
+  life = staged(50, [Friend(:ada, 50, :larkfield, 8, 50)], jokes: List.filled(46, joke))
+  first = story_of(life, 0)
+  expect story_of(life, 45)
+    == Story { title: "{first.title}, part 2", text: "It happened again. {first.text}" }
+}
+
 test "an introduction's story isn't about two guests who had already met" {
   var life = Life(1)
   _ = life.gather(life.plan_with([:otto, :mateo], :visit))

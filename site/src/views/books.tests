@@ -1,8 +1,9 @@
 import test_tabs { css }
 import ../helpers { open_life }
+import ../rules/friend { Friend }
 import ../rules/life { Life }
 import ../rules/player { lived_until }
-import ../staging { two_circles_at }
+import ../staging { staged, two_circles_at }
 import ../stories { story_of }
 
 with test_tabs
@@ -26,6 +27,13 @@ test "the address book counts each friend's jokes, with the fondest friend first
   tab.click("Address book")
   expect tab.texts(css(".books tbody td:nth-child(5)")) == ["38", "32", "28", "16"]
   expect tab.texts(css(".books tbody td:nth-child(6)")) == ["1", "1", "0", "1"]
+}
+
+test "the address book has the age at which a friend died in place of their town" {
+  friends = [Friend(:ada, 81, :larkfield, 8, 60), Friend(:dev, 90, :larkfield, 8, 50)]
+  tab = open_life(staged(90, friends, departed: [:ada]))
+  tab.click("Address book")
+  expect tab.texts(css(".books tbody td:nth-child(2)")) == ["Died at 81", "Larkfield"]
 }
 
 test "the diary reopens an evening, which can still be made a tradition" {

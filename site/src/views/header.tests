@@ -1,5 +1,6 @@
 import test_tabs { css }
-import ../helpers { open_life }
+import ../helpers { open_life, saved_life }
+import ../staging { two_circles_at }
 
 with test_tabs
 
@@ -25,6 +26,15 @@ test "a life is only given up once you've said so" {
   tab.click("Begin again")
   tab.click("Begin at twenty")
   expect tab.count(css(".planner")) == 0 and tab.is_visible("40 evenings left")
+}
+
+test "at ninety, New life warns that the portrait will go, and Escape keeps the saved life" {
+  life = two_circles_at(90)
+  tab = open_life(life)
+  tab.click("New life")
+  expect tab.has_text(css("dialog"), "This portrait won't be kept, unless you've saved a copy.")
+  tab.press("escape")
+  expect tab.count(css("dialog")) == 0 and saved_life(tab) == life
 }
 
 test "the instructions open and close" {

@@ -2,6 +2,7 @@ import test_tabs { css }
 import ../helpers { open_life }
 import ../rules/life { Life }
 import ../rules/player { lived_until }
+import ../staging { six_strangers }
 
 with test_tabs
 
@@ -34,4 +35,16 @@ test "the map has just the living, and marks who has children or heavy work" {
   expect tab.count(css(".token")) == living.size
   expect tab.count(css(".burden.children")) == parents.size
   expect tab.count(css(".burden.work")) == workers.size
+}
+
+test "a friend's tip says Friendly from a fondness of 25, Close from 55 and Dear from 80" {
+  life = six_strangers()
+  tab = open_life(life)
+  openings = life.friends.map(friend => {
+    tip = tab.attribute("Invite {friend.person.first_name}", "data-tip")
+      else panic("there's no tip")
+    Text(tip.cut(',').0)
+  })
+
+  expect openings == ["Distant", "Friendly", "Friendly", "Close", "Close", "Dear"]
 }

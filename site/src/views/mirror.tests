@@ -1,8 +1,11 @@
 import test_tabs { css, role, wait }
 import ../art/lines { feature_of }
 import ../helpers { open_life }
+import ../rules/creases { Crease }
+import ../rules/friend { Friend }
+import ../rules/jokes { Joke }
 import ../rules/player { lived_until }
-import ../staging { two_circles_at }
+import ../staging { staged, two_circles_at }
 import ../wording { names }
 
 with test_tabs
@@ -47,6 +50,27 @@ test "pointing at each crease in the mirror names its own circle" {
     "Crinkles under the eyes, from Otto and Kofi, since you were 26.",
     "Crow's feet, from Otto and Kofi, since you were 29.",
   ]
+}
+
+test "a full mirror says that there's no more room, except while a clicked crease is named" {
+  tab = open_life(
+    staged(
+      80,
+      [Friend(:ada, 80, :larkfield, 8, 50)],
+      jokes: [Joke { circle: [:ada], occasion: :visit, born: 20, last_told: 79, laughs: 20_000 }],
+      creases: List.filled_by(40, i => Crease { circle: [:ada], age: 30 + i }),
+    )
+  )
+  (hint, no_room) =
+    (css(".mirror .tally .hint"), "There's no room for another crease. They can only deepen.")
+  expect tab.texts(hint) == [no_room]
+
+  tab.click(css(`[data-crease="5"]`))
+  expect tab.texts(hint) == ["A line across the forehead, from Ada, since you were 35."]
+  expect tab.count(css(".planner")) == 0
+
+  tab.hover(css(".age"))
+  expect tab.texts(hint) == [no_room]
 }
 
 test "the keyboard can trace the creases of a circle that has died, but not invite it" {

@@ -2,7 +2,7 @@ import test_tabs { BrowserTab, css }
 import ../days { invitation_to }
 import ../helpers { open_life }
 import ../rules/friend { Feeling, Fondness }
-import ../staging { late_hugo, staged }
+import ../staging { late_hugo, six_strangers, staged }
 
 with test_tabs
 
@@ -61,6 +61,18 @@ test "the planner says when a friend's evenings have run out, and when yours hav
     == ["Otto has 0 evenings free this year, and would need 2.", "Kofi would love to."]
   expect tab.is_visible("That takes 3 evenings, and you have 1 left.")
   expect tab.is_disabled("Not this time")
+}
+
+test "the planner refuses six guests, and an introduction to which only one would come" {
+  (picks, refusal) = each(
+    (6, "There's only room for 5 guests."),
+    (2, "Among those who'd come, there's nobody to introduce."),
+  )
+  life = six_strangers()
+  tab = open_life(life)
+  for friend in life.friends[..picks] { tab.click("Invite {friend.person.first_name}") }
+  expect tab.texts(css(".obstacle")) == [refusal]
+  expect tab.is_disabled("Not this time") and tab.count(css(".candle-planned")) == 0
 }
 
 test "only the jokes of those who would come are promised" {

@@ -1,8 +1,9 @@
+import json
 import random
-import test_tabs { BrowserTab, css, wait }
-import ../helpers { open_life }
+import test_tabs { BrowserTab, css, open_tab, wait }
+import ../helpers { open_life, saved_life }
 import ../rules/player { lived_until }
-import ../staging { creased_by, two_circles_at }
+import ../staging { creased_by, staged, two_circles_at }
 
 with test_tabs
 
@@ -14,6 +15,19 @@ test "ending the last year unveils the portrait, with a life's figures" {
   // Sixty-nine years left 37 evenings each, and the last left all 40.
   expect tab.texts(css(".tally dd")) == ["210", "2", "4", "2,593"]
   expect tab.has_text(css(".epitaph"), "than Otto and Kofi.")
+}
+
+test "a life that was begun with a name of only spaces ends with the plaque You, at ninety" {
+  tab = open_tab("/")
+  tab.type("Your name, for the portrait", "   ")
+  tab.click("Begin at twenty")
+
+  // The save keeps its name, and skips to the last year.
+  begun = saved_life(tab) else panic("nothing was saved")
+  saved = tab.stored(:local, "laugh-lines") else panic("nothing was saved")
+  tab.store(:local, "laugh-lines", saved.replace(json.encode(begun), json.encode(staged(89, []))))
+  tab.click("End the year")
+  expect tab.texts(css(".plaque")) == ["You, at ninety"]
 }
 
 test "a circle opens to show its creases and jokes, and closes again" {

@@ -1,6 +1,9 @@
 import test_tabs { css }
+import ../days { invitation_to, old_joke }
 import ../helpers { open_life }
+import ../rules/friend { Friend }
 import ../rules/life { Life }
+import ../staging { late_hugo, staged }
 
 with test_tabs
 
@@ -73,4 +76,23 @@ test "a friend who stayed away isn't named in the scene, and their joke isn't to
   expect tab.texts(css(".scene h2")) == ["Introducing Otto and Mateo"]
   expect tab.is_visible("It's yours, with Otto and Mateo.") and tab.count(css(".laugher")) == 3
   expect tab.texts(css(".tellings i")) == [story_of(life, 1).title, story_of(life, 2).title]
+}
+
+test "a funeral at which no joke comes up says that nothing more needs saying, and pays nothing" {
+  hugo = late_hugo(78)
+  tab = open_life(
+    staged(
+      78,
+      [Friend(:ada, 78, :larkfield, 8, 60), hugo],
+      jokes: [old_joke([:hugo], :visit, 20, 900)],
+      invitations: [invitation_to(:funeral, hugo, [:ada])],
+    )
+  )
+  expect tab.texts(css(".mirror h2")) == ["900 laughs"]
+
+  tab.click("Go, for 4 evenings")
+  expect tab.texts(css(".scene > :not(svg, footer)"))
+    == ["Hugo's funeral", "You stand with Ada, and say goodbye to Hugo. Nothing more needs saying."]
+
+  expect tab.texts(css(".mirror h2")) == ["900 laughs"]
 }

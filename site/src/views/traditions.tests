@@ -104,6 +104,18 @@ test "a tradition that nobody would come to says who lacks the time, and who the
   ]
 }
 
+test "a tradition isn't priced or pencilled in until a waiting choice is answered" {
+  ada = Friend(:ada, 32, :larkfield, 8, 50)
+  tab = open_life(staged(32, [ada], traditions: [tradition_of(:visit, [:ada], last_kept: 31)]))
+  expect tab.texts(css(".traditions small")) == ["Waiting for your decision"]
+  expect tab.count(css(".candle-pencilled")) == 0
+
+  (answer, price) = each(("Have a child", 4), ("That's not for me", 3))
+  tab.click(answer)
+  expect tab.texts(css(".traditions small")) == ["Will take {price} evenings"]
+  expect tab.count(css(".candle-pencilled")) == price
+}
+
 // Three friends who have all met, and up to seven traditions among them.
 type Drawn { leisure: Leisure, fondness: Fondness, town: Town, feels_for_next: Feeling }
 type Guests = Int where 1 <= it <= 7
