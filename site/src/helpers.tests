@@ -1,6 +1,6 @@
-// Ways to open the page in the middle of a life.
+// Ways to open the page in the middle of a life, and to find things on it.
 import json { Json }
-import test_tabs { BrowserTab, open_blank_tab, wait }
+import test_tabs { BrowserTab, css, open_blank_tab, wait }
 import ./art/looks { Look }
 import ./game { Game }
 import ./rules/life { Life }
@@ -36,3 +36,15 @@ pub fn open_on_phone(life: Life, width: Int, height: Int) -> BrowserTab {
 }
 
 pub fn open_at(age: Int, seed: u32) -> BrowserTab { open_life(lived_until(age, seed)) }
+
+// Creases are numbered from 0, in the order that they came. `part` narrows the selector, as " .ink"
+// does.
+pub fn crease_numbered(number: Int, part: Str = "") -> Text {
+  css("[data-crease='{number}']{part}")
+}
+
+pub fn lit_creases(tab: BrowserTab) -> List<Int> {
+  List
+    .filled_by(tab.count(css(".crease")), i => i)
+    .filter(i => tab.count(crease_numbered(i, part: ".lit")) == 1)
+}

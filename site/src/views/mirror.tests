@@ -1,6 +1,6 @@
 import test_tabs { css, role, wait }
 import ../art/lines { feature_of }
-import ../helpers { open_life }
+import ../helpers { crease_numbered, lit_creases, open_life }
 import ../rules/creases { Crease }
 import ../rules/friend { Friend }
 import ../rules/jokes { Joke }
@@ -24,7 +24,7 @@ test "the mirror lists each circle, and lights up just that circle's creases" {
   expect tab.count(css(".crease")) == 4
 
   tab.hover(css(".mirror li:last-child button"))
-  expect tab.count(css(".lit")) == 1 and tab.count(css(".crease:nth-of-type(3).lit")) == 1
+  expect lit_creases(tab) == [1]
 }
 
 test "pressing a circle invites it, and its old jokes have ripened" {
@@ -39,8 +39,8 @@ test "pressing a circle invites it, and its old jokes have ripened" {
 test "pointing at each crease in the mirror names its own circle" {
   tab = open_life(two_circles_at(30))
   var captions = List<Text>()
-  for n in 2..=5 {
-    tab.hover(css(".crease:nth-of-type({n})"))
+  for i in 0..4 {
+    tab.hover(crease_numbered(i))
     captions.extend(tab.texts(css(".mirror .tally .hint")))
   }
 
@@ -65,7 +65,7 @@ test "a full mirror says that there's no more room, except while a clicked creas
     (css(".mirror .tally .hint"), "There's no room for another crease. They can only deepen.")
   expect tab.texts(hint) == [no_room]
 
-  tab.click(css(`[data-crease="5"]`))
+  tab.click(crease_numbered(5))
   expect tab.texts(hint) == ["A line across the forehead, from Ada, since you were 35."]
   expect tab.count(css(".planner")) == 0
 

@@ -1,7 +1,7 @@
 import json
 import random
 import test_tabs { BrowserTab, css, open_tab, wait }
-import ../helpers { open_life, saved_life }
+import ../helpers { crease_numbered, lit_creases, open_life, saved_life }
 import ../rules/player { lived_until }
 import ../staging { creased_by, staged, two_circles_at }
 
@@ -44,7 +44,7 @@ test "a circle opens to show its creases and jokes, and closes again" {
 
 test "touching a crease names its circle, and opens it" {
   tab = open_life(two_circles_at(90))
-  tab.click(css(".crease:nth-of-type(3)"))
+  tab.click(crease_numbered(1))
   expect tab.texts(css(".caption")) == ["Crow's feet, from Jun, since you were 24."]
   expect tab.texts(css(".open button")) == ["Jun 60 laughs · 1 crease"]
 }
@@ -70,7 +70,7 @@ test "the portrait can be saved as a file" {
 
 test "a crease that was pressed stays named after the finger has gone, until a circle is chosen" {
   tab = open_life(two_circles_at(90))
-  tab.tap(css(".crease:nth-of-type(3)"))
+  tab.tap(crease_numbered(1))
   expect tab.texts(css(".caption")) == ["Crow's feet, from Jun, since you were 24."]
   tab.tap(css(".account li:first-child button"))
   expect tab.count(css(".lit")) == 3
@@ -80,7 +80,7 @@ test "coloring every circle gives each crease its circle's color" {
   tab = open_life(two_circles_at(90))
   expect tab.count(css(".colored")) == 0
   tab.click("Color every circle")
-  inks = [2, 3, 4, 5].map(n => tab.attribute(css(".crease:nth-of-type({n}) .ink"), "style"))
+  inks = List.filled_by(4, i => tab.attribute(crease_numbered(i, part: " .ink"), "style"))
   expect tab.count(css(".colored")) == 4
   expect inks[0] == inks[2] and inks[0] == inks[3] and inks[0] != inks[1]
 }
@@ -91,7 +91,7 @@ test "every crease of a whole life can be touched, and names the circle that dre
   tab = open_life(life)
   expect tab.count(css(".crease")) == life.creases.size
   for i, crease in life.creases {
-    tab.click(css(".crease:nth-of-type({i + 2})"))
+    tab.click(crease_numbered(i))
     expect tab.has_text(
       css(".caption"),
       ", from {names(crease.circle)}, since you were {crease.age}.",
@@ -167,12 +167,6 @@ fn open_with_sami() -> BrowserTab {
   ]))
 }
 
-fn lit_creases(tab: BrowserTab) -> List<Int> {
-  List
-    .filled_by(tab.count(css(".crease")), i => i)
-    .filter(i => tab.count(css(".lit:nth-of-type({i + 2})")) == 1)
-}
-
 test "picking a friend lights all their circles' creases, and adds up their laughs" {
   tab = open_with_sami()
   expect tab.texts(css(".wall option")) == ["Pick a friend", "Dev", "Mateo", "Sami"]
@@ -194,7 +188,7 @@ test "picking a friend lights all their circles' creases, and adds up their laug
 
 test "a friend takes the light from a circle or a crease, and gives it back" {
   tab = open_with_sami()
-  mateo_alone = each(css(".account li:nth-child(3) button"), css(".crease:nth-of-type(5)"))
+  mateo_alone = each(css(".account li:nth-child(3) button"), crease_numbered(3))
   tab.click(mateo_alone)
   tab.type("Pick a friend", "Sami")
   expect lit_creases(tab) == [0, 1, 2, 5, 6, 7, 8, 9] and tab.count(css(".open")) == 0
@@ -208,7 +202,7 @@ fn colored_and_lit(tab: BrowserTab) -> (Int, Int) {
 
 test "coloring every circle works after a crease is touched, and after a friend is picked" {
   tab = open_trio()
-  tab.click(css(".crease:nth-of-type(2)"))
+  tab.click(crease_numbered(0))
   tab.click("Color every circle")
   expect colored_and_lit(tab) == (12, 4) and lit_creases(tab) == [0, 1, 2, 3]
   expect tab.texts(css(".open .words")) == ["Sami 900 laughs · 4 creases"]
@@ -235,8 +229,8 @@ type Steps = List<Step> where it.size <= 8
 fn take_step(tab: BrowserTab, step: Step) {
   match step {
     :switch => tab.click("Color every circle")
-    :touch(i) => tab.click(css(".crease:nth-of-type({i + 2})"))
-    :point(i) => tab.hover(css(".crease:nth-of-type({i + 2})"))
+    :touch(i) => tab.click(crease_numbered(i))
+    :point(i) => tab.hover(crease_numbered(i))
     :open(i) => tab.click(css(".account li:nth-child({i + 1}) button"))
     :hover(i) => tab.hover(css(".account li:nth-child({i + 1}) button"))
     :pick(who) =>
@@ -262,7 +256,7 @@ test "whatever comes before or after, the switch colors them all, and those sing
 
 test "a paler crease still has its own circle's color" {
   tab = open_trio()
-  inks = List.filled_by(12, i => css(".crease:nth-of-type({i + 2}) .ink"))
+  inks = List.filled_by(12, i => crease_numbered(i, part: " .ink"))
   tab.click("Color every circle")
   colors = inks.map(ink => tab.attribute(ink, "style"))
   expect Set.of(colors).size == 4
