@@ -10,28 +10,35 @@ fn crease_under(pointer: PointerEvent) -> Int? {
   element?.closest(".crease")?.get_attribute("data-crease")?.to_int()
 }
 
-// Your face in an oval frame. The lines of the circles in the `spotlight` stand out from the rest.
-// The handlers are told which crease the pointer is on.
+// Your face in an oval frame. The lines of the `lit_circles` stand out from the rest. `on.point` is
+// told which crease the pointer is on, and `on.pick` which was clicked or tapped.
 pub view Likeness(
   look: Look,
   age: Int,
   lines: [Line],
   mood: Mood = :smiling,
   is_colored: Bool = false,
-  spotlight: [Int] = [],
+  lit_circles: [Int] = [],
   on.point: Int?,
   on.pick: Int,
 ) {
-  live is_any_lit = lines.any(line => spotlight.has(line.circle))
+  live is_any_lit = lines.any(line => lit_circles.has(line.circle))
 
-  // The crease that the press under way will pick.
+  // The crease that the press under way will pick. A press calls these three functions in order,
+  // and relies on that: the pointer goes down, the crease hears the click, and the click then
+  // bubbles up to the frame. A click that's on no crease skips the second.
   var pressed: Int? = none
 
   // A browser hands a tap to whichever crease it likes best nearby, and moves its click there too.
   // Only the press still says where the finger was.
-  fn press(pointer: PointerEvent) {
+  fn begin_press(pointer: PointerEvent) {
     @pressed = if pointer.touch or pointer.pen { crease_under(pointer) } else { none }
     if @pressed is some(crease) { on.point(crease) }
+  }
+
+  // The click's own crease counts for a mouse, and for a finger that came down on none.
+  fn fall_back_on(clicked: Int) {
+    if @pressed is none { @pressed = clicked }
   }
 
   fn finish_press() {
@@ -43,7 +50,7 @@ pub view Likeness(
     class="frame"
     role="presentation"
     data-allow-double-press=""
-    on.pointerdown={press(event)}
+    on.pointerdown={begin_press(event)}
     on.pointercancel={if @pressed.take() is not none { on.point(none) }}
     on.click={finish_press()}
   >
@@ -54,7 +61,7 @@ pub view Likeness(
     >
       <Shapes shapes={face(look, age, mood)}/>
       for line in lines {
-        is_lit = spotlight.has(line.circle)
+        is_lit = lit_circles.has(line.circle)
         shows_color = is_lit or is_colored
         is_pale = is_colored and @is_any_lit and not is_lit
         <g
@@ -67,7 +74,7 @@ pub view Likeness(
           data-allow-double-press=""
           on.pointerenter={on.point(line.crease)}
           on.pointerleave={on.point(none)}
-          on.click={if @pressed is none { @pressed = line.crease }}
+          on.click={fall_back_on(line.crease)}
         >
           <path class="reach" d={line.path}/>
           <path class="halo" d={line.path}/>

@@ -8,6 +8,7 @@ import ../wording { laughs, marks, provenance }
 import ./circles { CircleLabel }
 import ./likeness { Likeness }
 import ./scene { mood_at }
+import ./spotlight { Spotlight }
 
 fn outlook(life: Life) -> Text {
   count = life.creases.size
@@ -21,12 +22,14 @@ fn outlook(life: Life) -> Text {
 pub view Mirror(game: Game) {
   live circles = game.life.circles()
   live lines = lines_of(@circles)
-  var crease: Int? = none
-  var listed_circle: Int? = none
-  live pointed = @lines.first_where(line => line.crease == @crease)
-  live lit_circle = if @pointed is some(line) { some(line.circle) } else { @listed_circle }
+  var spotlight = Spotlight()
+  live named = @spotlight.named_line(@lines)
 
-  fn point_at(circle: Int) { (@crease, @listed_circle) = (none, circle) }
+  // No circle opens here, so it's reaching a row that takes the light from a tapped crease.
+  fn reach_row(circle: Int) {
+    @spotlight.point_at_crease(none)
+    @spotlight.point_at_row(circle)
+  }
 
   <section class="mirror" aria-label="The mirror">
     <Likeness
@@ -34,14 +37,14 @@ pub view Mirror(game: Game) {
       age={game.life.age()}
       lines={@lines}
       mood={if session.scene is some(held) { mood_at(held.plan.occasion) } else { :smiling }}
-      spotlight={if @lit_circle is some(circle) { [circle] } else { [] }}
-      on.point={@crease = value}
-      on.pick={@crease = value}
+      lit_circles={@spotlight.lit_circles(@lines, @circles)}
+      on.point={@spotlight.point_at_crease(value)}
+      on.pick={@spotlight.point_at_crease(value)}
     />
     <div class="tally">
       <h2>{laughs(game.life.book.laughs())}</h2>
       <p class="hint">
-        if @pointed is some(line) {
+        if @named is some(line) {
           {provenance(game.life, line.crease)}
         } else {
           {outlook(game.life)}
@@ -51,7 +54,7 @@ pub view Mirror(game: Game) {
     <ul class="rows" aria-label="The circles on your face">
       for i in marking(@circles) {
         plan = game.life.plan_with(@circles[i].people, :visit)
-        <li on.pointerenter={point_at(i)} on.pointerleave={@listed_circle = none}>
+        <li on.pointerenter={reach_row(i)} on.pointerleave={@spotlight.point_at_row(none)}>
           // A circle that has died can't be invited, but still takes the focus, to show its
           // creases.
           <button
@@ -59,8 +62,8 @@ pub view Mirror(game: Game) {
             aria-disabled={plan.invited.is_empty()}
             data-tip={marks(game.life, @circles[i])}
             data-tip-side="right"
-            on.focus={point_at(i)}
-            on.blur={@listed_circle = none}
+            on.focus={reach_row(i)}
+            on.blur={@spotlight.point_at_row(none)}
             on.click={if not plan.invited.is_empty() { session.propose(plan) }}
           >
             <CircleLabel circle={@circles[i]} circles={@circles}/>

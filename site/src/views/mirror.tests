@@ -52,6 +52,14 @@ test "pointing at each crease in the mirror names its own circle" {
   ]
 }
 
+test "in the mirror, reaching a circle's row takes the light from a crease that was tapped" {
+  tab = open_life(two_circles_at(30))
+  tab.tap(crease_numbered(1))
+  expect lit_creases(tab) == [1]
+  tab.focus(css(".mirror li:first-child button"))
+  expect lit_creases(tab) == [0, 2, 3] and tab.is_visible("90 more to your next crease.")
+}
+
 test "a full mirror says that there's no more room, except while a clicked crease is named" {
   tab = open_life(
     staged(

@@ -11,6 +11,7 @@ import ./books { Books }
 import ./cameo { Cameos }
 import ./circles { CircleLabel }
 import ./likeness { Likeness }
+import ./spotlight { Spotlight }
 
 fn save_copy(game: Game) {
   Files.download(Files.from_bytes("laugh-lines.svg", "image/svg+xml", keepsake(game)))
@@ -20,34 +21,10 @@ pub view Portrait(game: Game) {
   live circles = game.life.circles()
   live lines = lines_of(@circles)
   var is_colored = false
-  var crease: Int? = none
-  var listed_circle: Int? = none
-  var opened: Int? = none
-  var friend: Person? = none
-  live pointed = @lines.first_where(line => line.crease == @crease)
-  live spotlight: List<Int> = match (@pointed?.circle, @listed_circle, @opened, @friend) {
-    (some(circle), _, _, _) | (_, some(circle), _, _) | (_, _, some(circle), _) => [circle]
-    (_, _, _, some(person)) => part_of(person, @circles).circles
-    else => []
-  }
-
-  // A finger has already left a crease by the time that it clicks, so this points at it again.
-  fn pick(position: Int) {
-    @crease = position
-    @opened = @lines[position].circle
-    @friend = none
-  }
-
-  fn toggle(circle: Int) {
-    @crease = none
-    @opened = if @opened == circle { none } else { circle }
-    @friend = none
-  }
-
-  fn pick_friend(person: Person?) {
-    (@crease, @listed_circle, @opened) = (none, none, none)
-    @friend = person
-  }
+  var spotlight = Spotlight()
+  live named = @spotlight.named_line(@lines)
+  live opened = @spotlight.open_circle()
+  live friend = @spotlight.chosen_friend()
 
   <main class="portrait">
     <div class="wall">
@@ -56,14 +33,14 @@ pub view Portrait(game: Game) {
         age={game.life.age()}
         lines={@lines}
         is_colored={@is_colored}
-        spotlight={@spotlight}
-        on.point={@crease = value}
-        on.pick={pick(value)}
+        lit_circles={@spotlight.lit_circles(@lines, @circles)}
+        on.point={@spotlight.point_at_crease(value)}
+        on.pick={@spotlight.choose_crease(@lines[value])}
       />
       <h1 class="plaque" tabindex="-1" autofocus>{game.portrait_title()}</h1>
       if not @circles.is_empty() {
         <p class="caption" role="status">
-          if @pointed is some(line) {
+          if @named is some(line) {
             {provenance(game.life, line.crease)}
           } else if @friend is some(person) {
             {totals(person, @circles)}
@@ -77,7 +54,7 @@ pub view Portrait(game: Game) {
           <select
             aria-label="Pick a friend"
             value={@friend?.name else ""}
-            on.change={pick_friend(Person.from_name(value))}
+            on.change={@spotlight.choose_friend(Person.from_name(value))}
           >
             <option value="">"Pick a friend"</option>
             for person in Person.all.sorted_by(person => person.first_name) {
@@ -102,9 +79,9 @@ pub view Portrait(game: Game) {
             <button
               class="plain entry"
               aria-expanded={@opened == i}
-              on.pointerenter={@listed_circle = i}
-              on.pointerleave={@listed_circle = none}
-              on.click={toggle(i)}
+              on.pointerenter={@spotlight.point_at_row(i)}
+              on.pointerleave={@spotlight.point_at_row(none)}
+              on.click={@spotlight.toggle_circle(i)}
             >
               <CircleLabel circle={@circles[i]} circles={@circles}/>
               <Cameos game={game} people={@circles[i].people}/>

@@ -62,7 +62,7 @@ pub view Welcome() {
           age={90}
           lines={lines_of(example)}
           mood={:laughing}
-          spotlight={[@shown]}
+          lit_circles={[@shown]}
         />
         <figcaption>"Ninety, with luck" <small>{captions[@shown]}</small></figcaption>
       </figure>
