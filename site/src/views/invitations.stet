@@ -5,7 +5,7 @@ import ../rules/life { Life }
 import ../session
 import ../wording { evenings, invitation_title, listed, names }
 import ./cameo { Cameo }
-import ./planner { Clash, Guests, Hitch, Prospects }
+import ./forecast { Clash, Guests, Hitch, Prospects }
 import ./year
 
 pub view Invitations(game: Game) {
