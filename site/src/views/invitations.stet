@@ -5,8 +5,8 @@ import ../rules/life { Life }
 import ../session
 import ../wording { evenings, invitation_title, listed, names }
 import ./cameo { Cameo }
+import ./double_click
 import ./forecast { Clash, Guests, Hitch, Prospects }
-import ./year
 
 pub view Invitations(game: Game) {
   live open = game.life.open_invitations()
@@ -72,7 +72,7 @@ view Card(game: Game, invitation: Invitation) {
       // The next invitation's button may take this one's place in the middle of a double click.
       <button
         disabled={@outlook.obstacle is not none}
-        on.click={if year.counts(event) { session.send(@plan) }}
+        on.click={if double_click.should_count(event) { session.send(@plan) }}
       >
         "Go, for {evenings(@outlook.bill.total())}"
       </button>

@@ -5,6 +5,7 @@ import ../rules/life { Life }
 import ../rules/plan { Plan }
 import ../session
 import ../wording { evenings, invitation_title, listed }
+import ./double_click
 
 type Candle = spent | planned | free | pencilled
 
@@ -21,28 +22,8 @@ fn evenings_planned(life: Life, draft: Plan?) -> Int {
   if outlook.obstacle is none { outlook.bill.total() } else { 0 }
 }
 
-// Whether a click, this many milliseconds after the last, is the rest of a double click or tap. The
-// browser's count isn't enough, since it starts again if a finger lands a little to one side. But
-// it knows when someone has set their double clicks to be slow.
-fn is_repeat(click_count: Int, gap: F64) -> Bool {
-  gap < if click_count > 1 { 900.0 } else { 500.0 }
-}
-
-// When a button that asks `counts` was last clicked or tapped, whether or not that counted.
-var last_clicked: F64? = none
-
-// Years and evenings can't be had back, so a double click counts once. A key makes a click whose
-// count is 0.
-pub fn counts(click: PointerEvent) -> Bool {
-  if click.click_count == 0 { return true }
-
-  previous = copy @last_clicked
-  @last_clicked = click.time_stamp
-  not (previous is some(time) and is_repeat(click.click_count, click.time_stamp - time))
-}
-
 fn press(click: PointerEvent, years: Int) {
-  if counts(click) { session.pass_years(years) }
+  if double_click.should_count(click) { session.pass_years(years) }
 }
 
 // The bar stays on the screen, so this has to be short.

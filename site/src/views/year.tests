@@ -102,8 +102,5 @@ test "keys count however quickly they're pressed" {
   expect tab.texts(css(".age")) == ["Age 23"]
 }
 
-// Someone whose double clicks are set to be slow can still end a year every second.
-expect is_repeat(2, 800.0) and not is_repeat(1, 800.0) and not is_repeat(2, 1000.0)
-
 expect reminder(adas_wedding().invitations + adas_birthday(is_in_mourning: true).invitations)
   == "Ada's wedding and 2 more"
