@@ -35,16 +35,10 @@
 .laugher { transform-origin: 0 480px; animation: laugh 0.34s 8 alternate ease-in-out }
 @keyframes laugh { to { transform: translateY(22px) rotate(3deg) } }
 
-.new-joke, .eulogy {
-  display: grid;
-  gap: 0.2rem;
-  padding: 0.7rem 0.85rem;
-  border-radius: 10px;
-  background: #fdefc8;
-}
-
+.in-full { display: grid; gap: 0.2rem; padding: 0.7rem 0.85rem; border-radius: 10px }
+.in-full h3 { display: flex; justify-content: space-between }
 .eulogy { background: #eceeef }
-.new-joke h3, .eulogy h3 { display: flex; justify-content: space-between }
+.new-joke { background: #fdefc8 }
 .new-joke h3 span { color: var(--primary) }
 .total { text-align: end }
 .title { font: italic 600 1.5rem/1.2 var(--font-heading) }

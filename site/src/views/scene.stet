@@ -3,6 +3,8 @@ import ../art/face { Mood, face }
 import ../art/looks { Look, look_of }
 import ../game { Game }
 import ../rules/calendar { Gathering }
+import ../rules/jokes { Telling }
+import ../rules/life { Life }
 import ../rules/people { Person }
 import ../rules/plan { Occasion }
 import ../rules/traditions { repeat_of }
@@ -10,12 +12,11 @@ import ../session
 import ../stories { story_of }
 import ../wording { gathering_title, laughs, names }
 import ./drawing { Shapes }
-import ./tellings { Tellings }
+import ./tellings { Tellings, set_apart }
 
 pub view Scene(game: Game, gathering: Gathering) {
   live is_tradition = game.life.has_tradition(repeat_of(gathering))
-  live eulogy = gathering.retold.first_where(telling => gathering.eulogy == telling.joke)
-  live others = gathering.retold.filter(telling => gathering.eulogy != telling.joke)
+  live retold = set_apart(gathering.retold, gathering.eulogy)
 
   <article class="note scene">
     <Picture game={game} occasion={gathering.plan.occasion} guests={gathering.guests}/>
@@ -23,25 +24,16 @@ pub view Scene(game: Game, gathering: Gathering) {
     if gathering.plan.mourned() is some(person) {
       <p class="story farewell">{farewell(person, gathering)}</p>
     }
-    if @eulogy is some(telling) {
-      story = story_of(game.life, telling.joke)
-      <div class="eulogy">
-        <h3>"Your eulogy " <span>{laughs(telling.laughs)}</span></h3>
-        <p class="title">{story.title}</p>
-        <p class="story">{story.text}</p>
-      </div>
+    if @retold.eulogy is some(telling) {
+      <JokeInFull class="eulogy" life={game.life} telling={telling} heading="Your eulogy"/>
     }
     if gathering.new_joke is some(telling) {
-      story = story_of(game.life, telling.joke)
-      <div class="new-joke">
-        <h3>"A new running joke " <span>{laughs(telling.laughs)}</span></h3>
-        <p class="title">{story.title}</p>
-        <p class="story">{story.text}</p>
+      <JokeInFull class="new-joke" life={game.life} telling={telling} heading="A new running joke">
         <p class="hint">"It's yours, with {names(gathering.guests)}."</p>
-      </div>
+      </JokeInFull>
     }
-    <Tellings life={game.life} tellings={@others} heading="Told again"/>
-    if @eulogy is not none and not @others.is_empty() {
+    <Tellings life={game.life} tellings={@retold.others} heading="Told again"/>
+    if @retold.eulogy is not none and not @retold.others.is_empty() {
       <p class="hint total">"{laughs(gathering.laughs())} in all"</p>
     }
     if gathering.plan.occasion is :introduction | :wedding | :birthday {
@@ -61,6 +53,18 @@ pub view Scene(game: Game, gathering: Gathering) {
       <button on.click={session.clear_desk()}>"Good night"</button>
     </footer>
   </article>
+}
+
+// A joke with its whole story, where other jokes only get their titles.
+view JokeInFull(life: Life, telling: Telling, heading: Str, children: view(), ...div) {
+  story = story_of(life, telling.joke)
+
+  <div class="in-full" ...>
+    <h3>"{heading} " <span>{laughs(telling.laughs)}</span></h3>
+    <p class="title">{story.title}</p>
+    <p class="story">{story.text}</p>
+    children()
+  </div>
 }
 
 fn farewell(person: Person, funeral: Gathering) -> Text {
