@@ -13,7 +13,7 @@ test "the face that you choose is the one you begin with, even after a reload" {
   expect tab.count(css(`.frame path[fill="#7a4b32ff"]`)) == 1
 }
 
-test "a reload gives no evening back, and drops an invitation that wasn't sent" {
+test "a reload gives no evening back, and drops a plan that wasn't held" {
   tab = open_life(Life(1))
   tab.click("Invite Otto")
   tab.click("Spend 3 evenings")

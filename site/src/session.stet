@@ -26,7 +26,7 @@ pub var scene: Gathering? = none
 // The age from which the years were last passed, which is where the recap starts.
 pub var passed_from: Int? = none
 
-// The invitation that's being written, if anyone has been picked.
+// The plan that's in the planner, if anyone has been picked.
 pub live draft: Plan? = if @current is some(game) and not @picked.is_empty() {
   game.life.plan_with(@picked, @preferred)
 } else {
@@ -84,9 +84,9 @@ pub fn propose(plan: Plan) {
 
 pub fn prefer(occasion: Occasion) { @preferred = occasion }
 
-// The button is disabled for a plan that can't be held. If one is sent anyway, the planner stays
-// open, and says why.
-pub fn send(plan: Plan) {
+// Holds your own plan, or goes to an invitation's. The button is disabled for one that can't be
+// held. If it's tried anyway, nothing changes, and the page still says why.
+pub fn gather(plan: Plan) {
   held = change_life(life => life.gather(plan)) catch _ { return }
   if held is some(gathering) { look_back(gathering) }
 }

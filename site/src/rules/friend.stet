@@ -1,4 +1,4 @@
-// A friend's own life, and how they answer an invitation.
+// A friend's own life, and how they answer when they're asked to a gathering.
 import json { Json }
 import ./people { Person }
 import ./plan { Occasion }

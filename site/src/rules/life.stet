@@ -447,9 +447,9 @@ pub fn Life.gather(edit self, plan: Plan) -> Gathering fails Obstacle {
   if is_inspired { gathering.new_joke = @book.coin(plan.occasion, reunion) }
   prove @book.jokes.sum(joke => joke.laughs) == laughs_lived(@calendar) + laughs_shown(gathering)
   etch(edit @creases, @book.jokes, reunion.age)
-  host(edit @friends, plan, guests, @seed)
+  bring_together(edit @friends, plan, guests, @seed)
 
-  // Hosting changes nobody's name, so all of this year's guests are still your friends.
+  // That changes nobody's name, so all of this year's guests are still your friends.
   prove every guest in guests {
     any friend in @friends { friend.person == guest }
   }
@@ -486,7 +486,7 @@ fn Life.is_inspired(self, gathering: Gathering) -> Bool {
 }
 
 // Each guest gives up their evenings, grows fonder of you, and meets the others.
-fn host(edit friends: [Friend], plan: Plan, guests: [Person], seed: Seed) {
+fn bring_together(edit friends: [Friend], plan: Plan, guests: [Person], seed: Seed) {
   claim every i, friend in old friends {
     friends[i].evenings_left() == friend.evenings_left() - time_taken(friend, old friends, plan)
       and friends[i].evenings_given == friend.evenings_given + time_taken(friend, old friends, plan)

@@ -1,5 +1,4 @@
-// What would happen if a plan's invitations were sent. The planner shows this, and a life acts on
-// it.
+// What would happen if a plan were held. The page shows this, and a life acts on it.
 import ./bill { Bill, You, bill_for, bill_for_going }
 import ./friend { Friend }
 import ./people { Person }

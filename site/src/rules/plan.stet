@@ -24,6 +24,8 @@ pub const max_guests = 5
 // The friend whose day it is, with their age and their town in its year.
 pub data Host is Json { person: Person, age: Int, town: Town }
 
+// A gathering that could be held, and who is asked to it. A plan of your own has no host. One that
+// has a host is for going to their day, and comes from an Invitation.
 pub data Plan is Json { occasion: Occasion, invited: List<Person>, host: Host? = none }
   where occasion.has_host == (host is not none)
 

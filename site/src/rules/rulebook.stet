@@ -57,7 +57,7 @@ pub spec fn asked_and_free(friends: [Friend], plan: Plan) -> [Person] {
     .map(friend => friend.person)
 }
 
-// Whether one of these friends accepts an invitation.
+// Whether one of these friends would come, if this plan were held.
 pub spec fn accepts(friend: Friend, friends: [Friend], plan: Plan) -> Bool {
   plan.invited.has(friend.person)
     and is_free(friend, plan.occasion)

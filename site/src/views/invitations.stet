@@ -72,7 +72,7 @@ view Card(game: Game, invitation: Invitation) {
       // The next invitation's button may take this one's place in the middle of a double click.
       <button
         disabled={@outlook.obstacle is not none}
-        on.click={if double_click.should_count(event) { session.send(@plan) }}
+        on.click={if double_click.should_count(event) { session.gather(@plan) }}
       >
         "Go, for {evenings(@outlook.bill.total())}"
       </button>

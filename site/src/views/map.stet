@@ -1,4 +1,4 @@
-// The map of where your friends live. Pressing a friend invites them.
+// The map of where your friends live. Pressing a friend adds them to your plan.
 import icons { Icon }
 import ../art/seating { Point, map_height, map_width, seats_for, site_of }
 import ../game { Game }

@@ -1,4 +1,4 @@
-// The invitation that's being written: who would come, what it would cost, and what you'd laugh at.
+// The plan that you're drafting: who would come, what it would cost, and what you'd laugh at.
 import ../game { Game }
 import ../rules/life { Life }
 import ../rules/plan { Occasion, Plan, your_occasions }
@@ -22,7 +22,7 @@ pub view Planner(game: Game, plan: Plan) {
       <button
         class="primary"
         disabled={@outlook.obstacle is not none}
-        on.click={session.send(plan)}
+        on.click={session.gather(plan)}
       >
         if @outlook.obstacle is none {
           "Spend {evenings(@outlook.bill.total())}"

@@ -9,7 +9,7 @@ import ./double_click
 
 type Candle = spent | planned | free | pencilled
 
-// From the left come the spent evenings and those of the open invitation. Traditions take theirs
+// From the left come the spent evenings and those that the draft would take. Traditions take theirs
 // from the right.
 fn candle_at(position: Int, spent: Int, planned: Int, pencilled: Int) -> Candle {
   if position < spent { return :spent }
