@@ -279,9 +279,15 @@ pub fn Life.eulogy(self, guests: [Person], mourned: Person?) -> Int? {
 }
 
 // Spends the evenings with whoever accepts. To go to a friend's day, pass its invitation's plan.
+//
+// The claims go by subject: refusals, the guests, the price, the jokes, the eulogy, the invitation,
+// the creases and the year's record. `outlook` is what the player was shown beforehand.
 pub fn Life.gather(edit self, plan: Plan) -> Gathering fails Obstacle {
   spec outlook = old @outlook(plan)
   spec together = old @reunion(outlook.guests, plan.mourned())
+
+  // REFUSALS. It's refused just when the player was told so, and the rules say so. That changes
+  // nothing.
   claim succeeds == (outlook.obstacle is none)
   claim succeeds
     == (old @age() < 90
@@ -290,31 +296,17 @@ pub fn Life.gather(edit self, plan: Plan) -> Gathering fails Obstacle {
       and can_be_held(old @you, old @friends, old @calendar.evenings_left(), plan))
 
   claim if fails { identical(self, old self) }
-  claim if succeeds { result.evenings == price_of(old @you, old @friends, plan) }
 
+  // THE GUESTS are those who were promised, and just those who accept by the rules. So nobody is
+  // made to come who wasn't asked, has died or has no time.
+  claim if succeeds { result.guests == outlook.guests }
+  claim if succeeds {
+    result.guests == accepting(old @friends, plan).map(friend => friend.person)
+  }
+
+  // There are at most five, and only a funeral can have none.
   claim if succeeds {
     result.guests.size <= 5 and (result.guests.size >= 1 or plan.occasion == :funeral)
-  }
-
-  claim if succeeds {
-    result.guests == outlook.guests and result.evenings == outlook.bill.total()
-  }
-
-  claim if succeeds {
-    @calendar.evenings_left() == old @calendar.evenings_left() - result.evenings
-  }
-
-  claim if succeeds {
-    result.plan == plan
-      and result.guests == accepting(old @friends, plan).map(friend => friend.person)
-  }
-
-  // Nobody is made to come who wasn't asked, has died or has no time.
-  claim if succeeds {
-    every guest in result.guests {
-      plan.invited.has(guest)
-        and any friend in old @friends { friend.person == guest and is_free(friend, plan.occasion) }
-    }
   }
 
   // Those who come give up their own evenings, and nobody else does.
@@ -324,16 +316,33 @@ pub fn Life.gather(edit self, plan: Plan) -> Gathering fails Obstacle {
     }
   }
 
-  // The eulogy is paid, and so is every joke that enough of its people are there for.
+  // THE PRICE is the one that was promised, and the one in the rules. It comes out of your year.
+  claim if succeeds { result.evenings == outlook.bill.total() }
+  claim if succeeds { result.evenings == price_of(old @you, old @friends, plan) }
+  claim if succeeds {
+    @calendar.evenings_left() == old @calendar.evenings_left() - result.evenings
+  }
+
+  // THE JOKES that are paid are the eulogy, and every one that enough of its people are there for.
   claim if succeeds {
     every i, joke in old @book.jokes {
       @book.jokes[i].laughs == joke.laughs + pay(i, old @book.jokes, together)
     }
   }
 
-  // The player is shown just the jokes that were retold, and the one that began, if any did.
+  // The player is shown just those.
   claim if succeeds { lists_what_is_paid(result.retold, old @book.jokes, together) }
 
+  // No joke counts as retold twice, and none that's paid goes uncounted.
+  claim if succeeds {
+    every i, joke in old @book.jokes {
+      @book.jokes[i].retellings
+        == joke.retellings + if @book.jokes[i].laughs > joke.laughs { 1 } else { 0 }
+    }
+  }
+
+  // One new joke begins at most, and the player is shown it. A wedding always starts one, and a
+  // funeral never does.
   claim if succeeds {
     match result.new_joke {
       some(telling) => telling.joke == old @book.jokes.size
@@ -346,44 +355,16 @@ pub fn Life.gather(edit self, plan: Plan) -> Gathering fails Obstacle {
   claim if succeeds and plan.occasion == :wedding { result.new_joke is not none }
   claim if succeeds and plan.occasion == :funeral { result.new_joke is none }
 
-  // The eulogy is the one that the invitation shows, and the invitation remembers it.
-  claim if succeeds { result.eulogy == old @eulogy(outlook.guests, plan.mourned()) }
+  // An old joke changes only if a friend who knows it came, and a new one belongs to those who
+  // came.
   claim if succeeds {
-    every i: Int {
-      (result.eulogy == i) == is_eulogy(i, old @book.jokes, together)
-    }
-  }
-
-  claim if succeeds {
-    every i, invitation in old @invitations {
-      if is_answered_by(invitation, plan, @age()) {
-        @invitations[i].attendance is some(day) and day.eulogy == result.eulogy
+    every i, joke in @book.jokes {
+      if i < old @book.jokes.size {
+        joke == old @book.jokes[i] or any person in joke.circle { result.guests.has(person) }
+      } else {
+        joke.circle == result.guests
       }
     }
-  }
-
-  // Only a funeral has one. It's a joke that the dead friend knew, and that you aren't alone in
-  // knowing there, and it's among those that were retold.
-  claim if succeeds and result.eulogy is some(i) {
-    plan.occasion == :funeral
-      and 0 <= i < old @book.jokes.size
-      and (any person in @book.jokes[i].circle { plan.host?.person == person })
-      and is_known_to(@book.jokes[i], result.guests)
-      and any telling in result.retold { telling.joke == i }
-  }
-
-  // No joke counts as retold twice, and none that's paid goes uncounted.
-  claim if succeeds {
-    every i, joke in old @book.jokes {
-      @book.jokes[i].retellings
-        == joke.retellings + if @book.jokes[i].laughs > joke.laughs { 1 } else { 0 }
-    }
-  }
-
-  // Going uses up that invitation, and no other.
-  claim if succeeds and plan.host is not none { not @is_entitled_to(plan) }
-  claim every i, invitation in old @invitations {
-    @invitations[i] == invitation or is_answered_by(invitation, plan, @age())
   }
 
   // The book records when and how a joke really began, and when it was last told.
@@ -399,27 +380,48 @@ pub fn Life.gather(edit self, plan: Plan) -> Gathering fails Obstacle {
     }
   }
 
-  // A new crease is dated this year.
-  claim every i in old @creases.size..@creases.size { @creases[i].age == @age() }
+  // THE EULOGY is the one that was promised, and the one in the rules. It's paid with the jokes.
+  claim if succeeds { result.eulogy == old @eulogy(outlook.guests, plan.mourned()) }
+  claim if succeeds {
+    every i: Int {
+      (result.eulogy == i) == is_eulogy(i, old @book.jokes, together)
+    }
+  }
 
-  // No crease that's due is left out.
+  // Only a funeral has one. It's a joke that the dead friend knew, and that you aren't alone in
+  // knowing there, and it's among those that were retold.
+  claim if succeeds and result.eulogy is some(i) {
+    plan.occasion == :funeral
+      and 0 <= i < old @book.jokes.size
+      and (any person in @book.jokes[i].circle { plan.host?.person == person })
+      and is_known_to(@book.jokes[i], result.guests)
+      and any telling in result.retold { telling.joke == i }
+  }
+
+  // The funeral's invitation remembers it.
+  claim if succeeds {
+    every i, invitation in old @invitations {
+      if is_answered_by(invitation, plan, @age()) {
+        @invitations[i].attendance is some(day) and day.eulogy == result.eulogy
+      }
+    }
+  }
+
+  // THE INVITATION that you go to is used up, and no other changes.
+  claim if succeeds and plan.host is not none { not @is_entitled_to(plan) }
+  claim every i, invitation in old @invitations {
+    @invitations[i] == invitation or is_answered_by(invitation, plan, @age())
+  }
+
+  // THE CREASES that it draws are dated this year, and none that's due is left out.
+  claim every i in old @creases.size..@creases.size { @creases[i].age == @age() }
   claim if succeeds and @creases.size < 40 {
     @book.jokes.sum(joke => joke.laughs) < 12 * (@creases.size + 1) * (@creases.size + 1)
   }
 
+  // THE YEAR'S RECORD gains just this gathering, under this plan.
   claim if succeeds { @calendar.this_year == old @calendar.this_year + [result] }
-
-  // An old joke changes only if a friend who knows it came, and a new one belongs to those who
-  // came.
-  claim if succeeds {
-    every i, joke in @book.jokes {
-      if i < old @book.jokes.size {
-        joke == old @book.jokes[i] or any person in joke.circle { result.guests.has(person) }
-      } else {
-        joke.circle == result.guests
-      }
-    }
-  }
+  claim if succeeds { result.plan == plan }
 
   Outlook { guests, bill, obstacle } = @outlook(plan)
   if obstacle is some(reason) { fail reason }
