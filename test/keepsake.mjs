@@ -61,7 +61,7 @@ async function savePortrait(name, circles = [], dead = []) {
   return text;
 }
 
-// So do these three.
+// These three run in the browser too.
 function show(text) {
   const svg = document.body.appendChild(new DOMParser().parseFromString(text, "image/svg+xml").documentElement);
   svg.style.width = "1120px";
@@ -135,7 +135,7 @@ try {
   for (const { name, text, size, margin } of captions) {
     assert.equal(text, `${name}, at ninety`);
     assert(margin > 0, `the caption for ${name} is ${Math.ceil(-margin)} pixels over the edge`);
-    if (shortNames.includes(name)) assert.equal(size, "26", `the caption for ${name} has changed`);
+    if (shortNames.includes(name)) assert.equal(size, "26", `the caption for ${name} isn't at full size`);
   }
 
   for (const [i, [, dead]] of keyed.entries()) {

@@ -57,13 +57,13 @@ test "a long name's caption is narrower than the dark panel" {
   expect 500.0 < lettering_for(name) * width < 560.0
 }
 
-test "a short name's caption is as it always was" {
+test "a short name's caption is centered under the face, in cream italics at the full size of 26" {
   expect keepsake(Game { name: "Jo", look: Look {}, life: two_circles_at(90) }).contains(
     `<text y="536" text-anchor="middle" font-size="26" font-style="italic" fill="#f6ecd6">Jo, at ninety</text>`
   )
 }
 
-test "so is that of an everyday name in any script" {
+test "an everyday name in any script gets a caption at full size" {
   name = each("", "Alexandra Richardson", "Zoë Müller", "Анна Иванова", "山田 花子", "محمد وحيد")
   expect lettering_for(name) == 1.15 * 26.0
 }

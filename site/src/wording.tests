@@ -71,7 +71,7 @@ test "everywhere that a crease is announced or traced says whether it's in memor
   expect keepsake(Game { name: "Sam", look: Look {}, life }).contains("<title>{traced}</title>")
 }
 
-test "in a life that was really played, that goes by who was alive in the crease's year" {
+test "in a played life, a crease is in memory just if its circle was dead in its year" {
   set_time_limit(120s)
   life = lived_until(90, 10)
   var in_memory = 0

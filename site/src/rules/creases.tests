@@ -25,6 +25,6 @@ test "circles share the face in proportion to their laughs" {
   ]
 }
 
-test "a tie goes to the older circle" {
+test "a crease that two circles have earned equally goes to the older one" {
   expect etched([joke_of([:wen], 6), joke_of([:ada], 6)]) == [Crease { circle: [:wen], age: 30 }]
 }

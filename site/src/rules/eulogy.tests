@@ -29,14 +29,14 @@ test "a eulogy's laughs draw a crease for its circle" {
   expect life.creases.map(crease => crease.circle) == [[:hugo, :ada]]
 }
 
-test "it only pays for the friends who came" {
+test "a eulogy only pays for the friends who came" {
   var life = mourning(three_jokes(), is_dev_busy: true)
   expect life.friend(:dev)?.evenings_left() == 1
   day = go_to(edit life, :hugo)
   expect day.guests == [:ada] and day.eulogy == 0 and paid(day) == [(0, 24), (2, 2)]
 }
 
-test "an earlier telling doesn't lessen it, but it lessens a later one" {
+test "an earlier telling doesn't lessen a eulogy, but a eulogy lessens a later telling" {
   var life = mourning(three_jokes())
   expect visit(edit life, [:ada]).new_joke is none
   expect paid(go_to(edit life, :hugo)) == [(0, 48), (1, 8), (2, 1)]
@@ -44,7 +44,7 @@ test "an earlier telling doesn't lessen it, but it lessens a later one" {
   expect after.eulogy is none and paid(after) == [(0, 1), (2, 1)]
 }
 
-test "it doesn't need more than half of its people, though a later visit does" {
+test "a eulogy doesn't need more than half of its joke's people, though a later visit does" {
   var life = mourning([old_joke([:hugo, :ada, :esme, :kofi], :visit, 30, 500)])
   day = go_to(edit life, :hugo)
   expect day.eulogy == 0 and paid(day) == [(0, 20)]
@@ -54,7 +54,7 @@ test "it doesn't need more than half of its people, though a later visit does" {
   expect later.guests == [:ada, :dev] and later.retold == []
 }
 
-test "a tie goes to the joke that began first, even within a year" {
+test "a tie for the eulogy goes to the joke that began first, even within a year" {
   var life =
     mourning([old_joke([:hugo, :ada], :visit, 35, 500), old_joke([:hugo, :dev], :visit, 45, 500)])
   day = go_to(edit life, :hugo)
@@ -74,7 +74,7 @@ test "one joke can be the eulogy at two funerals in a year" {
   expect life.book.jokes[0].laughs == 540 and life.book.jokes[0].retellings == 2
 }
 
-test "it's chosen by the laughs so far, which an earlier gathering can change" {
+test "the eulogy is chosen by the laughs so far, which an earlier gathering can change" {
   var life =
     mourning([old_joke([:hugo, :ada], :trip, 25, 500), old_joke([:hugo, :dev], :visit, 70, 500)])
   expect life.eulogy([:ada, :dev], :hugo) == 0
@@ -101,7 +101,7 @@ test "a funeral that you miss has no eulogy" {
   expect life.book.jokes == three_jokes() and life.invitations[0].attendance is none
 }
 
-test "a wedding or a birthday has none, and pays the host's jokes as usual" {
+test "a wedding or a birthday has no eulogy, and pays the host's jokes as usual" {
   friends = mourning([]).friends
   invitation = invitation_to(each(:wedding, :birthday), friends[1], [:ada, :dev])
   var life = staged(78, friends, jokes: three_jokes(), invitations: [invitation])

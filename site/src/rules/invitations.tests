@@ -113,7 +113,7 @@ test "a wedding costs only your own way there, brings strangers together, and st
   expect go_to(edit life, :ada) fails Obstacle.not_invited
 }
 
-test "you can't go without the evenings, or before a choice is answered" {
+test "you can't go to a wedding without the evenings, or before a choice is answered" {
   var life = adas_wedding(evenings_left: 9)
   expect go_to(edit life, :ada) fails Obstacle.too_dear
   expect life == adas_wedding(evenings_left: 9)
@@ -126,7 +126,7 @@ test "you can't go without the evenings, or before a choice is answered" {
   expect go_to(edit life, :ada).evenings == 10
 }
 
-test "you can't go in a later year, or change whose day it is or who is asked" {
+test "you can't go to an invitation in a later year, or change its occasion or who is asked" {
   var life = adas_wedding()
   plan = life.invitations[0].plan()
   expect life.gather(Plan { ..plan, invited: [:ada] }) fails Obstacle.not_invited
@@ -135,7 +135,7 @@ test "you can't go in a later year, or change whose day it is or who is asked" {
   expect go_to(edit life, :ada) fails Obstacle.not_invited
 }
 
-test "a day keeps the tradition of just those who came, and can't become one" {
+test "a friend's day keeps the tradition of just those who came, and can't become one" {
   var life = adas_party()
   day = go_to(edit life, :ada)
   expect day.guests == [:kofi, :ada]
@@ -146,7 +146,7 @@ test "a day keeps the tradition of just those who came, and can't become one" {
   expect life.traditions.size == 1
 }
 
-test "you can't go once the host has run out of time, though others could come" {
+test "you can't go to a birthday once its host has run out of time, though others could come" {
   var life = adas_party()
   for _ in 0..4 { _ = life.gather(life.plan_with([:ada], :visit)) }
   expect go_to(edit life, :ada) fails Obstacle.host_cannot_come(:ada)

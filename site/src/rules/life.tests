@@ -10,7 +10,7 @@ fn plan_for(life: Life, occasion: Occasion, positions: [Int]) -> Plan {
   Plan { occasion, invited: positions.map(i => life.friends[i].person) }
 }
 
-// A life in which nobody is ever invited, stopped before any choice that comes at this age.
+// A life in which you never see anyone, stopped before any choice that comes at this age.
 fn idle_until(age: Int, seed: Seed, says_yes: Bool) -> Life {
   var life = Life(seed)
   while life.age() < age {
@@ -166,10 +166,10 @@ test "when a circle is down to one friend, its joke and its tradition go on with
   expect life.traditions.map(tradition => tradition.plan.invited) == [[:mateo]]
 }
 
-// A life that the first release saved at twenty-eight, after two trips and a visit.
+// A save in the oldest format that has to open. You're 28, and have had two trips and a visit.
 const first_release: Str = embed "first_release.json"
 
-test "a life that the first release saved can be carried on" {
+test "a life that was saved in the oldest format opens, and can be carried on" {
   var life = json.decode<Life>(first_release)
   expect life.age() == 28 and life.calendar.evenings_left() == 21 and life.book.laughs() == 164
   expect life.friends.map(friend => friend.evenings_left()) == [3, 2, 0, 12, 12]
@@ -254,8 +254,10 @@ test "about two friends in three marry, once, from 25 to 45, and it's news howev
   expect ages.min() == 25 and ages.max() == 45 and Set.of(ages).size == 21
 }
 
-// These digests were taken before there were any of those, and cover all that was saved then.
-test "apart from its weddings and invitations, a life goes as it always has" {
+// A digest covers the whole save at ninety, apart from the news of weddings and the fields for a
+// friend's day. So it changes if any other rule does, or if chance is drawn in another order, which
+// would also change how every saved life goes on.
+test "four lives whose invitations are thrown away have fixed outcomes" {
   set_time_limit(120s)
   digests = [1, 2, 3, 4].map(seed => {
     var life = Life(u32(seed)), rng = random.new(seed)

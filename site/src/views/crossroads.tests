@@ -18,7 +18,7 @@ test "the year waits for a decision, and the job does what it said" {
   expect tab.has_text(css(".bill"), "for work") and not tab.is_disabled("End the year")
 }
 
-test "saying no changes nothing, and isn't asked again" {
+test "saying no to the job leaves you where you live, and it isn't offered again" {
   tab = open_at(27, 1)
   tab.click("Stay where you are")
   tab.reload()

@@ -19,7 +19,7 @@ test "the invitation names the eulogy and its pay, and counts it in the total" {
   expect tab.count(css(".no-eulogy")) == 0
 }
 
-test "it follows who would come now" {
+test "the eulogy that an invitation names follows who would come now" {
   life =
     mourning([old_joke([:hugo, :dev], :visit, 40, 300), old_joke([:hugo, :ada], :visit, 60, 9)])
   tab = open_life(life)
@@ -64,13 +64,13 @@ test "a funeral's invitation says why it would have no eulogy" {
   expect tab.count(css(".scene")) == 1 and not tab.screen().contains("eulogy")
 }
 
-test "neither a wedding nor a visit says anything of one" {
+test "neither a wedding's invitation nor the planner mentions a eulogy" {
   tab = open_life(adas_wedding())
   tab.click("Invite Dev")
   expect not tab.screen().contains("eulogy")
 }
 
-test "the scene tells its whole story above the other jokes, quietly, after one press" {
+test "a funeral's scene tells the eulogy's whole story above the other jokes, and nobody laughs" {
   life = mourning(three_jokes())
   tab = open_life(life)
   tab.click("Go, for 4 evenings")
@@ -99,7 +99,7 @@ fn diary_at_78(tab: BrowserTab) -> Text {
   tab.texts(css(".diary dd"))[position]
 }
 
-test "the diary keeps its title beside the funeral, in later years and after a reload" {
+test "the diary keeps a eulogy's title beside its funeral, in later years and after a reload" {
   life = mourning(three_jokes())
   tab = open_life(life)
   tab.click("Go, for 4 evenings")
@@ -113,7 +113,7 @@ test "the diary keeps its title beside the funeral, in later years and after a r
   expect tab.texts(css(".age")) == ["Age 80"] and diary_at_78(tab) == "{kept} 60 laughs"
 }
 
-test "each funeral has its own title in the diary" {
+test "two funerals in a year each have their own eulogy in the diary" {
   jokes = [old_joke([:esme, :ada], :visit, 30, 5), old_joke([:hugo, :dev], :visit, 40, 5)]
   life = mourning(jokes, dead: [:hugo, :esme])
   tab = open_life(life)
@@ -123,17 +123,17 @@ test "each funeral has its own title in the diary" {
   expect diary_at_78(tab).contains("Esme's funeral. Your eulogy: {title(life, 0)}.")
 }
 
-test "of a funeral that you missed, the diary only says that" {
+test "the diary names no eulogy for a funeral that you missed" {
   tab = open_life(mourning(three_jokes()))
   tab.click("End the year")
   tab.click("Diary")
   expect diary_at_78(tab) == "Hugo has died. You missed Hugo's funeral."
 }
 
-// The last release without eulogies saved this. You'd been to Hugo's funeral, but not to Esme's.
+// A save in the format that has no eulogies. You've been to Hugo's funeral, but not to Esme's.
 const before_eulogies: Str = embed "../rules/before_eulogies.json"
 
-test "in an old save, a funeral that you've been to is as it was, and an open one gets a eulogy" {
+test "a funeral that was saved as attended with no eulogy shows none, and an open one gets one" {
   tab = open_blank_tab()
   save_elsewhere(tab, Life(1))
   saved = tab.stored(:local, "laugh-lines") else panic("nothing was saved")

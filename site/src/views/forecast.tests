@@ -42,7 +42,7 @@ test "a friend who'd come for someone they adore, but for a guest they avoid, sa
   expect first_answer(tab) == without_dev
 }
 
-test "so does a distant friend who'd see you alone, but not at a funeral, which takes 25" {
+test "a distant friend names a guest they avoid at a visit, but not at a funeral, which takes 25" {
   friends = adas_trio(10, :likes)
   expect first_answer(asking(friends, ["Ada", "Dev"])) == "Ada would rather not, if Dev is asked."
 
@@ -51,7 +51,7 @@ test "so does a distant friend who'd see you alone, but not at a funeral, which 
   expect first_answer(open_life(staged(30, friends + [hugo], invitations: [funeral]))) == not_close
 }
 
-test "they name everyone they avoid who has the time, in the order that you met them" {
+test "a friend who is put off names all they avoid who have the time, in the order you met them" {
   var friends = adas_trio(60, :avoids)
   (is_dev_busy, reason) = each((false, "Dev and Esme are"), (true, "Esme is"))
   if is_dev_busy { friends[1].attend(:trip) }
@@ -59,7 +59,7 @@ test "they name everyone they avoid who has the time, in the order that you met 
     == "Ada would rather not, if {reason} asked."
 }
 
-test "so do an invitation's guests, whatever the order of its list" {
+test "an invitation's guest names those they avoid in the order you met them, and not the list's" {
   hugo = Friend(:hugo, 30, :larkfield, 8, 80)
   wedding = invitation_to(:wedding, hugo, [:hugo, :dev, :esme, :ada])
   tab = open_life(staged(30, adas_trio(60, :avoids).reversed() + [hugo], invitations: [wedding]))

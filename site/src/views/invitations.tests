@@ -77,7 +77,7 @@ test "a funeral that no friend comes to can still be gone to" {
   expect tab.has_text(css(".farewell"), "You go by yourself")
 }
 
-test "the cost of missing it is what it will be after your traditions, and is only paid once" {
+test "the cost of missing a day is what it will be after your traditions, and is only paid once" {
   // Ada's one visit takes her from 80 to 83, and a second to 85.
   expect if_missed(adas_party(), adas_party().invitations[0]).ends_with(": 21 with Ada.")
   life = adas_birthday(traditions: [tradition_of(:visit, [:ada])], is_in_mourning: true)
@@ -85,7 +85,7 @@ test "the cost of missing it is what it will be after your traditions, and is on
     .ends_with(": 20 with Ada. Nobody loses that twice in a year.")
 }
 
-test "while a choice is waiting, it says who would mind, and gives the figure once you've answered" {
+test "an invitation says who would mind while a choice waits, and the figure once it's answered" {
   quinn = Friend(:quinn, 27, :larkfield, 8, 59)
   wedding = invitation_to(:wedding, quinn, [:quinn])
   yearly_visit = tradition_of(:visit, [:quinn])
@@ -100,7 +100,7 @@ test "while a choice is waiting, it says who would mind, and gives the figure on
   expect saved_life(tab)?.friends[0].fondness == 45
 }
 
-test "it names all who would mind then, or says that nobody would" {
+test "while a choice waits, a funeral's invitation names all who would mind, or says nobody would" {
   ada = Friend(:ada, 67, :larkfield, 8, 60)
   hugo = late_hugo(67)
   life = staged(67, [ada, Friend(:dev, 67, :larkfield, 8, 60), hugo], invitations: [
@@ -142,7 +142,7 @@ fn quoted_for(person: Person, words: Str) -> Int? {
   (try before.cut_last(' ').1).to_int()
 }
 
-test "any loss that's quoted is what ending the year costs, however a choice is answered" (
+test "an invitation's quoted loss is what ending the year costs, however a choice is answered" (
   year: Year,
   cast: [Drawn; 2],
   evenings_left: Evenings,
@@ -231,14 +231,14 @@ test "a trip that would use up the host's time brings a warning, and can be take
   expect tab.count(css(".clash")) == 0
 }
 
-test "so does a visit that would leave you too few evenings, but not one that leaves enough" {
+test "a visit brings a warning just when it's what leaves you too few evenings for an invitation" {
   (left, is_warned) = each((7, false), (6, true), (4, true), (3, false))
   tab = open_life(adas_birthday(evenings_left: left))
   tab.click("Invite Dev")
   expect tab.is_visible(birthday_warning) == is_warned
 }
 
-test "so does going to another invitation" {
+test "an invitation warns you when going would leave too few evenings for another" {
   tab = open_life(adas_birthday(evenings_left: 7, is_in_mourning: true))
   expect tab.texts(css(".invitation .clash"))
     == [birthday_warning.replace("Ada's 50th birthday", "Hugo's funeral"), birthday_warning]

@@ -111,7 +111,7 @@ test "in any phone's mirror, a tap on the middle of each crease agrees with a cl
   expect expect_taps_agree(open_pairs(89, each(0..phones.size)), middles) == max_creases
 }
 
-test "so does a tap anywhere about a crease, on either side of the face" {
+test "a tap anywhere about a crease, on either side of the face, names what a click there does" {
   set_time_limit(120s)
   (age, phone) = (each(89, 90), each(0..phones.size))
   var rng = random.new(u32(10 * age + phone))

@@ -65,7 +65,7 @@ test "wherever the desk is below the map, every pick shows what the planner says
   expect tab.count(css(".plan-bar")) == 0
 }
 
-test "the list stays put when its last row is at the top, and what's under the desk is in sight" {
+test "on a narrow screen, picking a friend doesn't move the list, even with the mirror in sight" {
   set_time_limit(120s)
   tab = open_life(with_thirteen_friends(55))
   tab.resize(each(390, 820), 1000)
@@ -84,7 +84,7 @@ test "the list stays put when its last row is at the top, and what's under the d
   }
 }
 
-test "the price covers no friend that Tab comes to, nor the foot of the page" {
+test "on a phone, the plan's bar covers no friend that Tab comes to, nor the foot of the page" {
   set_time_limit(120s)
   tab = open_life(with_thirteen_friends(55))
   tab.resize(390, 800)
@@ -105,7 +105,7 @@ test "the price covers no friend that Tab comes to, nor the foot of the page" {
   expect books.y + books.height <= bar.y
 }
 
-test "a screen that has the desk beside the map gets nothing more" {
+test "a screen that has the desk beside the map has no bar for the plan's price" {
   set_time_limit(120s)
   tab = open_life(with_thirteen_friends(55))
   tab.resize(each(861, 1400), 800)

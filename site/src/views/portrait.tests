@@ -128,7 +128,7 @@ test "the epitaph names the friend with the most creases, living or dead, and al
 
 type Few = Int where 0 <= it <= 3
 
-test "on any face, it names just those to whom Pick a friend gives the most" (
+test "on any face, the epitaph names just those to whom Pick a friend gives the most creases" (
   creases: [Few; 7],
   order: u8,
 ) {
@@ -213,7 +213,7 @@ test "coloring every circle works after a crease is touched, and after a friend 
   expect colored_and_lit(tab) == (5, 5) and lit_creases(tab) == [7, 8, 9, 10, 11]
 }
 
-test "and with a friend picked who drew no crease" {
+test "coloring every circle still colors them all when the picked friend drew no crease" {
   tab = open_life(creased_by([([:sami], 900, 12), ([:dev], 5, 0)]))
   tab.click("Color every circle")
   tab.type("Pick a friend", "Dev")
@@ -238,7 +238,7 @@ fn take_step(tab: BrowserTab, step: Step) {
   }
 }
 
-test "whatever comes before or after, the switch colors them all, and those singled out are strongest" (
+test "Color every circle colors all creases after any steps, and lit ones are strongest" (
   before: Steps,
   after: Steps,
 ) {

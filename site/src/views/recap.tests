@@ -111,7 +111,7 @@ test "the recap and the diary tell how each burden came out of its year" (
     == owed.reversed().filter(lines => not lines.is_empty()).map(lines => lines.join(" "))
 }
 
-test "years that are drifted through don't tell of a relief that never came" {
+test "drifting tells of a burden that ends and begins again in one year only as beginning" {
   (life, relief, burden) = each(
     (lived_until(52, 1), "Otto comes up for air at work.", "Otto is swallowed by work."),
     (
@@ -149,8 +149,8 @@ test "the recap and the diary say which invitations you went to, and which you m
   expect tab.texts(css(".diary > *")).join(": ").contains("50: {told.join(" ")}: 20")
 }
 
-// Opens a life that was saved before there were invitations.
-fn open_old_save(age: Int, adas_age: Int) -> BrowserTab {
+// Opens a save in the format that has no list of invitations.
+fn open_without_invitations(age: Int, adas_age: Int) -> BrowserTab {
   tab = open_life(staged(age, [Friend(:ada, adas_age, :larkfield, 8, 80)]))
   saved = tab.stored(:local, "laugh-lines") else panic("nothing was saved")
   expect saved.contains(`,"invitations":[]`)
@@ -159,8 +159,8 @@ fn open_old_save(age: Int, adas_age: Int) -> BrowserTab {
   tab
 }
 
-test "an old save drifts up to a birthday, and drifting again misses it" {
-  tab = open_old_save(47, 48)
+test "a save with no list of invitations drifts up to a birthday, and drifting again misses it" {
+  tab = open_without_invitations(47, 48)
   tab.press_in("Drift on", "enter")
   expect tab.texts(css(".age")) == ["Age 49"] and tab.is_visible("40 evenings left")
   expect tab.texts(css(".invitation h2")) == ["Ada's 50th birthday"]
@@ -169,8 +169,8 @@ test "an old save drifts up to a birthday, and drifting again misses it" {
   expect tab.texts(css(".outcome")) == ["You missed Ada's 50th birthday."]
 }
 
-test "an old save has no invitation in its own year, and loses nothing for it" {
-  tab = open_old_save(49, 50)
+test "a save with no list of invitations gets none in its own year, and loses nothing for it" {
+  tab = open_without_invitations(49, 50)
   expect tab.count(css(".invitation")) == 0
   tab.click("End the year")
   expect saved_life(tab)?.friend(:ada)?.fondness == 74 and tab.count(css(".outcome")) == 0

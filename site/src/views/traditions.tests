@@ -144,7 +144,8 @@ fn life_of(cast: [Drawn; 3], habits: [Habit], evenings_left: Int) -> Life {
   staged(35, friends, traditions: traditions, evenings_left: evenings_left)
 }
 
-// Why a plan that has just been refused was, by the ticket's words.
+// The reason that the page owes for a tradition that has just been refused. It's worked out here
+// from README.md's rule, and not by shortfall_of, so that a slip there is caught.
 fn reason_owed(life: Life, plan: Plan) -> Text {
   (outlook, left) = (life.outlook(plan), life.calendar.evenings_left())
   if not outlook.guests.is_empty() {
@@ -217,7 +218,7 @@ test "whatever the traditions, the page says what will become of each, and why" 
   expect_foretold(life_of(cast, habits, evenings_left))
 }
 
-test "one that nobody would come to isn't called missed, if a later one will keep it" {
+test "a tradition that nobody would come to isn't called missed, if a later one will keep it" {
   // Ada will only go away if Dev is asked too, though he won't go.
   cast = [
     Drawn { leisure: 8, fondness: 45, town: :larkfield, feels_for_next: :adores },
