@@ -13,6 +13,19 @@ test "the face that you choose is the one you begin with, even after a reload" {
   expect tab.count(css(`.frame path[fill="#7a4b32ff"]`)) == 1
 }
 
+test "README.md's first evening goes as it says, in any new life" (seed: u32) {
+  set_time_limit(120s)
+  tab = open_life(Life(seed))
+  expect tab.is_visible("Who will you see?")
+  expect tab.texts(css(".ideas small"))[0] == "Not seen yet this year · 3 evenings"
+  tab.click(css(".ideas li:first-child button"))
+  tab.click("Spend 3 evenings")
+
+  expect tab.texts(css(".scene h2"))[0].starts_with("A visit with ")
+  expect tab.texts(css(".scene h3")) == ["A new running joke 1 laugh"]
+  expect tab.is_visible("37 evenings left") and tab.is_visible("11 more to your first crease.")
+}
+
 test "a reload gives no evening back, and drops a plan that wasn't held" {
   tab = open_life(Life(1))
   tab.click("Invite Otto")
