@@ -8,7 +8,7 @@ import ../wording { laughs, marks, provenance }
 import ./circles { CircleLabel }
 import ./likeness { Likeness }
 import ./scene { mood_at }
-import ./spotlight { Spotlight }
+import ./spotlight { Choice, Pointing, lit_circles }
 
 fn outlook(life: Life) -> Text {
   count = life.creases.size
@@ -22,14 +22,11 @@ fn outlook(life: Life) -> Text {
 pub view Mirror(game: Game) {
   live circles = game.life.circles()
   live lines = lines_of(@circles)
-  var spotlight = Spotlight()
-  live named = @spotlight.named_line(@lines)
+  var pointing = Pointing {}
+  live lit = lit_circles(@pointing, Choice {}, @lines, @circles)
 
   // No circle opens here, so it's reaching a row that takes the light from a tapped crease.
-  fn reach_row(circle: Int) {
-    @spotlight.point_at_crease(none)
-    @spotlight.point_at_row(circle)
-  }
+  fn reach_row(circle: Int) { @pointing = Pointing { row: circle } }
 
   <section class="mirror" aria-label="The mirror">
     <Likeness
@@ -37,14 +34,14 @@ pub view Mirror(game: Game) {
       age={game.life.age()}
       lines={@lines}
       mood={if session.scene is some(held) { mood_at(held.plan.occasion) } else { :smiling }}
-      lit_circles={@spotlight.lit_circles(@lines, @circles)}
-      on.point={@spotlight.point_at_crease(value)}
-      on.pick={@spotlight.point_at_crease(value)}
+      lit_circles={@lit}
+      on.point={@pointing.crease = value}
+      on.pick={@pointing.crease = value}
     />
     <div class="tally">
       <h2>{laughs(game.life.book.laughs())}</h2>
       <p class="hint">
-        if @named is some(line) {
+        if @pointing.line(@lines) is some(line) {
           {provenance(game.life, line.crease)}
         } else {
           {outlook(game.life)}
@@ -54,7 +51,7 @@ pub view Mirror(game: Game) {
     <ul class="rows" aria-label="The circles on your face">
       for i in marking(@circles) {
         plan = game.life.plan_with(@circles[i].people, :visit)
-        <li on.pointerenter={reach_row(i)} on.pointerleave={@spotlight.point_at_row(none)}>
+        <li on.pointerenter={reach_row(i)} on.pointerleave={@pointing.row = none}>
           // A circle that has died can't be invited, but still takes the focus, to show its
           // creases.
           <button
@@ -63,7 +60,7 @@ pub view Mirror(game: Game) {
             data-tip={marks(game.life, @circles[i])}
             data-tip-side="right"
             on.focus={reach_row(i)}
-            on.blur={@spotlight.point_at_row(none)}
+            on.blur={@pointing.row = none}
             on.click={if not plan.invited.is_empty() { session.propose(plan) }}
           >
             <CircleLabel circle={@circles[i]} circles={@circles}/>

@@ -11,7 +11,7 @@ import ./books { Books }
 import ./cameo { Cameos }
 import ./circles { CircleLabel }
 import ./likeness { Likeness }
-import ./spotlight { Spotlight }
+import ./spotlight { Choice, Pointing, choose_crease, choose_friend, lit_circles, toggle_circle }
 
 fn save_copy(game: Game) {
   Files.download(Files.from_bytes("laugh-lines.svg", "image/svg+xml", keepsake(game)))
@@ -21,10 +21,9 @@ pub view Portrait(game: Game) {
   live circles = game.life.circles()
   live lines = lines_of(@circles)
   var is_colored = false
-  var spotlight = Spotlight()
-  live named = @spotlight.named_line(@lines)
-  live opened = @spotlight.open_circle()
-  live friend = @spotlight.chosen_friend()
+  var pointing = Pointing {}
+  var choice = Choice {}
+  live lit = lit_circles(@pointing, @choice, @lines, @circles)
 
   <main class="portrait">
     <div class="wall">
@@ -33,16 +32,16 @@ pub view Portrait(game: Game) {
         age={game.life.age()}
         lines={@lines}
         is_colored={@is_colored}
-        lit_circles={@spotlight.lit_circles(@lines, @circles)}
-        on.point={@spotlight.point_at_crease(value)}
-        on.pick={@spotlight.choose_crease(@lines[value])}
+        lit_circles={@lit}
+        on.point={@pointing.crease = value}
+        on.pick={choose_crease(edit @pointing, edit @choice, @lines[value])}
       />
       <h1 class="plaque" tabindex="-1" autofocus>{game.portrait_title()}</h1>
       if not @circles.is_empty() {
         <p class="caption" role="status">
-          if @named is some(line) {
+          if @pointing.line(@lines) is some(line) {
             {provenance(game.life, line.crease)}
-          } else if @friend is some(person) {
+          } else if @choice.friend is some(person) {
             {totals(person, @circles)}
           } else if not @lines.is_empty() {
             "Touch a crease to see whose it is."
@@ -53,8 +52,8 @@ pub view Portrait(game: Game) {
         if not @circles.is_empty() {
           <select
             aria-label="Pick a friend"
-            value={@friend?.name else ""}
-            on.change={@spotlight.choose_friend(Person.from_name(value))}
+            value={@choice.friend?.name else ""}
+            on.change={choose_friend(edit @pointing, edit @choice, Person.from_name(value))}
           >
             <option value="">"Pick a friend"</option>
             for person in Person.all.sorted_by(person => person.first_name) {
@@ -75,18 +74,18 @@ pub view Portrait(game: Game) {
       <Tally life={game.life}/>
       <ul class="rows" aria-label="The circles on your face">
         for i in marking(@circles) {
-          <li class.open={@opened == i}>
+          <li class.open={@choice.circle == i}>
             <button
               class="plain entry"
-              aria-expanded={@opened == i}
-              on.pointerenter={@spotlight.point_at_row(i)}
-              on.pointerleave={@spotlight.point_at_row(none)}
-              on.click={@spotlight.toggle_circle(i)}
+              aria-expanded={@choice.circle == i}
+              on.pointerenter={@pointing.row = i}
+              on.pointerleave={@pointing.row = none}
+              on.click={toggle_circle(edit @pointing, edit @choice, i)}
             >
               <CircleLabel circle={@circles[i]} circles={@circles}/>
               <Cameos game={game} people={@circles[i].people}/>
             </button>
-            if @opened == i { <Memories life={game.life} circle={@circles[i]}/> }
+            if @choice.circle == i { <Memories life={game.life} circle={@circles[i]}/> }
           </li>
         }
       </ul>

@@ -7,46 +7,37 @@ const circles: List<Circle> = [
   Circle { people: [:wen], laughs: 100, jokes: [2], creases: [2] },
 ]
 
-fn lit(spotlight: Spotlight) -> List<Int> { spotlight.lit_circles(lines_of(circles), circles) }
+fn lit(pointing: Pointing, choice: Choice) -> List<Int> {
+  lit_circles(pointing, choice, lines_of(circles), circles)
+}
 
 test "a crease takes the light from a row, and a row from a choice, and each gives it back" {
-  var spotlight = Spotlight()
-  expect lit(spotlight) == []
-  spotlight.choose_friend(:ada)
-  spotlight.point_at_crease(2)
-  spotlight.point_at_row(1)
-  expect lit(spotlight) == [2]
-  spotlight.point_at_crease(none)
-  expect lit(spotlight) == [1]
-  spotlight.point_at_row(none)
-  expect lit(spotlight) == [0, 1]
+  ada = Choice { friend: :ada }
+  expect lit(Pointing { crease: 2, row: 1 }, ada) == [2]
+  expect lit(Pointing { row: 1 }, ada) == [1]
+  expect lit(Pointing {}, ada) == [0, 1]
+  expect lit(Pointing {}, Choice {}) == []
 }
 
 test "choosing a crease opens its circle in place of a friend, and it stays lit" {
-  var spotlight = Spotlight()
-  spotlight.choose_friend(:ada)
-  spotlight.choose_crease(lines_of(circles)[2])
-  expect spotlight.named_line(lines_of(circles))?.crease == 2
-  expect spotlight.open_circle() == 2 and spotlight.chosen_friend() is none
-  spotlight.point_at_crease(none)
-  expect lit(spotlight) == [2]
+  var pointing = Pointing {}, choice = Choice { friend: :ada }
+  choose_crease(edit pointing, edit choice, lines_of(circles)[2])
+  expect pointing.line(lines_of(circles))?.crease == 2 and choice == Choice { circle: 2 }
+  expect lit(Pointing {}, choice) == [2]
 }
 
 test "opening a circle takes the light from a tapped crease, and closing it leaves none lit" {
-  var spotlight = Spotlight()
-  spotlight.choose_crease(lines_of(circles)[2])
-  spotlight.toggle_circle(0)
-  expect lit(spotlight) == [0]
-  spotlight.toggle_circle(0)
-  expect lit(spotlight) == [] and spotlight.open_circle() is none
+  var pointing = Pointing { crease: 2 }, choice = Choice { circle: 2 }
+  toggle_circle(edit pointing, edit choice, 0)
+  expect lit(pointing, choice) == [0]
+  toggle_circle(edit pointing, edit choice, 0)
+  expect lit(pointing, choice) == [] and choice == Choice {}
 }
 
 test "choosing a friend lights their circles at once, whatever was pointed at or open" {
-  var spotlight = Spotlight()
-  spotlight.point_at_row(2)
-  spotlight.choose_crease(lines_of(circles)[2])
-  spotlight.choose_friend(:ada)
-  expect lit(spotlight) == [0, 1] and spotlight.open_circle() is none
-  spotlight.choose_friend(none)
-  expect lit(spotlight) == []
+  var pointing = Pointing { crease: 2, row: 2 }, choice = Choice { circle: 2 }
+  choose_friend(edit pointing, edit choice, :ada)
+  expect lit(pointing, choice) == [0, 1] and choice == Choice { friend: :ada }
+  choose_friend(edit pointing, edit choice, none)
+  expect lit(pointing, choice) == []
 }
